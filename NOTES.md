@@ -1,0 +1,40 @@
+# Notes
+
+## Open questions about the spec
+Each has the answer that the app gives today.
+
+- **When does a hint "seem to help nobody"?** When it was never the last hint before a solve, and it has let at least one buyer down: they bought the next hint, answered wrongly after it, or were still stuck a day later. The counts are shown beside the verdict, since one student is thin evidence.
+- **May a problem's value change once students have started?** No, so that "its value" means the same for everyone. A price may change, for later buyers only.
+- **What if the teacher's answer was wrong?** They can correct it. Points that were banked stay banked, nothing is refunded, and nobody is marked again: students are told that their earlier tries may be worth sending again.
+- **What stops a student from reading hints on a second account?** Only the teacher, who sees every account and can close joining once the class is in.
+- **Is there more than one class?** No. A server has one problem set, which all of its teachers share.
+
+## Rules that must always hold
+Who may see and do what:
+
+- A **visitor** can sign in, or join as a student while joining is open. They see no problems.
+- A **student** sees published problems, every hint's price, the hints that they've bought, and their own tries and points. They answer and buy hints while a problem is open.
+- A **teacher** writes, publishes and closes problems, and sees every hint, answer and student's work. They invite and disable students. They can't answer or buy.
+- An **admin** is a teacher who also gives out roles.
+
+The rules:
+
+1. A hint is shown only to teachers and to the students who bought it, even after the problem is solved or closed.
+2. A student isn't shown an answer that they haven't found, a draft, or another student's work.
+3. Pressing twice never buys two hints.
+4. Hints are bought one at a time, in order, at the price that the student was shown.
+5. A purchase is final. What was paid never changes, and the hint keeps its place on the ladder.
+6. Only the right answer solves a problem.
+7. A solved problem earns its value minus the prices shown at purchase, and never less than zero. That's the amount that the student was looking at when they answered.
+8. Banked points never change, and nothing can be bought for a solved problem.
+9. Only a student can change their own work, and only while the problem is open.
+10. Only a teacher can change a problem.
+11. Once anyone has started a problem, it keeps its value, and can't be deleted or hidden.
+
+## Other rules that a user would notice
+- A wrong answer costs no points. From the fifth on a problem, each is followed by a 30-second pause, so that counting upward isn't a way to solve it.
+- Sending a recent wrong answer again doesn't count as another try.
+- A hint may be free, or cost more than the problem is still worth. It can still be bought, and the problem is then worth 0.
+- A problem is worth 1 to 1,000 points and has up to 10 hints. Its answer has up to 15 digits, and may be negative.
+- A new problem is a draft. A closed problem can still be read, and can be opened again.
+- A teacher can reword a hint that has been bought, and its buyers see the new wording.
