@@ -12,6 +12,13 @@ pub type Question = Text
 pub type Points = Int where 1 <= it <= 1_000, "Choose from 1 to 1,000 points."
 pub type Price = Int where 0 <= it <= 1_000, "Choose a price from 0 to 1,000."
 
+pub type Answer = Int
+  where -999_999_999_999_999 <= it <= 999_999_999_999_999,
+    "Enter a whole number of up to 15 digits."
+
+pub type HintText = Text
+  where not it.is_blank() and it.char_count() <= 1_000, "Enter a hint of up to 1,000 characters."
+
 pub type Status = draft | open | closed
 
 // A hint keeps its id when it's reworded, repriced or moved.

@@ -1,10 +1,13 @@
 // What the server saves, and the rules that it follows. Rows are held in memory, and each change is
 // synced to a log on disk before the reply is sent.
 import server/members
+import server/private_rows { Private }
 import server/saved_state
 import server/store
-import ./problem { Problem }
+import ./problem { Answer, HintText, Problem }
 import ./roles { Role }
+import ./rules
+import ./work { Work }
 
 // A form shows the message that follows each `where`.
 pub type UserName = Text
@@ -14,6 +17,13 @@ pub type State {
   // By user id. Show these to others, and not email addresses.
   pub names: store.Table<Text, UserName> = store.Table(),
   pub problems: store.Table<Text, Problem> = store.Table(),  // by id
+
+  // The secrets. Each row's owner is its problem's id, and only access.stet can look inside one.
+  pub answers: store.Table<Text, Private<Answer>> = store.Table(),         // by problem
+  pub hints: store.Table<(Text, Int), Private<HintText>> = store.Table(),  // by problem and hint
+
+  // By problem and student. A student has a row once they've tried an answer or bought a hint.
+  pub work: store.Table<(Text, Text), Work> = store.Table(),
 }
 
 pub State is store.Tables
@@ -36,16 +46,79 @@ pub State is saved_state.Stored {
   keeps_jobs = true
   staff_role = Role.teacher.rank()  // The lowest rank for an export that takes `Staff`.
 
-  // This runs after every change, whichever mutation, job or sign-up made it. If a rule is broken,
-  // nothing is saved.
+  // This runs after every change, and nothing is saved if a rule is broken. Each `proved require`
+  // has `stet prove` show that no mutation can break that rule.
   fn rules(before: State, after: State, edit tx: saved_state.Tx) {
-    State { names, problems } = after
+    State { names, problems, answers, hints, work } = after
     is_teacher = tx.role >= Role.teacher.rank()
 
     only_own_name = names.all_changes(before.names, (member_id, _, _) => member_id == tx.user_id)
     tx.guard_rule("only a teacher can set someone else's name", only_own_name or is_teacher)
 
     same_problems = problems.all_changes(before.problems, (_, _, _) => false)
-    tx.guard_rule("only a teacher can change a problem", is_teacher or same_problems)
+      and answers.all_changes(before.answers, (_, _, _) => false)
+      and hints.all_changes(before.hints, (_, _, _) => false)
+    kept_problems =
+      tx.keeps_rule("only a teacher can change a problem", is_teacher or same_problems)
+    proved require kept_problems
+
+    only_own_work = work.all_changes(before.work, (key, _, new_work) => {
+      new_work is not none and key.1 == tx.user_id and before.problems.get(key.0)?.status == :open
+    })
+
+    kept_own_work =
+      tx.keeps_rule("only its student can change work, while the problem is open", only_own_work)
+    proved require kept_own_work
+
+    kept_purchases = tx.keeps_rule(
+      "hints are bought one at a time, in order, at their price, for good",
+      purchases_are_fair(before, after),
+    )
+    proved require kept_purchases
+
+    kept_solves = tx.keeps_rule(
+      "only the right answer earns, and it earns the value minus the prices",
+      solves_are_fair(before, after),
+    )
+    proved require kept_solves
+
+    only_unsolved = work.all_old_rows(before.work, old_work => old_work.solve is none)
+    kept_banked = tx.keeps_rule("solved work never changes", only_unsolved)
+    proved require kept_banked
+
+    kept_started = tx.keeps_rule(
+      "a started problem keeps its value and its bought hints, and stays visible",
+      edits_are_fair(before, after),
+    )
+    proved require kept_started
   }
+}
+
+fn purchases_are_fair(before: State, after: State) -> Bool {
+  after.work.all_changes(before.work, (key, old_work, new_work) => {
+    problem = before.problems.get(key.0) else return false
+    rules.buys_at_most_the_next_hint(problem, old_work else Work {}, new_work else Work {})
+  })
+}
+
+fn solves_are_fair(before: State, after: State) -> Bool {
+  after.work.all_changes(before.work, (key, _, new_work) => {
+    work = new_work else return true
+    solve = work.solve else return true
+    problem = before.problems.get(key.0) else return false
+    before.answers.get(key.0) == Private(key.0, solve.answer)
+      and rules.earns_value_minus_prices(problem, work)
+  })
+}
+
+fn edits_are_fair(before: State, after: State) -> Bool {
+  after.problems.all_changes(before.problems, (id, old_problem, new_problem) => {
+    previous = old_problem else return true
+    after.work.all().under(id).values().all(work => {
+      edited = new_problem else return false
+      edited.points == previous.points
+        and (edited.status != :draft or previous.status == :draft)
+        and rules.keeps_bought_hints(previous, edited, work)
+    })
+  })
 }

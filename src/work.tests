@@ -1,0 +1,16 @@
+// Work in which hints 1, 2 and so on were bought at these prices.
+pub fn paid(prices: [Price]) -> Work {
+  var work = Work {}
+  for i, price in prices {
+    work.purchases.push(Purchase { hint_id: i + 1, price, at: Moment.epoch() })
+  }
+
+  work
+}
+
+test "a problem is worth its value minus what was paid, and never less than zero" {
+  expect paid([]).worth(100) == 100
+  expect paid([10, 0, 25]).worth(100) == 65
+  expect paid([60, 40]).worth(100) == 0
+  expect paid([60, 41]).worth(100) == 0
+}
