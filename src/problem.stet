@@ -22,7 +22,9 @@ pub type HintText = Text
 pub type Status = draft | open | closed
 
 // A hint keeps its id when it's reworded, repriced or moved.
-pub data Rung { hint_id: Int, price: Price }
+pub type HintId = Int where 0 <= it < 1 << 50
+
+pub data Rung { hint_id: HintId, price: Price }
 
 pub data Problem {
   title: Title,

@@ -1,0 +1,1 @@
+pub const max_hints = 10
