@@ -1,7 +1,7 @@
 // Who may see and do what. Queries and mutations get their rows from these functions, and don't
 // test the user themselves.
 import calls
-import server/backend { Staff, User }
+import server/backend { Staff, Tx, User }
 import server/private_rows
 import ./problem { Answer, HintText, Problem }
 import ./roles { Role }
@@ -10,11 +10,56 @@ import ./work { Work }
 
 const no_such_problem = "There's no such problem. It may have been withdrawn."
 
-pub fn is_teacher(user: User) -> Bool { user.role >= Role.teacher.rank() }
+// ## Everyone who is signed in
 
 // The problems that every user may see, each with its id.
 pub fn published_problems(db: State) -> List<(Text, Problem)> {
   db.problems.all().to_list().filter(((_, problem)) => problem.status != :draft)
+}
+
+// A draft gets the same refusal as a problem that doesn't exist.
+pub fn published_problem(db: State, id: Str) -> Problem {
+  if db.problems.get(id) is some(problem) and problem.status != :draft { return problem }
+  fail calls.not_found(no_such_problem)
+}
+
+pub fn own_work(db: State, user: User, id: Str) -> Work { db.work.get((id, user.id)) else Work {} }
+
+// Returns the hint's words if this user has bought it.
+pub fn bought_hint(db: State, user: User, id: Str, hint_id: Int) -> Text? {
+  claim (result is not none)
+    == (db.work.row((id, user.id)) is some(work)
+      and any purchase in work.purchases { purchase.hint_id == hint_id })
+
+  if not own_work(db, user, id).has_bought(hint_id) { return none }
+  stored = db.hints.get((id, hint_id)) else panic("a hint is saved with its rung")
+  stored.read(private_rows.read_as(id)) else panic("a hint belongs to its problem")
+}
+
+// ## Students
+
+// Returns why someone of this rank may not answer or buy, or none if they may. The page is told
+// too, so it offers only what the server would allow.
+pub fn work_refusal(rank: Int, problem: Problem) -> Text? {
+  if rank >= Role.teacher.rank() {
+    return "This is how students see the problem. Teachers can't answer it or buy hints."
+  }
+
+  if problem.status != :open {
+    return "This problem is closed, so it takes no more answers and sells no more hints."
+  }
+
+  none
+}
+
+pub fn problem_to_work_on(db: State, tx: Tx, id: Str) -> Problem {
+  problem = published_problem(db, id)
+  if work_refusal(tx.role, problem) is some(reason) { fail calls.forbidden(reason) }
+  problem
+}
+
+pub fn work_to_change(db: State, tx: Tx, id: Str) -> Work {
+  db.work.get((id, tx.user_id)) else Work {}
 }
 
 // ## Teachers

@@ -2,16 +2,22 @@ import server/access_test { Customer }
 import server/scenarios { anonymous }
 import server/two_worlds
 import ./account { joined, signed_in }
+import ./authoring { pens, published }
+import ./buying { buy_hints }
 import ./main { play }
 import ./people { invited }
+import ./study
 
 // This fails if a user can see or change what's another's, or use what's only for staff. It finds
 // each export by itself. What the app is meant to share is listed here.
 test "each route keeps users apart" with scenarios {
   set_time_limit(5m)
-  access_test.run(play, set_up_users, [
+  access_test.run(play_with_a_problem, set_up_users, [
     :shared("/_calls/account/join"),
     :shared("/_calls/reset/*"),
+
+    // Every student works on the same problems.
+    :shared_input("/_calls/study/desk /_calls/buying/buy_hint", "id"),
   ])
 }
 
@@ -37,6 +43,13 @@ const only_for_admins = """
   /_calls/people/set_disabled
   """
 
+fn play_with_a_problem(scene: fn()) {
+  play(() => {
+    _ = published(signed_in("admin"), pens())
+    scene()
+  })
+}
+
 // This is called for each of two users, on one server. If the test can't make an export work, it
 // prints a line to add here, and a release waits for that.
 fn set_up_users(name: Str) -> Customer {
@@ -44,6 +57,8 @@ fn set_up_users(name: Str) -> Customer {
   expect signed_out.post("/_calls/sign_out", "").status() == 204
   ((clerk, _), (leaver, leaver_id)) =
     (invited("clerk-{name}", :teacher), invited("left-{name}", :teacher))
+  problem_id = user.send(Server.study.problem_set())[0].id
+  buy_hints(user, problem_id, 1)
   Customer {
     people: [user],
     staff: [copy admin, copy clerk],  // They may see every user's data.

@@ -18,7 +18,7 @@ import ./routes
 import ./state { database }
 
 // Only these functions can look inside a saved hint or answer.
-claim never uses private_rows.read_as except [access.any_hint, access.answer]
+claim never uses private_rows.read_as except [access.bought_hint, access.any_hint, access.answer]
 
 fn main() {
   system.private_file_modes()  // so that this machine's other users can't read what it saves

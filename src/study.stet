@@ -1,11 +1,54 @@
-// What a student sees of the problem set.
+// What a student sees of the problem set. A teacher can look too, and sees what a new student
+// would.
 import server/backend { User }
 import ./access
+import ./buying { Offer }
+import ./problem { Problem }
 import ./state { State }
+import ./work { Work }
 
 pub data Card { key id: Text, title: Text, points: Int }
+
+// One rung of the ladder. If the student has bought it, it has its `text`, and `price` is what they
+// paid.
+pub data Step { key hint_id: Int, price: Int, text: Text? }
+
+// One problem, as one student sees it.
+pub data Desk {
+  title: Text,
+  question: Text,
+  points: Int,
+  worth: Int,
+  steps: List<Step>,
+  offer: Offer?,
+  refusal: Text?,  // why they can't answer or buy, if they can't
+}
 
 export query problem_set(_user: User, db: State) -> List<Card> {
   access.published_problems(db)
     .map(((id, problem)) => Card { id, title: problem.title, points: problem.points })
+}
+
+export query desk(user: User, db: State, id: Text) -> Desk {
+  problem = access.published_problem(db, id)
+  work = access.own_work(db, user, id)
+  refusal = access.work_refusal(user.role, problem)
+  Desk {
+    title: problem.title,
+    question: problem.question,
+    points: problem.points,
+    worth: work.worth(problem.points),
+    steps: steps(db, user, id, problem, work),
+    offer: if refusal is none { buying.offer_for(problem, work) } else { none },
+    refusal,
+  }
+}
+
+fn steps(db: State, user: User, id: Str, problem: Problem, work: Work) -> List<Step> {
+  problem.ladder.map(rung => Step {
+    hint_id: rung.hint_id,
+    price: work.purchases.first_where(purchase => purchase.hint_id == rung.hint_id)?.price
+      else rung.price,
+    text: access.bought_hint(db, user, id, rung.hint_id),
+  })
 }
