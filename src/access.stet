@@ -2,7 +2,7 @@
 // test the user themselves.
 import calls
 import server/backend { Staff, Tx, User }
-import server/private_rows
+import server/private_rows { Private }
 import ./problem { Answer, HintText, Problem }
 import ./roles { Role }
 import ./state { State }
@@ -60,6 +60,11 @@ pub fn problem_to_work_on(db: State, tx: Tx, id: Str) -> Problem {
 
 pub fn work_to_change(db: State, tx: Tx, id: Str) -> Work {
   db.work.get((id, tx.user_id)) else Work {}
+}
+
+// This tests a guess without reading the answer.
+pub fn is_answer(db: State, id: Str, guess: Answer) -> Bool {
+  db.answers.get(id) == Private(id, guess)
 }
 
 // ## Teachers

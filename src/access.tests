@@ -2,6 +2,7 @@ import server/access_test { Customer }
 import server/scenarios { anonymous }
 import server/two_worlds
 import ./account { joined, signed_in }
+import ./answering { answered }
 import ./authoring { pens, published }
 import ./buying { buy_hints }
 import ./main { play }
@@ -17,7 +18,7 @@ test "each route keeps users apart" with scenarios {
     :shared("/_calls/reset/*"),
 
     // Every student works on the same problems.
-    :shared_input("/_calls/study/desk /_calls/buying/buy_hint", "id"),
+    :shared_input("/_calls/study/desk /_calls/buying/buy_hint /_calls/answering/try_answer", "id"),
   ])
 }
 
@@ -59,6 +60,7 @@ fn set_up_users(name: Str) -> Customer {
     (invited("clerk-{name}", :teacher), invited("left-{name}", :teacher))
   problem_id = user.send(Server.study.problem_set())[0].id
   buy_hints(user, problem_id, 1)
+  expect answered(user, problem_id, 41) == :wrong
   Customer {
     people: [user],
     staff: [copy admin, copy clerk],  // They may see every user's data.

@@ -39,14 +39,23 @@ export mutation add(_staff: Staff, edit db: State, edit tx: Tx, sheet: Sheet) ->
   id
 }
 
-export mutation update(staff: Staff, edit db: State, id: Text, change: Edit<Sheet>) -> Sheet {
+export mutation update(
+  staff: Staff,
+  edit db: State,
+  edit tx: Tx,
+  id: Text,
+  change: Edit<Sheet>,
+) -> Sheet {
   saved = access.any_problem(db, staff, id)
   sheet = change.over(read_written(db, staff, id).sheet)
   check_ladder(sheet.hints)
   check_edit(saved, sheet, read_locks(db, staff, id))
 
   Sheet { title, question, points, .. } = sheet
-  db.problems.put(id, Problem { ..saved, title, question, points, ladder: ladder_of(sheet) })
+  is_corrected = sheet.answer != access.answer(db, staff, id)
+  answer_version = if is_corrected { tx.new_id() } else { saved.answer_version }
+  ladder = ladder_of(sheet)
+  db.problems.put(id, Problem { ..saved, title, question, points, ladder, answer_version })
   save_secrets(edit db, id, sheet)
   sheet
 }

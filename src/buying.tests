@@ -9,7 +9,7 @@ with scenarios
 
 pub fn desk_of(student: TestClient, id: Str) -> Desk { student.send(Server.study.desk(id)) }
 
-fn offered(student: TestClient, id: Str) -> Seen<Offer> {
+pub fn offered(student: TestClient, id: Str) -> Seen<Offer> {
   Seen.of(desk_of(student, id).offer else panic("there's no hint to buy"))
 }
 

@@ -32,4 +32,5 @@ pub data Problem {
   points: Points,
   ladder: List<Rung>,
   status: Status = :draft,
+  answer_version: Text = "",  // This is new each time that a teacher corrects the answer.
 }

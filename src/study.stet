@@ -5,7 +5,7 @@ import ./access
 import ./buying { Offer }
 import ./problem { Problem }
 import ./state { State }
-import ./work { Work }
+import ./work { Solve, Work }
 
 pub data Card { key id: Text, title: Text, points: Int }
 
@@ -21,7 +21,10 @@ pub data Desk {
   worth: Int,
   steps: List<Step>,
   offer: Offer?,
-  refusal: Text?,  // why they can't answer or buy, if they can't
+  solve: Solve?,
+  misses: List<Int>,
+  outdated_misses: List<Int>,  // those from before the answer was corrected
+  refusal: Text?,              // why they can't answer or buy, if they can't
 }
 
 export query problem_set(_user: User, db: State) -> List<Card> {
@@ -33,6 +36,7 @@ export query desk(user: User, db: State, id: Text) -> Desk {
   problem = access.published_problem(db, id)
   work = access.own_work(db, user, id)
   refusal = access.work_refusal(user.role, problem)
+  misses = work.standing_misses(problem).map(miss => Int(miss.answer))
   Desk {
     title: problem.title,
     question: problem.question,
@@ -40,6 +44,9 @@ export query desk(user: User, db: State, id: Text) -> Desk {
     worth: work.worth(problem.points),
     steps: steps(db, user, id, problem, work),
     offer: if refusal is none { buying.offer_for(problem, work) } else { none },
+    solve: work.solve,
+    misses,
+    outdated_misses: work.misses.map(miss => Int(miss.answer)).filter(it => not misses.has(it)),
     refusal,
   }
 }

@@ -1,13 +1,25 @@
 // One student's work on one problem, and what that leaves the problem worth.
-import ./problem { Answer, Points, Price }
+import ./problem { Answer, Points, Price, Problem }
+
+// Wrong answers are free, so without a pause a student could simply count upward.
+const misses_before_pause = 5
+const pause = 30s
+
+// Only the newest wrong answers are saved, so that guessing can't fill the server.
+const misses_kept = 50
 
 // `price` is what the student was shown, whatever the hint costs now.
 pub data Purchase { hint_id: Int, price: Price, at: Moment }
+
+// A wrong answer. `hints` is how many the student had at the time.
+pub data Miss { answer: Answer, answer_version: Text, hints: Int, at: Moment }
 
 pub data Solve { answer: Answer, earned: Int, at: Moment }
 
 pub data Work {
   purchases: List<Purchase> = [],  // in the ladder's order
+  misses: List<Miss> = [],         // oldest first
+  miss_count: Int = 0,             // including those that weren't kept
   solve: Solve? = none,
 }
 
@@ -26,4 +38,25 @@ pub fn Work.worth(self, points: Points) -> Int {
 
 pub fn Work.has_bought(self, hint_id: Int) -> Bool {
   @purchases.any(purchase => purchase.hint_id == hint_id)
+}
+
+// The wrong answers that were checked against the problem's present answer.
+pub fn Work.standing_misses(self, problem: Problem) -> List<Miss> {
+  @misses.filter(miss => miss.answer_version == problem.answer_version)
+}
+
+pub fn Work.add_miss(edit self, problem: Problem, answer: Answer, at: Moment) {
+  if @misses.size >= misses_kept { _ = @misses.remove(0) }
+  @misses.push(Miss { answer, answer_version: problem.answer_version, hints: @purchases.size, at })
+  @miss_count += 1
+}
+
+// How long until another answer will be checked, or none if one would be now.
+pub fn Work.pause_left(self, now: Moment) -> Duration? {
+  // Nobody is locked out for long, even if the server's clock has been set back.
+  claim if result is some(left) { left <= 30s }
+
+  if @miss_count < misses_before_pause { return none }
+  waited = now - (try @misses.last()).at
+  if 0s <= waited < pause { pause - waited } else { none }
 }

@@ -1,3 +1,5 @@
+import ./state { pens }
+
 // Work in which hints 1, 2 and so on were bought at these prices.
 pub fn paid(prices: [Price]) -> Work {
   var work = Work {}
@@ -13,4 +15,11 @@ test "a problem is worth its value minus what was paid, and never less than zero
   expect paid([10, 0, 25]).worth(100) == 65
   expect paid([60, 40]).worth(100) == 0
   expect paid([60, 41]).worth(100) == 0
+}
+
+test "every wrong answer is counted, and the newest fifty are kept" {
+  var work = Work {}
+  for guess in 1..=60 { work.add_miss(pens(), guess, Moment.epoch()) }
+  expect work.miss_count == 60 and work.misses.size == 50
+  expect work.misses[0].answer == 11 and work.misses[49].answer == 60
 }
