@@ -1,0 +1,52 @@
+// The form for trying an answer, with the student's earlier tries.
+import calls { Seen }
+import ../../src/answering
+import ../../src/problem { Answer }
+import ../../src/study { Desk }
+
+pub view AnswerForm(id: Text, desk: Desk) {
+  var verdict = ""
+
+  fn check(answer: Answer) {
+    @verdict = ""
+    outcome = await Server.answering.try_answer(id, Seen.of(desk.worth), answer)
+    @verdict = match outcome {
+      :right(_) => ""
+      :wrong => "{answer} isn't it. That cost you nothing, so keep going."
+      :already_tried => "You've already tried {answer}."
+    }
+  }
+
+  <form
+    on.submit={
+      await check(form)
+      form.reset()
+    }
+  >
+    <div class="entry">
+      <div>
+        <input
+          name="answer"
+          aria-label="Your answer"
+          placeholder="A whole number"
+          required
+          autocomplete="off"
+        />
+      </div>
+      <button class="primary">"Check answer"</button>
+    </div>
+    <p class="verdict" role="status">{@verdict}</p>
+  </form>
+  if not desk.misses.is_empty() {
+    <p class="tries">
+      <span class="muted">"Not right: "</span>
+      for i, miss in desk.misses key i { <span class="badge">"{miss}"</span> }
+    </p>
+  }
+  if not desk.outdated_misses.is_empty() {
+    earlier = desk.outdated_misses.map(miss => "{miss}").join(", ")
+    <p class="alert warning">
+      "Your teacher has corrected the answer, so your earlier tries may be worth sending again: {earlier}."
+    </p>
+  }
+}

@@ -1,0 +1,43 @@
+// Where a student works on one problem.
+import icons { Icon }
+import ../../src/study { Desk }
+import ./answer_form { AnswerForm }
+import ./ladder { Ladder }
+import ./layout { BackLink, Shell }
+import ./receipt { Receipt }
+import ./wording
+
+view DeskScreen(id: Text) at "/problems/{id}" in Shell {
+  live desk = await Server.study.desk(id)
+
+  <title>{@desk.title}</title>
+  <BackLink href="/" label="Problem set"/>
+  <h1>{@desk.title}</h1>
+  <div class="desk">
+    <Receipt desk={@desk}/>
+    <div class="stack work">
+      <div class="card stack">
+        <p class="question">{@desk.question}</p>
+        <Response id={id} desk={@desk}/>
+      </div>
+      <Ladder id={id} desk={@desk}/>
+    </div>
+  </div>
+}
+
+view Response(id: Text, desk: Desk) {
+  if desk.solve is some(solve) {
+    <div class="solved" role="status">
+      <Icon name={icons.circle_check}/>
+      <p>
+        <strong>"{solve.answer} is right."</strong>
+        " You banked {wording.points(solve.earned)}."
+      </p>
+      <a class="button" href="/">"Choose another"</a>
+    </div>
+  } else if desk.refusal is some(reason) {
+    <p class="alert">{reason}</p>
+  } else {
+    <AnswerForm id={id} desk={desk}/>
+  }
+}

@@ -1,0 +1,45 @@
+// What a problem is worth to a student, and how it came to that. It stays in view as they scroll.
+import ../../src/study { Desk }
+
+pub view Receipt(desk: Desk) {
+  live is_solved = desk.solve is not none
+  live amount = desk.solve?.earned else desk.worth
+  live spent = desk.steps.filter(step => step.text is not none).sum(step => step.price)
+
+  <aside class="card" aria-label="Points">
+    <p class="worth">
+      <span class="muted">
+        if @is_solved { "Banked " } else { "Worth to you " }
+      </span>
+      <span><strong class.banked={@is_solved}>"{@amount}"</strong>" of {desk.points}"</span>
+    </p>
+    <WorthBar amount={@amount} points={desk.points} is_banked={@is_solved}/>
+    <dl>
+      <div><dt>"Full value"</dt><dd>"{desk.points}"</dd></div>
+      for i, step in desk.steps if step.text is not none {
+        <div class="paid">
+          <dt>"Hint {i + 1}"</dt>
+          <dd>
+            if step.price == 0 { "free" } else { "−{step.price}" }
+          </dd>
+        </div>
+      }
+      <div class="total">
+        <dt>
+          if @is_solved { "You earned" } else { "A right answer banks" }
+        </dt>
+        <dd>"{@amount}"</dd>
+      </div>
+    </dl>
+    if @spent > desk.points {
+      <small class="muted">"A problem is never worth less than zero."</small>
+    }
+  </aside>
+}
+
+// The bar is the problem's full value, and its striped end is what went on hints.
+pub view WorthBar(amount: Int, points: Int, is_banked: Bool) {
+  <div class="worth-bar" aria-hidden="true">
+    <div class.banked={is_banked} style.width="{amount * 100 / max(points, 1)}%"></div>
+  </div>
+}

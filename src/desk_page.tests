@@ -1,0 +1,124 @@
+// A student's screen for one problem.
+import test_tabs { BrowserTab, css }
+import server/scenarios { becomes_true, wait }
+import ./account { joined, signed_in }
+import ./authoring { change_status, pens, published, revise }
+import ./buying { buy_hints, desk_of }
+import ./main { play }
+
+with scenarios
+
+fn worth(tab: BrowserTab) -> Text { tab.texts(css(".worth")).join("") }
+
+fn try_answer(tab: BrowserTab, answer: Str) {
+  tab.type("Your answer", answer)
+  tab.click("Check answer")
+}
+
+test "a student tries an answer, buys two hints, and banks what's left" with test_tabs {
+  play(() => {
+    tab = joined("ann").open_tab("/problems/{published(signed_in("admin"), pens())}")
+    try_answer(tab, "-13")
+    expect tab.is_visible("-13 isn't it. That cost you nothing, so keep going.")
+    expect tab.texts(css(".tries .badge")) == ["-13"] and worth(tab) == "Worth to you 100 of 100"
+    expect tab.texts(css(".locked")) == ["Hint 2 25 points", "Hint 3 80 points"]
+
+    tab.click("Buy hint 1 for 10 points")
+    tab.click("Keep thinking")
+    expect tab.count(css(".hint")) == 0
+    tab.click("Buy hint 1 for 10 points")
+    tab.click("Buy it")
+    expect tab.has_text(css(".on-offer"), "the problem is worth 65 points.")
+    tab.click("Buy hint 2 for 25 points")
+    expect tab.has_text(css("dialog"), "A right answer will then bank 65 points.")
+    tab.click("Buy it")
+    expect tab.texts(css(".hint")) == ["Draw the boxes.", "Count in sevens."]
+    expect tab.texts(css("aside dd")) == ["100", "−10", "−25", "65"]
+    expect tab.attribute(css(".worth-bar > div"), "style") == "width: 65%;"
+
+    try_answer(tab, " 42 ")
+    expect tab.is_visible("42 is right. You banked 65 points.") and worth(tab) == "Banked 65 of 100"
+    expect tab.texts(css(".locked")) == ["Hint 3 80 points"]
+  })
+}
+
+test "a hint that costs more than is left takes the problem to zero" with test_tabs {
+  play(() => {
+    (id, ann) = (published(signed_in("admin"), pens()), joined("ann"))
+    buy_hints(ann, id, 2)
+    tab = ann.open_tab("/problems/{id}")
+    tab.click("Buy hint 3 for 80 points")
+    expect tab.has_text(css("dialog"), "will then bank 0 points.")
+    tab.click("Buy it")
+    expect worth(tab) == "Worth to you 0 of 100"
+    expect tab.is_visible("A problem is never worth less than zero.")
+  })
+}
+
+test "what isn't a whole number is explained, and isn't counted as a try" with test_tabs {
+  play(() => {
+    (id, ann) = (published(signed_in("admin"), pens()), joined("ann"))
+    tab = ann.open_tab("/problems/{id}")
+    try_answer(tab, each("4.2", "forty-two", "1234567890123456"))
+    expect tab.has_text(css("form"), "whole number") and desk_of(ann, id).misses.is_empty()
+  })
+}
+
+test "a double click buys one hint, whatever the network does" with test_tabs {
+  play(() => {
+    tab = joined("ann").open_tab("/problems/{published(signed_in("admin"), pens())}")
+    tab.click("Buy hint 1 for 10 points")
+    tab.set_network(each(:ok, :lost_request(1), :lost_reply(1), :repeat(5s)))
+    tab.double_click("Buy it")
+    wait(45s)
+    expect worth(tab) == "Worth to you 90 of 100" and tab.texts(css(".hint")) == ["Draw the boxes."]
+  })
+}
+
+test "agreeing on two devices buys one hint" with test_tabs {
+  play(() => {
+    (id, ann) = (published(signed_in("admin"), pens()), joined("ann"))
+    (laptop, phone) =
+      (ann.open_tab("/problems/{id}"), ann.open_tab("/problems/{id}", browser: "phone"))
+    for tab in [laptop, phone] { tab.click("Buy hint 1 for 10 points") }
+
+    // Either the phone's request is overtaken, or its question is withdrawn before it's answered.
+    if each(true, false) {
+      phone.set_network(:late_request(5s))
+      phone.click("Buy it")
+    }
+
+    laptop.click("Buy it")
+    wait(20s)
+    expect not phone.is_visible("Buy it")
+    expect worth(phone) == "Worth to you 90 of 100" and desk_of(ann, id).worth == 90
+  })
+}
+
+test "a price that goes up while a student is deciding isn't charged" with test_tabs {
+  play(() => {
+    teacher = signed_in("admin")
+    id = published(teacher, pens())
+    tab = joined("ann").open_tab("/problems/{id}")
+    tab.click("Buy hint 1 for 10 points")
+    revise(teacher, id, sheet => { sheet.hints[0].price = 30 })
+    wait(10s)
+    tab.click("Buy it")
+    expect tab.has_text(css("body"), "That offer has changed, so nothing was bought.")
+    expect worth(tab) == "Worth to you 100 of 100" and tab.is_visible("Buy hint 1 for 30 points")
+  })
+}
+
+test "a student is told when the answer is corrected, and when the problem closes" with test_tabs {
+  play(() => {
+    teacher = signed_in("admin")
+    id = published(teacher, pens())
+    tab = joined("ann").open_tab("/problems/{id}")
+    try_answer(tab, "48")
+    revise(teacher, id, sheet => { sheet.answer = 48 })
+    expect becomes_true(15s, () => tab.has_text(css(".alert"), "worth sending again: 48."))
+    change_status(teacher, id, :closed)
+    expect becomes_true(15s, () => tab.has_text(css(".alert"), "This problem is closed"))
+    expect tab.count(css("main button")) == 0
+  })
+}
