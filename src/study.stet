@@ -7,7 +7,18 @@ import ./problem { Problem }
 import ./state { State }
 import ./work { Solve, Work }
 
-pub data Card { key id: Text, title: Text, points: Int }
+// A problem that a student has solved stays `solved` when it's closed.
+pub type Stage = fresh | started | solved | closed
+
+pub data Card {
+  key id: Text,
+  title: Text,
+  stage: Stage,
+  points: Int,
+  amount: Int,  // what they've banked, or else what it's worth to them
+  hints_bought: Int,
+  hint_count: Int,
+}
 
 // One rung of the ladder. If the student has bought it, it has its `text`, and `price` is what they
 // paid.
@@ -27,9 +38,27 @@ pub data Desk {
   refusal: Text?,              // why they can't answer or buy, if they can't
 }
 
-export query problem_set(_user: User, db: State) -> List<Card> {
+export query problem_set(user: User, db: State) -> List<Card> {
   access.published_problems(db)
-    .map(((id, problem)) => Card { id, title: problem.title, points: problem.points })
+    .map(((id, problem)) => card(id, problem, access.own_work(db, user, id)))
+}
+
+fn card(id: Str, problem: Problem, work: Work) -> Card {
+  Card {
+    id,
+    title: problem.title,
+    stage: stage(problem, work),
+    points: problem.points,
+    amount: work.solve?.earned else work.worth(problem.points),
+    hints_bought: work.purchases.size,
+    hint_count: problem.ladder.size,
+  }
+}
+
+fn stage(problem: Problem, work: Work) -> Stage {
+  if work.solve is not none { return :solved }
+  if problem.status is :closed { return :closed }
+  if work.purchases.is_empty() and work.misses.is_empty() { :fresh } else { :started }
 }
 
 export query desk(user: User, db: State, id: Text) -> Desk {

@@ -1,19 +1,75 @@
-// A student's first screen.
-import ../../src/study
+// A student's first screen, with their score and a card for each problem.
+import icons { Icon }
+import ../../src/study { Card }
 import ./layout { Shell }
+import ./receipt { WorthBar }
 
 view ProblemSetScreen() at "/" in Shell {
   live cards = await Server.study.problem_set()
 
   <title>"Problem set"</title>
-  <h1>"Problem set"</h1>
+  <header>
+    <hgroup>
+      <h1>"Problem set"</h1>
+      <p>"Wrong answers are free. If you're stuck, trade some of a problem's points for a hint."</p>
+    </hgroup>
+  </header>
   if @cards.is_empty() {
     <div class="empty">
       <h2>"No problems yet"</h2>
       <p>"They'll appear here as soon as your teacher publishes them."</p>
     </div>
+  } else {
+    <Score cards={@cards}/>
+    <ul class="problems">
+      for i, card in @cards { <ProblemCard number={i + 1} card={card}/> }
+    </ul>
   }
-  <ul class="list">
-    for card in @cards { <li>{card.title}</li> }
-  </ul>
+}
+
+view Score(cards: List<Card>) {
+  live solved = cards.filter(card => card.stage is :solved)
+  live to_do = cards.filter(card => card.stage is :fresh | :started)
+
+  <dl class="stats">
+    <div><dt>"Points banked"</dt><dd>{@solved.sum(card => card.amount).with_commas()}</dd></div>
+    <div><dt>"Still to be won"</dt><dd>{@to_do.sum(card => card.amount).with_commas()}</dd></div>
+    <div><dt>"Solved"</dt><dd>"{@solved.size} of {cards.size}"</dd></div>
+    <div><dt>"Hints bought"</dt><dd>"{cards.sum(card => card.hints_bought)}"</dd></div>
+  </dl>
+}
+
+view ProblemCard(number: Int, card: Card) {
+  <li>
+    <a class="card" href="/problems/{card.id}">
+      <div class="row">
+        <span class="muted">"Problem {number}"</span>
+        match card.stage {
+          :fresh => {}
+          :started => <span class="badge primary end">"In progress"</span>
+          :solved => <span class="badge success end">"Solved"</span>
+          :closed => <span class="badge end">"Closed"</span>
+        }
+      </div>
+      <h2>{card.title}</h2>
+      <div class="row">
+        <p class="amount">
+          match card.stage {
+            :fresh | :started => "Worth "
+            :solved => "Banked "
+            :closed => "Was worth "
+          }
+          <strong>"{card.amount}"</strong>
+          " of {card.points}"
+        </p>
+        if card.hint_count > 0 {
+          <span class="hints end" class.lit={card.hints_bought > 0}>
+            <Icon name={icons.lightbulb}/>
+            "{card.hints_bought} of {card.hint_count} bought"
+          </span>
+        }
+      </div>
+      <WorthBar amount={card.amount} points={card.points} is_banked={card.stage is :solved}/>
+    </a>
+  </li>
 }
