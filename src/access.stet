@@ -70,6 +70,10 @@ pub fn is_answer(db: State, id: Str, guess: Answer) -> Bool {
 // ## Teachers
 // Only the server can make a `Staff`, and it only does that for a teacher.
 
+pub fn all_problems(db: State, _staff: Staff) -> List<(Text, Problem)> {
+  db.problems.all().to_list()
+}
+
 pub fn any_problem(db: State, _staff: Staff, id: Str) -> Problem {
   db.problems.get(id) else fail calls.not_found(no_such_problem)
 }

@@ -7,6 +7,7 @@ import ./answering
 import ./authoring
 import ./buying
 import ./people
+import ./reports
 import ./reset
 import ./state { database }
 import ./study
@@ -25,6 +26,7 @@ pub fn add(edit router: backend.Router) {
   authoring.add_routes(edit router)
   buying.add_routes(edit router)
   people.add_routes(edit router)
+  reports.add_routes(edit router)
   reset.add_routes(edit router)
   study.add_routes(edit router)
   backend.add_sign_out(edit router, database)

@@ -1,0 +1,46 @@
+// What a class's work says about one rung of a ladder. Rungs are numbered from 1, and rung 0 stands
+// for the question by itself.
+import ./problem { Problem }
+import ./work { Work }
+
+// How long a student may think about a hint before their silence counts against it.
+const patience = 24h
+
+// What became of one student at one rung.
+pub type Fate = not_reached | solved | moved_on | stuck | thinking
+
+pub fn fate(problem: Problem, work: Work, rung: Int, now: Moment) -> Fate {
+  // A solve is credited to the last hint that was bought before it, and to no other.
+  claim (result is :solved) == (work.solve is not none and work.purchases.size == rung)
+
+  if work.purchases.size < rung { return :not_reached }
+  if work.purchases.size > rung { return :moved_on }
+  if work.solve is not none { return :solved }
+
+  has_missed = work.standing_misses(problem).any(miss => miss.hints == rung)
+  has_waited = work.purchases.last() is some(purchase) and now - purchase.at >= patience
+  if has_missed or has_waited { :stuck } else { :thinking }
+}
+
+// How many students met each fate at one rung.
+pub data Tally { solved: Size, moved_on: Size, stuck: Size, thinking: Size }
+
+pub fn tally(fates: [Fate]) -> Tally {
+  Tally {
+    solved: fates.count(it => it is :solved),
+    moved_on: fates.count(it => it is :moved_on),
+    stuck: fates.count(it => it is :stuck),
+    thinking: fates.count(it => it is :thinking),
+  }
+}
+
+pub type Verdict = not_bought | too_early | helps | helps_nobody
+
+pub fn verdict(counts: Tally) -> Verdict {
+  // A teacher is never told to rewrite a hint that has worked, or that hasn't had its chance.
+  claim if result is :helps_nobody { counts.solved == 0 and counts.moved_on + counts.stuck > 0 }
+
+  if counts.solved > 0 { return :helps }
+  if counts.moved_on > 0 or counts.stuck > 0 { return :helps_nobody }
+  if counts.thinking > 0 { :too_early } else { :not_bought }
+}

@@ -1,0 +1,43 @@
+import server/scenarios { TestClient }
+import ./account { joined, signed_in }
+import ./answering { answered }
+import ./authoring { pens, published }
+import ./buying { buy_hints }
+import ./main { play }
+
+// Publishes Pens, has six students work on it, and returns its id.
+pub fn worked_on(teacher: TestClient) -> Text {
+  id = published(teacher, pens())
+  work_on(id, "ann", hints: 0, answers: [42])
+  work_on(id, "bo", hints: 2, answers: [49, 42])
+  work_on(id, "cy", hints: 2, answers: [42])
+  work_on(id, "di", hints: 1, answers: [13, 49])
+  work_on(id, "ed", hints: 3, answers: [])
+  work_on(id, "flo", hints: 0, answers: [49])
+  id
+}
+
+fn work_on(id: Str, name: Str, hints: Int, answers: [Int]) {
+  student = joined(name)
+  buy_hints(student, id, hints)
+  for answer in answers { _ = answered(student, id, answer) }
+}
+
+test "a report follows each student up the ladder" with scenarios {
+  play(() => {
+    teacher = signed_in("admin")
+    id = worked_on(teacher)
+    found = teacher.send(Server.reports.one(id))
+    expect (found.started, found.solved, found.banked) == (6, 3, 230)
+    expect found.unaided == Tally { solved: 1, moved_on: 4, stuck: 1, thinking: 0 }
+    expect found.hints.map(hint => hint.tally) == [
+      Tally { solved: 0, moved_on: 3, stuck: 1, thinking: 0 },
+      Tally { solved: 2, moved_on: 1, stuck: 0, thinking: 0 },
+      Tally { solved: 0, moved_on: 0, stuck: 0, thinking: 1 },
+    ]
+    expect found.common_misses.map(miss => (miss.answer, miss.students)) == [(49, 3), (13, 1)]
+
+    expect signed_in("ann").send(Server.reports.one(id)) fails e and e.kind is :forbidden
+    expect signed_in("ann").send(Server.reports.all()) fails e and e.kind is :forbidden
+  })
+}
