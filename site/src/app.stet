@@ -7,6 +7,7 @@ import ./account_screen
 import ./desk_screen
 import ./people_screen
 import ./problem_set_screen
+import ./report_screen
 import ./reset_screens
 import ./sign_in { SignInForm }
 
@@ -20,9 +21,9 @@ view ErrorPage(error: CallError) at else in Layout {
   if error.kind is :signed_out and not Server.session_ended {
     <main class="flow narrow"><SignInForm/></main>
   } else {
-    <main class="flow narrow">
+    <div class="empty">
       <h1>{error.message}</h1>
       <a href="/">"Back to the problems"</a>
-    </main>
+    </div>
   }
 }

@@ -1,0 +1,2 @@
+.columns { --gap: 1rem; align-items: stretch }
+.columns > .card { align-content: start }

@@ -1,0 +1,79 @@
+// A teacher's screen for one problem, with how the class has fared on it.
+import ../../src/authoring { Sheet }
+import ../../src/reports { CommonMiss, Report }
+import ./hint_reports { HintReports }
+import ./layout { BackLink, Shell }
+import ./problem_actions { ProblemActions, StatusBadge }
+import ./solves_chart { SolvesChart }
+import ./wording
+
+view ReportScreen(id: Text) at "/teach/{id}" in Shell {
+  live written = await Server.authoring.written(id)
+  live report = await Server.reports.one(id)
+
+  <title>{@report.title}</title>
+  <BackLink href="/" label="All problems"/>
+  <header>
+    <hgroup>
+      <h1>{@report.title}</h1>
+      <p class="row"><StatusBadge status={@report.status}/>{wording.points(@report.points)}</p>
+    </hgroup>
+    <ProblemActions written={@written} is_started={@report.started > 0}/>
+  </header>
+  <QuestionCard sheet={@written.sheet}/>
+  if @report.status is :draft {
+    <p class="alert">"Students can't see this problem until you publish it."</p>
+  } else if @report.started == 0 {
+    <p class="alert">"Nobody has started this problem yet. Their results will appear here."</p>
+  } else {
+    <Totals report={@report}/>
+    <div class="columns">
+      <div class="card stack wide">
+        <h2>"Last hint bought before solving"</h2>
+        <SolvesChart report={@report}/>
+      </div>
+      <CommonMisses misses={@report.common_misses}/>
+    </div>
+  }
+  <HintReports hints={@report.hints}/>
+}
+
+view QuestionCard(sheet: Sheet) {
+  <div class="card stack">
+    <p class="question">{sheet.question}</p>
+    <p><span class="muted">"Answer: "</span><strong>"{sheet.answer}"</strong></p>
+  </div>
+}
+
+view Totals(report: Report) {
+  <dl class="stats">
+    <div><dt>"Started"</dt><dd>"{report.started}"</dd></div>
+    <div><dt>"Solved"</dt><dd>"{report.solved}"</dd></div>
+    <div><dt>"Bought a hint"</dt><dd>"{report.unaided.moved_on}"</dd></div>
+    <div>
+      <dt>"Average for a solve"</dt>
+      <dd>
+        if report.solved == 0 {
+          "–"
+        } else {
+          {(F64(report.banked) / F64(report.solved)).to_fixed(1)}
+        }
+      </dd>
+    </div>
+  </dl>
+}
+
+view CommonMisses(misses: List<CommonMiss>) {
+  <div class="card stack">
+    <h2>"Common wrong answers"</h2>
+    if misses.is_empty() { <p class="muted">"There are none so far."</p> }
+    <ul class="list misses">
+      for miss in misses {
+        <li>
+          <strong>"{miss.answer}"</strong>
+          <span class="muted end">" from {miss.students.with_noun("student", "students")}"</span>
+        </li>
+      }
+    </ul>
+  </div>
+}
