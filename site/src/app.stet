@@ -5,6 +5,7 @@ import site
 import ./layout { Layout }
 import ./account_screen
 import ./desk_screen
+import ./editor_screens
 import ./people_screen
 import ./problem_set_screen
 import ./report_screen

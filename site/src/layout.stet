@@ -1,5 +1,6 @@
 // The frames that go around the screens.
 import avatar { Avatar }
+import drafts
 import icons { Icon }
 import router
 import widgets/dialog
@@ -47,7 +48,10 @@ pub view Shell(children: view()) in Layout {
       }
       <div class="row end"><AccountMenu me={@me}/></div>
     </header>
-    <main class="flow">children()</main>
+    <main class="flow">
+      children()
+      <drafts.UnsavedDrafts/>
+    </main>
   </div>
 }
 

@@ -21,6 +21,7 @@ pub view ProblemActions(written: Written, is_started: Bool) {
   }
 
   <div class="row">
+    <a class="button" href="/teach/{written.id}/edit"><Icon name={icons.pencil}/>"Edit"</a>
     match written.status {
       :draft => <button class="primary" on.click={await set_status(:open)}>"Publish"</button>
       :open => <button on.click={await set_status(:closed)}>"Close problem"</button>

@@ -1,0 +1,84 @@
+// The form in which a teacher writes a problem.
+import test_tabs { BrowserTab, css }
+import server/scenarios { wait }
+import ./account { joined, signed_in }
+import ./authoring { as_written, pens, published }
+import ./buying { buy_hints }
+import ./main { play }
+import ./reports
+
+with scenarios
+
+fn add_hint(tab: BrowserTab, number: Int, text: Str, price: Str) {
+  tab.click("Add a hint")
+  tab.type("Hint {number}", text)
+  tab.type("Price of hint {number}", price)
+}
+
+fn move_up(tab: BrowserTab, number: Int) {
+  tab.press_in(css(".hint-rows > li:nth-child({number}) > button"), "space")
+  tab.press("up")
+  tab.press("space")
+}
+
+test "a teacher writes a problem, which is saved once though the reply is lost" with test_tabs {
+  play(() => {
+    teacher = signed_in("admin")
+    tab = teacher.open_tab("/teach/new")
+    tab.type("Title", "Frost")
+    tab.type("Question", "It was 3°, and fell by 8°. What is it now?")
+    tab.type("Answer", "-5")
+    tab.type("Points", "50")
+    add_hint(tab, 1, "Go past zero.", "30")
+    add_hint(tab, 2, "Draw a line.", "5")
+    add_hint(tab, 3, "Guess.", "20")
+    expect tab.texts(css(".leaves")) == ["Leaves 20 points", "Leaves 15 points", "Leaves 0 points"]
+    tab.click("Remove hint 3")
+    move_up(tab, 2)
+    expect tab.value("Hint 1") == "Draw a line."
+    tab.set_network(:lost_reply(1))
+    tab.click("Save as a draft")
+    wait(45s)
+
+    saved = teacher.send(Server.reports.all())
+    expect saved.size == 1 and tab.address() == "/teach/{saved[0].id}"
+    sheet = as_written(teacher, saved[0].id).sheet
+    expect sheet.title == "Frost" and sheet.answer == -5 and sheet.points == 50
+    expect sheet.hints.map(hint => "{hint.price} {hint.text}")
+      == ["5 Draw a line.", "30 Go past zero."]
+  })
+}
+
+test "a mistake is explained, and what was typed lasts through a reload" with test_tabs {
+  play(() => {
+    teacher = signed_in("admin")
+    tab = teacher.open_tab("/teach/{published(teacher, pens())}/edit")
+    add_hint(tab, 4, "Ask a friend.", "-5")
+    tab.click("Save")
+    expect tab.is_visible("Choose a price from 0 to 1,000.")
+    wait(5s)
+    tab.reload()
+    expect tab.value("Hint 4") == "Ask a friend."
+  })
+}
+
+test "a started problem can be repriced, but keeps its value and its bought hints" with test_tabs {
+  play(() => {
+    teacher = signed_in("admin")
+    id = published(teacher, pens())
+    buy_hints(joined("ann"), id, 1)
+    tab = teacher.open_tab("/teach/{id}")
+    tab.click("Edit")
+    expect not tab.is_visible("Remove hint 1") and tab.is_visible("Remove hint 2")
+    move_up(tab, 2)
+    expect tab.is_visible("Hints that have been bought keep their places.")
+
+    tab.type("Price of hint 1", "15")
+    tab.type("Points", "60")
+    tab.click("Save")
+    expect tab.is_visible("Students have started this problem, so it has to stay worth 100.")
+    tab.type("Points", "100")
+    tab.click("Save")
+    expect tab.address() == "/teach/{id}" and tab.is_visible("Hint 1, 15 points")
+  })
+}
