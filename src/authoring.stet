@@ -4,6 +4,7 @@ import calls { Edit, Seen }
 import server/backend { Staff, Tx }
 import server/private_rows { Private }
 import ./access
+import ./ordering
 import ./problem { Answer, HintId, HintText, Points, Price, Problem, Question, Rung, Status, Title }
 import ./state { State }
 import ../share/limits { max_hints }
@@ -30,11 +31,11 @@ export query written(staff: Staff, db: State, id: Text) -> Written { read_writte
 export query locks(staff: Staff, db: State, id: Text) -> Locks { read_locks(db, staff, id) }
 
 // Saves a draft, and returns its id.
-export mutation add(_staff: Staff, edit db: State, edit tx: Tx, sheet: Sheet) -> Text {
+export mutation add(staff: Staff, edit db: State, edit tx: Tx, sheet: Sheet) -> Text {
   check_ladder(sheet.hints)
   Sheet { title, question, points, .. } = sheet
-  id = tx.new_id()
-  db.problems.insert(id, Problem { title, question, points, ladder: ladder_of(sheet) })
+  (id, position) = (tx.new_id(), ordering.next_position(db, staff))
+  db.problems.insert(id, Problem { title, question, points, ladder: ladder_of(sheet), position })
   save_secrets(edit db, id, sheet)
   id
 }

@@ -32,5 +32,6 @@ pub data Problem {
   points: Points,
   ladder: List<Rung>,
   status: Status = :draft,
+  position: Int = 0,
   answer_version: Text = "",  // This is new each time that a teacher corrects the answer.
 }

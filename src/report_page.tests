@@ -29,9 +29,10 @@ test "a teacher sees the last hint before each solve, and which hints help nobod
 
     expect answered(signed_in("di"), id, 42) == :right(90)
     expect becomes_true(15s, () => tab.count(css(".flagged")) == 0)
+    tab.close()
     wait(25h)
-    tab.reload()
-    expect tab.texts(css(".flagged .hint")) == ["Multiply six by seven."]
+    next_day = teacher.open_tab("/teach/{id}")
+    expect next_day.texts(css(".flagged .hint")) == ["Multiply six by seven."]
   })
 }
 

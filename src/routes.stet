@@ -6,6 +6,7 @@ import ./account_mail
 import ./answering
 import ./authoring
 import ./buying
+import ./ordering
 import ./people
 import ./reports
 import ./reset
@@ -25,6 +26,7 @@ pub fn add(edit router: backend.Router) {
   answering.add_routes(edit router)
   authoring.add_routes(edit router)
   buying.add_routes(edit router)
+  ordering.add_routes(edit router)
   people.add_routes(edit router)
   reports.add_routes(edit router)
   reset.add_routes(edit router)

@@ -6,6 +6,8 @@ import ./layout { Layout }
 import ./account_screen
 import ./desk_screen
 import ./editor_screens
+import ./home_screen
+import ./overview_screen
 import ./people_screen
 import ./problem_set_screen
 import ./report_screen

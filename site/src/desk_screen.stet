@@ -11,7 +11,7 @@ view DeskScreen(id: Text) at "/problems/{id}" in Shell {
   live desk = await Server.study.desk(id)
 
   <title>{@desk.title}</title>
-  <BackLink href="/" label="Problem set"/>
+  <BackLink href="/problems" label="Problem set"/>
   <h1>{@desk.title}</h1>
   <div class="desk">
     <Receipt desk={@desk}/>
@@ -33,7 +33,7 @@ view Response(id: Text, desk: Desk) {
         <strong>"{solve.answer} is right."</strong>
         " You banked {wording.points(solve.earned)}."
       </p>
-      <a class="button" href="/">"Choose another"</a>
+      <a class="button" href="/problems">"Choose another"</a>
     </div>
   } else if desk.refusal is some(reason) {
     <p class="alert">{reason}</p>

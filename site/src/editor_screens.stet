@@ -28,7 +28,7 @@ view NewProblemScreen() at "/teach/new" in Shell {
         type="button"
         on.click={
           form.reset()
-          router.push("/")
+          router.push("/teach")
         }
       >
         "Cancel"

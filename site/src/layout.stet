@@ -39,13 +39,7 @@ pub view Shell(children: view()) in Layout {
   <div class="shell">
     <header>
       <a class="brand" href="/"><Icon name={icons.lightbulb}/>"Hints at a Price"</a>
-      if @me.role != :student {
-        <nav>
-          <a href="/people" aria-current={if is_in("people") { "page" }}>
-            <Icon name={icons.users}/>"People"
-          </a>
-        </nav>
-      }
+      if @me.role != :student { <TeacherNav/> }
       <div class="row end"><AccountMenu me={@me}/></div>
     </header>
     <main class="flow">
@@ -55,7 +49,19 @@ pub view Shell(children: view()) in Layout {
   </div>
 }
 
-fn is_in(section: Str) -> Bool { router.segments().first() == section }
+view TeacherNav() {
+  <nav>
+    <NavLink section="teach"><Icon name={icons.list_ordered}/>"Problems"</NavLink>
+    <NavLink section="people"><Icon name={icons.users}/>"People"</NavLink>
+    <NavLink section="problems"><Icon name={icons.eye}/>"Student view"</NavLink>
+  </nav>
+}
+
+view NavLink(section: Str, children: view()) {
+  <a href="/{section}" aria-current={if router.segments().first() == section { "page" }}>
+    children()
+  </a>
+}
 
 view AccountMenu(me: Profile) {
   <menus.Menu class="ghost" aria-label="Account menu">

@@ -16,7 +16,7 @@ pub view ProblemActions(written: Written, is_started: Bool) {
     question = "Delete “{written.sheet.title}” and its hints?"
     if await dialog.confirm(question, accept: "Delete it", is_destructive: true) {
       await Server.authoring.delete(@decision.seen)
-      router.replace("/")
+      router.replace("/teach")
     }
   }
 

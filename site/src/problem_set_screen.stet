@@ -4,7 +4,7 @@ import ../../src/study { Card }
 import ./layout { Shell }
 import ./receipt { WorthBar }
 
-view ProblemSetScreen() at "/" in Shell {
+view ProblemSetScreen() at "/problems" in Shell {
   live cards = await Server.study.problem_set()
 
   <title>"Problem set"</title>

@@ -12,7 +12,7 @@ view ReportScreen(id: Text) at "/teach/{id}" in Shell {
   live report = await Server.reports.one(id)
 
   <title>{@report.title}</title>
-  <BackLink href="/" label="All problems"/>
+  <BackLink href="/teach" label="All problems"/>
   <header>
     <hgroup>
       <h1>{@report.title}</h1>

@@ -1,0 +1,18 @@
+// The order of the problems in the set.
+import server/backend { Staff }
+import ./access
+import ./state { State }
+
+// Puts a problem just ahead of another, or last if there's no other.
+export mutation move(staff: Staff, edit db: State, id: Text, ahead_of: Text?) {
+  _ = access.any_problem(db, staff, id)
+  var ids = access.all_problems(db, staff).map(row => row.0).filter(other => other != id)
+  ids.insert(ids.find_where(other => other == ahead_of) else ids.size, id)
+  for position, placed in ids {
+    _ = db.problems.update(placed, problem => { problem.position = position })
+  }
+}
+
+pub fn next_position(db: State, staff: Staff) -> Int {
+  (access.all_problems(db, staff).map(row => row.1.position).max() else 0) + 1
+}

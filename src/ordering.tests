@@ -1,0 +1,22 @@
+import server/scenarios { TestClient }
+import ./account { joined, signed_in }
+import ./authoring { Sheet, pens, published }
+import ./main { play }
+import ./study
+
+pub fn titles_shown_to(student: TestClient) -> List<Text> {
+  student.send(Server.study.problem_set()).map(card => card.title)
+}
+
+test "students see the problems in the teacher's order, and a new one comes last" with scenarios {
+  play(() => {
+    (teacher, ann) = (signed_in("admin"), joined("ann"))
+    ids = ["A", "B", "C"].map(title => published(teacher, Sheet { ..pens(), title }))
+    teacher.send(Server.ordering.move(ids[2], ids[1]))
+    teacher.send(Server.ordering.move(ids[0], none))
+    _ = published(teacher, Sheet { ..pens(), title: "D" })
+    expect titles_shown_to(ann) == ["C", "B", "A", "D"]
+    expect ann.send(Server.ordering.move(ids[2], none)) fails e and e.kind is :forbidden
+    expect teacher.send(Server.ordering.move("gone", none)) fails e and e.kind is :not_found
+  })
+}
