@@ -30,8 +30,12 @@ export query written(staff: Staff, db: State, id: Text) -> Written { read_writte
 
 export query locks(staff: Staff, db: State, id: Text) -> Locks { read_locks(db, staff, id) }
 
-// Saves a draft, and returns its id.
 export mutation add(staff: Staff, edit db: State, edit tx: Tx, sheet: Sheet) -> Text {
+  add_draft(edit db, edit tx, staff, sheet)
+}
+
+// Returns the new problem's id.
+pub fn add_draft(edit db: State, edit tx: Tx, staff: Staff, sheet: Sheet) -> Text {
   check_ladder(sheet.hints)
   Sheet { title, question, points, .. } = sheet
   (id, position) = (tx.new_id(), ordering.next_position(db, staff))

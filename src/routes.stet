@@ -10,6 +10,7 @@ import ./ordering
 import ./people
 import ./reports
 import ./reset
+import ./samples
 import ./state { database }
 import ./study
 
@@ -30,6 +31,7 @@ pub fn add(edit router: backend.Router) {
   people.add_routes(edit router)
   reports.add_routes(edit router)
   reset.add_routes(edit router)
+  samples.add_routes(edit router)
   study.add_routes(edit router)
   backend.add_sign_out(edit router, database)
   router.background(() => account_mail.send_codes(database))

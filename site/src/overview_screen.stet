@@ -3,6 +3,7 @@ import icons { Icon }
 import extra/sortable { Sortable }
 import ../../src/ordering
 import ../../src/reports { Report }
+import ../../src/samples
 import ./layout { Shell }
 import ./problem_actions { StatusBadge }
 import ./wording
@@ -22,6 +23,7 @@ view OverviewScreen() at "/teach" in Shell {
     <div class="empty">
       <h2>"Write your first problem"</h2>
       <p>"Give it a whole-number answer, and a ladder of hints with a price for each."</p>
+      <button on.click={await Server.samples.add()}>"Start with four sample problems"</button>
     </div>
   } else {
     <div class="overview">
