@@ -24,6 +24,10 @@ main :where(p, h2, h3, dl) { margin: 0 }
 .back { display: flex; align-items: center; gap: .35rem; width: fit-content; margin-bottom: -1.25rem; color: var(--muted-foreground); text-decoration: none }
 .back:hover { color: var(--primary-text) }
 
+/* A table's cell with a smaller second line. */
+.lines { display: grid }
+.lines small { color: var(--muted-foreground); font-weight: 400 }
+
 /* What a teacher has written keeps its line breaks. */
 .question, .hint { font-family: var(--font-heading); white-space: pre-wrap; overflow-wrap: anywhere }
 .question { font-size: 1.3rem; line-height: 1.55 }

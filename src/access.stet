@@ -94,3 +94,7 @@ pub fn answer(db: State, _staff: Staff, id: Str) -> Answer {
 pub fn class_work(db: State, _staff: Staff, id: Str) -> List<Work> {
   db.work.all().under(id).values()
 }
+
+pub fn student_work(db: State, _staff: Staff, id: Str, student_id: Str) -> Work {
+  db.work.get((id, student_id)) else Work {}
+}

@@ -66,7 +66,7 @@ fn set_up_users(name: Str) -> Customer {
     staff: [copy admin, copy clerk],  // They may see every user's data.
     staff_only: [
       "/_calls/authoring/*", "/_calls/ordering/*", "/_calls/people/*", "/_calls/reports/*",
-      "/_calls/samples/*",
+      "/_calls/samples/*", "/_calls/scores/*", "/scores.csv",
     ],
     refused: [(signed_out, "/_calls/account/profile"), (clerk, only_for_admins)],
     leavers: [(leaver, admin.new_call(Server.people.set_disabled(leaver_id, true)))],

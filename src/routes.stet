@@ -1,6 +1,7 @@
 // The server's routes.
 import server/backend
 import server/http
+import server/verbs { Verbs }
 import ./account
 import ./account_mail
 import ./answering
@@ -11,6 +12,7 @@ import ./people
 import ./reports
 import ./reset
 import ./samples
+import ./scores
 import ./state { database }
 import ./study
 
@@ -32,7 +34,9 @@ pub fn add(edit router: backend.Router) {
   reports.add_routes(edit router)
   reset.add_routes(edit router)
   samples.add_routes(edit router)
+  scores.add_routes(edit router)
   study.add_routes(edit router)
+  router.read("GET /scores.csv", scores.download)
   backend.add_sign_out(edit router, database)
   router.background(() => account_mail.send_codes(database))
   router.background(() => account_mail.send_links(database))

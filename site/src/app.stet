@@ -12,6 +12,7 @@ import ./people_screen
 import ./problem_set_screen
 import ./report_screen
 import ./reset_screens
+import ./scores_screen
 import ./sign_in { SignInForm }
 
 // The page's settings, which an ordinary app leaves as they are.

@@ -52,6 +52,7 @@ pub view Shell(children: view()) in Layout {
 view TeacherNav() {
   <nav>
     <NavLink section="teach"><Icon name={icons.list_ordered}/>"Problems"</NavLink>
+    <NavLink section="scores"><Icon name={icons.clipboard_list}/>"Scores"</NavLink>
     <NavLink section="people"><Icon name={icons.users}/>"People"</NavLink>
     <NavLink section="problems"><Icon name={icons.eye}/>"Student view"</NavLink>
   </nav>

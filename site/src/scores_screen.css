@@ -1,0 +1,1 @@
+.earned { color: var(--banked); font-weight: 600 }

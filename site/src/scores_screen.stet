@@ -1,0 +1,81 @@
+// The teacher's mark book.
+import icons { Icon }
+import extra/data_table
+import ../../src/scores { Heading, Mark, Score }
+import ./layout { Shell }
+import ./wording
+
+view ScoresScreen() at "/scores" in Shell {
+  live book = await Server.scores.mark_book()
+  live columns = columns_for(@book.headings)
+  live table = data_table.table(@book.scores, score => score.id, @columns, default_sort: "name")
+
+  <title>"Scores"</title>
+  <header>
+    <hgroup>
+      <h1>"Scores"</h1>
+      <p>
+        "The published problems are worth {wording.points(@book.headings.sum(it => it.points))} in all."
+      </p>
+    </hgroup>
+    <a class="button" href="/scores.csv" download="scores.csv">
+      <Icon name={icons.download}/>"Download CSV"
+    </a>
+  </header>
+  <div class="stack">
+    <data_table.Search table={@table}/>
+    <data_table.Table
+      table={@table}
+      label="Scores"
+      class="pin-first"
+      empty="No students have joined yet."
+    >
+      view cell(score, field) {
+        <Cell score={score} field={field} headings={@book.headings}/>
+      }
+    </data_table.Table>
+    <data_table.Footer table={@table}/>
+  </div>
+}
+
+// A problem's column goes by the problem's id.
+fn columns_for(headings: [Heading]) -> List<data_table.Column> {
+  [
+    data_table.column("name", "Student", also_shows: ["email"]),
+    data_table.column("banked", "Total"),
+  ]
+    + headings.map(
+      heading => data_table.column(heading.id, heading.title, numeric: true, has_data: false)
+    )
+}
+
+view Cell(score: Score, field: Text, headings: List<Heading>) {
+  match field {
+    "name" => <div class="lines">{score.name}<small>{score.email}</small></div>
+    "banked" => <strong>{score.banked.with_commas()}</strong>
+    else => {
+      column = headings.find_where(heading => heading.id == field) else return
+      if score.marks.get(column) is some(mark) { <MarkCell mark={mark}/> }
+    }
+  }
+}
+
+view MarkCell(mark: Mark) {
+  <div class="lines">
+    if mark.earned is some(earned) {
+      <span class="earned">"{earned}"</span>
+    } else if mark.hints > 0 or mark.misses > 0 {
+      <span>"Unsolved"</span>
+    } else {
+      <span class="muted">"–"</span>
+    }
+    <small>{effort(mark)}</small>
+  </div>
+}
+
+fn effort(mark: Mark) -> Text {
+  var parts = List<Text>()
+  if mark.hints > 0 { parts.push(mark.hints.with_noun("hint", "hints")) }
+  if mark.misses > 0 { parts.push("{mark.misses} wrong") }
+  parts.join(", ")
+}
