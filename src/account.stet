@@ -1,7 +1,6 @@
 // Joining, signing in, and a user's own account.
-import calls
+import error
 import server/backend { Password, Session, User }
-import ../share/joining { anyone_may_join }
 import ./account_mail
 import ./roles { Role }
 import ./state { database, State }
@@ -29,11 +28,18 @@ export mutation join(
 ) by anyone {
   safe to repeat
 
-  if not anyone_may_join { fail calls.forbidden("You need an invitation to join.") }
+  check_joining_is_open(database.state())
   account_mail.check_can_send()
   backend.sign_up_with_code(edit session, email, password, code, database, (draft, user) => {
+    check_joining_is_open(draft.state)  // A teacher may have closed it meanwhile.
     draft.state.names.insert(user.id, name)
   })
+}
+
+fn check_joining_is_open(db: State) {
+  if not db.is_joining_open {
+    fail error.forbidden("This class isn't taking new accounts. Ask your teacher to invite you.")
+  }
 }
 
 export mutation sign_in(edit session: Session, email: Text, password: Password) by anyone {

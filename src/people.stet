@@ -49,6 +49,12 @@ export query list(staff: Staff) -> List<Person> {
   })
 }
 
+export query is_joining_open(_staff: Staff, db: State) -> Bool { db.is_joining_open }
+
+export mutation set_joining(_staff: Staff, edit db: State, is_open: Bool) {
+  db.is_joining_open = is_open
+}
+
 // Adds a member, and mails them a link. Until they've used it, inviting them again sends a new one.
 // Checking the mail settings needs a port, which a transaction can't use. So this returns `After`,
 // and Invitation's `save` is the transaction.

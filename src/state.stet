@@ -14,6 +14,9 @@ pub type UserName = Text
   where not it.is_blank() and it.char_count() <= 100, "Enter a name of up to 100 characters."
 
 pub type State {
+  // A student with a second account could read hints for nothing, so a teacher can turn this off.
+  pub is_joining_open: Bool = true,
+
   // By user id. Show these to others, and not email addresses.
   pub names: store.Table<Text, UserName> = store.Table(),
   pub problems: store.Table<Text, Problem> = store.Table(),  // by id
@@ -49,8 +52,13 @@ pub State is saved_state.Stored {
   // This runs after every change, and nothing is saved if a rule is broken. Each `proved require`
   // has `stet prove` show that no mutation can break that rule.
   fn rules(before: State, after: State, edit tx: saved_state.Tx) {
-    State { names, problems, answers, hints, work } = after
+    State { is_joining_open, names, problems, answers, hints, work } = after
     is_teacher = tx.role >= Role.teacher.rank()
+
+    same_joining = is_joining_open == before.is_joining_open
+    kept_joining =
+      tx.keeps_rule("only a teacher can open or close joining", is_teacher or same_joining)
+    proved require kept_joining
 
     only_own_name = names.all_changes(before.names, (member_id, _, _) => member_id == tx.user_id)
     tx.guard_rule("only a teacher can set someone else's name", only_own_name or is_teacher)

@@ -48,6 +48,11 @@ fn may_edit(id: Str, change: fn(edit Problem)) -> Bool {
   is_allowed("tess", current => { _ = current.problems.update(id, change) })
 }
 
+test "only a teacher can open or close joining" {
+  expect is_allowed("tess", current => { current.is_joining_open = false })
+  expect not is_allowed("ann", current => { current.is_joining_open = false })
+}
+
 test "only a teacher can set someone else's name" {
   expect is_allowed(each("ann", "tess"), current => current.names.put("ann", "Ann"))
   expect not is_allowed("bo", current => current.names.put("ann", "Ann"))

@@ -6,6 +6,7 @@ import ./layout { Field, Shell }
 
 view PeopleScreen() at "/people" in Shell {
   live everyone = await Server.people.list()
+  live is_joining_open = await Server.people.is_joining_open()
   live me = await Server.account.profile()
   live is_admin = @me.role is :admin
 
@@ -14,6 +15,7 @@ view PeopleScreen() at "/people" in Shell {
   <ul class="list">
     for person in @everyone { <PersonRow person={person} is_admin={@is_admin}/> }
   </ul>
+  <JoiningSwitch is_open={@is_joining_open}/>
   <h2>"Invite someone"</h2>
   <form
     class="card"
@@ -74,4 +76,24 @@ view PersonRow(person: Person, is_admin: Bool) {
       }
     }
   </li>
+}
+
+view JoiningSwitch(is_open: Bool) {
+  live shown = Server.people.set_joining.pending.last()?.args.is_open else is_open
+
+  <div class="card stack">
+    <h2>"Joining"</h2>
+    <label>
+      <input
+        type="checkbox"
+        role="switch"
+        checked={@shown}
+        on.change={Server.people.set_joining(checked)}
+      />
+      "Let students create their own accounts"
+    </label>
+    <p class="muted">
+      "Turn this off once your class is in, so that nobody can read hints on a second account. You can still invite people."
+    </p>
+  </div>
 }
