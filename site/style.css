@@ -41,7 +41,7 @@ main :where(p, h2, h3, dl) { margin: 0 }
 .lit > .rung-number { border-color: var(--hint); background: var(--hint); color: #2d1d00 }
 :where(.rung) { padding: .9rem 1rem; border: 1px solid var(--border); border-radius: var(--radius); background: var(--card) }
 
-.sign-in { width: 100%; max-width: 24rem; margin-inline: auto }
+.sign-in { width: 100%; max-width: 24rem; margin-inline: auto; padding: 1.75rem }
 .signed-out { visibility: hidden }
 .sign-in-again { width: 26rem; border: 0; background: none; box-shadow: none }
 .sign-in-again[open] { display: grid; gap: 1rem }
