@@ -17,12 +17,14 @@
 
 h1 { font-size: 2rem; overflow-wrap: anywhere }
 h2 { font: 600 1.35rem var(--font-heading) }
-main :where(p, h2, h3, dl) { margin: 0 }
+main :where(p, h1, h2, dl) { margin: 0 }
+.shell > main { display: grid; grid-template-columns: minmax(0, 1fr); align-content: start; gap: 1.75rem }
+.shell > main > * { margin-block: 0 }
 .brand { font: 600 1.15rem var(--font-heading) }
 .brand svg { color: var(--hint) }
 
-.back { display: flex; align-items: center; gap: .35rem; width: fit-content; margin-bottom: -1.25rem; color: var(--muted-foreground); text-decoration: none }
-.back:hover { color: var(--primary-text) }
+main > a.back { display: flex; align-items: center; gap: .35rem; width: fit-content; margin-bottom: -1.25rem; color: var(--muted-foreground); text-decoration: none }
+main > a.back:hover { color: var(--primary-text) }
 
 /* A table's cell with a smaller second line. */
 .lines { display: grid }
@@ -42,6 +44,7 @@ main :where(p, h2, h3, dl) { margin: 0 }
 :where(.rung) { padding: .9rem 1rem; border: 1px solid var(--border); border-radius: var(--radius); background: var(--card) }
 
 .sign-in { width: 100%; max-width: 24rem; margin-inline: auto; padding: 1.75rem }
+.sign-in :is(input, button) { width: 100%; min-height: 2.4rem }
 .signed-out { visibility: hidden }
 .sign-in-again { width: 26rem; border: 0; background: none; box-shadow: none }
 .sign-in-again[open] { display: grid; gap: 1rem }

@@ -19,7 +19,7 @@ test "a teacher sees how each problem is going, and puts them in order" with tes
       == ["100 points, 3 hints. Solved by 3 of 6 who started", "20 points, 0 hints"]
     expect tab.texts(css(".last-hints span")) == ["1 with no hint", "2 after hint 2"]
     expect tab.texts(css(".weak-hint"))
-      == ["Pens, hint 1 Draw the boxes. 4 bought it, and none solved it next."]
+      == ["Pens, hint 1 Draw the boxes. 4 bought it, and nobody solved the problem from there."]
 
     tab.press_in(css(".problem-rows > li:nth-child(2) > button"), "space")
     tab.press("up")

@@ -110,7 +110,9 @@ view WeakHints(problems: List<Report>) {
         <div class="weak-hint">
           <a href="/teach/{report.id}">"{report.title}, hint {hint.number}"</a>
           <p class="hint">{hint.text}</p>
-          <small class="muted">"{buyers} bought it, and none solved it next."</small>
+          <small class="muted">
+            "{buyers} bought it, and nobody solved the problem from there."
+          </small>
         </div>
       }
     }
