@@ -122,3 +122,19 @@ test "a student is told when the answer is corrected, and when the problem close
     expect tab.count(css("main button")) == 0
   })
 }
+
+test "if the worth changes while a student is typing, they're told before it's banked"
+    with test_tabs {
+  play(() => {
+    teacher = signed_in("admin")
+    id = published(teacher, pens())
+    tab = joined("ann").open_tab("/problems/{id}")
+    tab.type("Your answer", "42")
+    revise(teacher, id, sheet => { sheet.points = 50 })
+    wait(10s)
+    tab.click("Check answer")
+    expect tab.has_text(css("form"), "changed") and worth(tab) == "Worth to you 50 of 50"
+    tab.click("Check answer")
+    expect worth(tab) == "Banked 50 of 50"
+  })
+}

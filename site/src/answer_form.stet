@@ -1,15 +1,16 @@
 // The form for trying an answer, with the student's earlier tries.
-import calls { Seen }
+import calls
 import ../../src/answering
 import ../../src/problem { Answer }
 import ../../src/study { Desk }
 
 pub view AnswerForm(id: Text, desk: Desk) {
+  live decision = calls.deciding_on(desk.worth)
   var verdict = ""
 
   fn check(answer: Answer) {
     @verdict = ""
-    outcome = await Server.answering.try_answer(id, Seen.of(desk.worth), answer)
+    outcome = await Server.answering.try_answer(id, @decision.seen, answer)
     @verdict = match outcome {
       :right(_) => ""
       :wrong => "{answer} isn't it. That cost you nothing, so keep going."

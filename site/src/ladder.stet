@@ -48,7 +48,6 @@ view Rung(id: Text, number: Int, step: Step, offer: Offer?) {
   </li>
 }
 
-// This sends the offer that the question was about, even if the screen behind it has moved on.
 fn buy(id: Text, number: Int, offer: Offer) {
   is_sure = await dialog.confirm(
     "Buy hint {number} for {wording.price(offer.price)}?",
@@ -57,5 +56,6 @@ fn buy(id: Text, number: Int, offer: Offer) {
     decline: "Keep thinking",
   )
 
+  // allow(unchecked-edit): this is the offer that the question showed, which no refresh can change.
   if is_sure { await Server.buying.buy_hint(id, Seen.of(offer)) }
 }
