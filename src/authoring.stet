@@ -6,8 +6,10 @@ import server/private_rows { Private }
 import ./access
 import ./ordering
 import ./problem { Answer, HintId, HintText, Points, Price, Problem, Question, Rung, Status, Title }
+import ./rules
 import ./state { State }
 import ../share/limits { max_hints }
+import ./work { Work }
 
 pub data Hint { key id: HintId, text: HintText, price: Price }
 
@@ -28,7 +30,9 @@ pub data Locks { is_started: Bool = false, hints_bought: Int = 0 }
 
 export query written(staff: Staff, db: State, id: Text) -> Written { read_written(db, staff, id) }
 
-export query locks(staff: Staff, db: State, id: Text) -> Locks { read_locks(db, staff, id) }
+export query locks(staff: Staff, db: State, id: Text) -> Locks {
+  locks_for(access.class_work(db, staff, id))
+}
 
 export mutation add(staff: Staff, edit db: State, edit tx: Tx, sheet: Sheet) -> Text {
   add_draft(edit db, edit tx, staff, sheet)
@@ -54,13 +58,14 @@ export mutation update(
   saved = access.any_problem(db, staff, id)
   sheet = change.over(read_written(db, staff, id).sheet)
   check_ladder(sheet.hints)
-  check_edit(saved, sheet, read_locks(db, staff, id))
 
   Sheet { title, question, points, .. } = sheet
   is_corrected = sheet.answer != access.answer(db, staff, id)
   answer_version = if is_corrected { tx.new_id() } else { saved.answer_version }
-  ladder = ladder_of(sheet)
-  db.problems.put(id, Problem { ..saved, title, question, points, ladder, answer_version })
+  edited = Problem { ..saved, title, question, points, ladder: ladder_of(sheet), answer_version }
+  check_edit(saved, edited, access.class_work(db, staff, id))
+
+  db.problems.put(id, edited)
   save_secrets(edit db, id, sheet)
   sheet
 }
@@ -69,7 +74,7 @@ export mutation set_status(staff: Staff, edit db: State, seen: Seen<Written>, st
   id = seen.value.id
   saved = access.any_problem(db, staff, id)
   seen.check_unchanged(read_written(db, staff, id))
-  if status == :draft and read_locks(db, staff, id).is_started {
+  if status == :draft and not access.class_work(db, staff, id).is_empty() {
     fail calls.invalid("Students have started this problem, so it can be closed but not hidden.")
   }
 
@@ -79,7 +84,7 @@ export mutation set_status(staff: Staff, edit db: State, seen: Seen<Written>, st
 export mutation delete(staff: Staff, edit db: State, seen: Seen<Written>) {
   id = seen.value.id
   seen.check_unchanged(read_written(db, staff, id))
-  if read_locks(db, staff, id).is_started {
+  if not access.class_work(db, staff, id).is_empty() {
     fail calls.invalid("Students have started this problem, so it can be closed but not deleted.")
   }
 
@@ -100,23 +105,25 @@ fn read_written(db: State, staff: Staff, id: Str) -> Written {
   Written { id, sheet: Sheet { title, question, answer, points, hints }, status }
 }
 
-fn read_locks(db: State, staff: Staff, id: Str) -> Locks {
-  started = access.class_work(db, staff, id)
+fn locks_for(class: [Work]) -> Locks {
   Locks {
-    is_started: not started.is_empty(),
-    hints_bought: started.map(work => Int(work.purchases.size)).max() else 0,
+    is_started: not class.is_empty(),
+    hints_bought: class.map(work => Int(work.purchases.size)).max() else 0,
   }
 }
 
-fn check_edit(saved: Problem, sheet: Sheet, locked: Locks) {
-  if locked.is_started and sheet.points != saved.points {
+fn check_edit(saved: Problem, edited: Problem, class: [Work]) {
+  claim if succeeds and edited.status == saved.status { rules.respects_work(saved, edited, class) }
+
+  locked = locks_for(class)
+  if locked.is_started and edited.points != saved.points {
     fail calls.invalid(
       "Students have started this problem, so it has to stay worth {saved.points}."
     )
   }
 
   for i, rung in saved.ladder {
-    if i < locked.hints_bought and sheet.hints.get(i)?.id != rung.hint_id {
+    if i < locked.hints_bought and edited.ladder.get(i)?.hint_id != rung.hint_id {
       fail calls.invalid("Hint {i + 1} has been bought, so it can't be moved or removed.")
     }
   }

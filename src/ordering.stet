@@ -1,6 +1,7 @@
 // The order of the problems in the set.
 import server/backend { Staff }
 import ./access
+import ./problem { Problem }
 import ./state { State }
 
 // Puts a problem just ahead of another, or last if there's no other.
@@ -8,7 +9,19 @@ export mutation move(staff: Staff, edit db: State, id: Text, ahead_of: Text?) {
   _ = access.any_problem(db, staff, id)
   var ids = access.all_problems(db, staff).map(row => row.0).filter(other => other != id)
   ids.insert(ids.find_where(other => other == ahead_of) else ids.size, id)
+  renumber(edit db, ids)
+}
+
+fn renumber(edit db: State, ids: [Text]) {
   for position, placed in ids {
+    // Nothing changes but the positions.
+    invariant every id: Text {
+      if (old db).problems.row(id) is some(was) {
+        db.problems.row(id) is some(now)
+          and identical(now, Problem { ..was, position: now.position })
+      }
+    }
+
     _ = db.problems.update(placed, problem => { problem.position = position })
   }
 }

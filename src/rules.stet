@@ -20,10 +20,22 @@ pub fn earns_value_minus_prices(problem: Problem, work: Work) -> Bool {
   if paid > problem.points { solve.earned == 0 } else { solve.earned == problem.points - paid }
 }
 
-// The hints that this student has bought are where they were on the ladder.
-pub fn keeps_bought_hints(before: Problem, after: Problem, work: Work) -> Bool {
+// Whether an edit is fair to the students in `class`, who have all started the problem.
+pub fn respects_work(before: Problem, after: Problem, class: [Work]) -> Bool {
+  class.all(work => {
+    after.points == before.points
+      and (after.status != :draft or before.status == :draft)
+      and keeps_first_hints(before, after, work.purchases.size)
+  })
+}
+
+fn keeps_first_hints(before: Problem, after: Problem, count: Int) -> Bool {
+  claim result == every i in 0..min(before.ladder.size, count) {
+    i < after.ladder.size and after.ladder[i].hint_id == before.ladder[i].hint_id
+  }
+
   for i, rung in before.ladder {
-    if i < work.purchases.size and after.ladder.get(i)?.hint_id != rung.hint_id { return false }
+    if i < count and after.ladder.get(i)?.hint_id != rung.hint_id { return false }
   }
 
   true

@@ -122,11 +122,8 @@ fn solves_are_fair(before: State, after: State) -> Bool {
 fn edits_are_fair(before: State, after: State) -> Bool {
   after.problems.all_changes(before.problems, (id, old_problem, new_problem) => {
     previous = old_problem else return true
-    after.work.all().under(id).values().all(work => {
-      edited = new_problem else return false
-      edited.points == previous.points
-        and (edited.status != :draft or previous.status == :draft)
-        and rules.keeps_bought_hints(previous, edited, work)
-    })
+    class = after.work.all().under(id).values()
+    edited = new_problem else return class.is_empty()
+    rules.respects_work(previous, edited, class)
   })
 }
