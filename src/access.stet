@@ -1,6 +1,7 @@
 // Who may see and do what. Queries and mutations get their rows from these functions, and don't
 // test the user themselves.
 import calls
+import error
 import server/backend { Staff, Tx, User }
 import server/private_rows { Private }
 import ./problem { Answer, HintText, Problem }
@@ -31,13 +32,15 @@ pub fn own_work(db: State, user: User, id: Str) -> Work { db.work.get((id, user.
 
 // Returns the hint's words if this user has bought it.
 pub fn bought_hint(db: State, user: User, id: Str, hint_id: Int) -> Text? {
-  claim (result is not none)
-    == (db.work.row((id, user.id)) is some(work)
-      and any purchase in work.purchases { purchase.hint_id == hint_id })
+  spec is_bought = db.work.row((id, user.id)) is some(work)
+    and any purchase in work.purchases { purchase.hint_id == hint_id }
+  claim if succeeds { (result is not none) == is_bought } else { is_bought }
 
   if not own_work(db, user, id).has_bought(hint_id) { return none }
-  stored = db.hints.get((id, hint_id)) else panic("a hint is saved with its rung")
-  stored.read(private_rows.read_as(id)) else panic("a hint belongs to its problem")
+
+  // These fail where they might panic, so that privacy.stet can compare the failures too.
+  stored = db.hints.get((id, hint_id)) else fail error.other("a bought hint is missing")
+  stored.read(private_rows.read_as(id)) else fail error.other("a hint has the wrong owner")
 }
 
 // ## Students

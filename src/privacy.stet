@@ -1,0 +1,82 @@
+// Proves that a student's queries give away no secret. Nothing calls this code. Each proof asks,
+// changes a secret, asks again, and gets the same reply or the same refusal.
+import calls { CallError }
+import error
+import server/backend { User }
+import server/private_rows { Private }
+import ./problem { Answer, HintText }
+import ./state { State }
+import ./study { Card, Desk }
+import ./work { Work }
+
+// The queries in study.stet. Add a case for each new one.
+pub type Query = problem_set | desk(id: Text)
+
+type Reply = cards(List<Card>) | desk(Desk) | refused(CallError) | failed(error.Error)
+
+fn reply_to(db: State, user: User, query: Query) -> Reply {
+  ask(db, user, query) catch failure {
+    match failure {
+      CallError(refusal) => Reply.refused(refusal)
+      error.Error(fault) => Reply.failed(fault)
+    }
+  }
+}
+
+fn ask(db: State, user: User, query: Query) -> Reply {
+  match query {
+    :problem_set => :cards(study.problem_set(user, db))
+    :desk(id) => :desk(study.desk(user, db, id))
+  }
+}
+
+pub fn unbought_hint_changes_no_reply(
+  edit db: State,
+  user: User,
+  query: Query,
+  id: Str,
+  hint_id: Int,
+  other_text: HintText,
+) -> ProofOnly<Bool> fails nothing {
+  claim result
+
+  // This doesn't call `has_bought`, or a mistake there would change the rule along with the code.
+  if db.work.get((id, user.id)) is some(work)
+      and work.purchases.any(purchase => purchase.hint_id == hint_id) {
+    return proof_only(true)
+  }
+
+  before = reply_to(db, user, query)
+  db.hints.put((id, hint_id), Private(id, other_text))
+  proof_only(identical(before, reply_to(db, user, query)))
+}
+
+pub fn answer_changes_no_reply(
+  edit db: State,
+  user: User,
+  query: Query,
+  id: Str,
+  other_answer: Answer,
+) -> ProofOnly<Bool> fails nothing {
+  claim result
+
+  before = reply_to(db, user, query)
+  db.answers.put(id, Private(id, other_answer))
+  proof_only(identical(before, reply_to(db, user, query)))
+}
+
+pub fn others_work_changes_no_reply(
+  edit db: State,
+  user: User,
+  query: Query,
+  id: Str,
+  student_id: Str,
+  other_work: Work,
+) -> ProofOnly<Bool> fails nothing {
+  claim result
+
+  if student_id == user.id { return proof_only(true) }
+  before = reply_to(db, user, query)
+  db.work.put((id, student_id), other_work)
+  proof_only(identical(before, reply_to(db, user, query)))
+}

@@ -1,0 +1,85 @@
+// Each test plays a scene twice, changing only a secret, and fails if any route then sends an
+// outsider something different. Unlike the proofs, these cover mutations and any route that's new.
+import calls { Seen }
+import server/scenarios { TestClient, anonymous }
+import server/two_worlds
+import ./account { joined, signed_in }
+import ./answering { answered }
+import ./authoring { Sheet, as_written, change_status, pens, published }
+import ./buying { buy_hints }
+import ./main { play }
+
+with scenarios
+
+fn publish(teacher: TestClient, sheet: Sheet) -> scenarios.Reply {
+  id = teacher.send(Server.authoring.add(sheet))
+  teacher.post_call(Server.authoring.set_status(Seen.of(as_written(teacher, id)), :open))
+}
+
+// The one exception is for buying, by which Bo would climb to the hint and become one of its
+// buyers.
+test "only its buyers can tell what a hint says, even once it's solved or closed" {
+  set_time_limit(5m)
+  is_closed = each(false, true)
+  two_worlds.run(
+    play,
+    worlds => {
+      (teacher, ann, bo, cy) = (signed_in("admin"), joined("ann"), joined("bo"), joined("cy"))
+      var reworded = pens()
+      reworded.hints[2].text = "Double twenty-one."
+      _ = worlds.secretly_either(
+        owner: ann,
+        outsiders: [bo, cy, anonymous()],
+        () => publish(teacher, pens()),
+        () => publish(teacher, reworded),
+      )
+
+      id = ann.send(Server.study.problem_set())[0].id
+      buy_hints(ann, id, 3)
+      buy_hints(bo, id, 1)
+      expect answered(cy, id, 42) == :right(100)
+      if is_closed { change_status(teacher, id, :closed) }
+    },
+    except: ["POST /_calls/buying/buy_hint"],
+  )
+}
+
+test "a student can't tell what the answer is, or whether a guess was close" {
+  set_time_limit(5m)
+  two_worlds.run(play, worlds => {
+    (teacher, ann) = (signed_in("admin"), joined("ann"))
+    _ = worlds.secretly_either(
+      owner: teacher,
+      outsiders: [ann, anonymous()],
+      () => publish(teacher, Sheet { ..pens(), answer: 7_919 }),
+      () => publish(teacher, Sheet { ..pens(), answer: -604_321 }),
+    )
+
+    id = ann.send(Server.study.problem_set())[0].id
+    buy_hints(ann, id, 3)
+    expect answered(ann, id, 7_918) == :wrong
+  })
+}
+
+test "a student can't tell that there's a draft" {
+  set_time_limit(5m)
+  two_worlds.run(play, worlds => {
+    (teacher, ann) = (signed_in("admin"), joined("ann"))
+    _ = published(teacher, pens())
+    adding = Server.authoring.add(Sheet { ..pens(), title: "Friday's test" })
+    _ = worlds.secretly(owner: teacher, outsiders: [ann], () => teacher.post_call(adding))
+  })
+}
+
+test "a student can't tell what another has bought or solved" {
+  set_time_limit(5m)
+  two_worlds.run(play, worlds => {
+    (id, ann, bo) = (published(signed_in("admin"), pens()), joined("ann"), joined("bo"))
+    _ = worlds.secretly(owner: ann, outsiders: [bo], () => {
+      buy_hints(ann, id, 1)
+      ann.post_call(Server.answering.try_answer(id, Seen.of(90), 42))
+    })
+
+    buy_hints(bo, id, 1)
+  })
+}
