@@ -100,6 +100,19 @@ pub State is saved_state.Stored {
     )
     proved require kept_started
   }
+
+  // These run after every change too, and a new release tests them on the rows that it starts with.
+  fn invariants(before: State, after: State, edit checks: saved_state.Checks) {
+    are_complete = after.problems.all_changes(before.problems, (id, _, _) => after.is_complete(id))
+      and after.answers.all_changes(before.answers, (id, _, _) => after.is_complete(id))
+      and after.hints.all_changes(before.hints, (key, _, _) => after.is_complete(key.0))
+    checks.guard_rule("a problem has its answer, and a hint for each rung", are_complete)
+  }
+}
+
+fn State.is_complete(self, id: Str) -> Bool {
+  problem = @problems.get(id) else return true
+  @answers.has(id) and problem.ladder.all(rung => @hints.has((id, rung.hint_id)))
 }
 
 fn purchases_are_fair(before: State, after: State) -> Bool {

@@ -17,14 +17,20 @@ pub fn solved(prices: [Price], earned: Int, answer: Answer = 42) -> Work {
   Work { ..paid(prices), solve: Solve { answer, earned, at: Moment.epoch() } }
 }
 
+fn add_problem(edit current: State, id: Str, problem: Problem) {
+  current.problems.insert(id, problem)
+  current.answers.insert(id, Private(id, 42))
+  for rung in problem.ladder {
+    current.hints.insert((id, rung.hint_id), Private(id, "Count."))
+  }
+}
+
 // On the open problem, Ann has bought one hint, and Bo has bought one and solved it. Nobody has
 // started the closed one.
 fn sample_state() -> State {
   var sample = State {}
-  sample.problems.insert("pens", pens())
-  sample.problems.insert("closed", Problem { ..pens(), status: :closed })
-  sample.answers.insert("pens", Private("pens", 42))
-  sample.hints.insert(("pens", 1), Private("pens", "Count them."))
+  add_problem(edit sample, "pens", pens())
+  add_problem(edit sample, "closed", Problem { ..pens(), status: :closed })
   sample.work.insert(("pens", "ann"), paid([10]))
   sample.work.insert(("pens", "bo"), solved([10], 90))
   sample
@@ -62,7 +68,7 @@ test "only a teacher can change a problem" {
   who = each("tess", "ann")
   may = who == "tess"
   expect is_allowed(who, current => current.problems.remove("closed")) == may
-  expect is_allowed(who, current => current.problems.put("more", pens())) == may
+  expect is_allowed(who, current => add_problem(edit current, "more", pens())) == may
   expect is_allowed(who, current => current.answers.put("pens", Private("pens", 7))) == may
   expect is_allowed(who, current => current.hints.put(("pens", 1), Private("pens", "Add."))) == may
 }
@@ -111,4 +117,10 @@ test "a started problem keeps its value and its bought hints, and stays visible"
 
   expect may_edit(id, problem => problem.ladder.swap(1, 2))
   expect may_edit(id, problem => { problem.ladder[0].price = 5 })
+}
+
+test "a problem has its answer, and a hint for each rung" {
+  expect not is_allowed("tess", current => current.answers.remove("pens"))
+  expect not is_allowed("tess", current => current.hints.remove(("pens", 2)))
+  expect not may_edit("pens", problem => problem.ladder.push(Rung { hint_id: 4, price: 1 }))
 }
