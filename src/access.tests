@@ -1,10 +1,11 @@
+import calls { Seen }
 import server/access_test { Customer }
 import server/request_search
-import server/scenarios { anonymous }
+import server/scenarios { TestClient, anonymous }
 import server/two_worlds
 import ./account { joined, signed_in }
 import ./answering { answered }
-import ./authoring { pens, published }
+import ./authoring { as_written, pens, published, revise }
 import ./buying { buy_hints }
 import ./main { play }
 import ./people { invited }
@@ -66,6 +67,7 @@ fn set_up_users(name: Str) -> Customer {
   problem_id = user.send(Server.study.problem_set())[0].id
   buy_hints(user, problem_id, 1)
   expect answered(user, problem_id, 41) == :wrong
+  try_out_a_draft(admin)
   Customer {
     people: [user],
     staff: [copy admin, copy clerk],  // They may see every user's data.
@@ -76,4 +78,10 @@ fn set_up_users(name: Str) -> Customer {
     refused: [(signed_out, "/_calls/account/profile"), (clerk, only_for_admins)],
     leavers: [(leaver, admin.new_call(Server.people.set_disabled(leaver_id, true)))],
   }
+}
+
+fn try_out_a_draft(teacher: TestClient) {
+  id = teacher.send(Server.authoring.add(pens()))
+  revise(teacher, id, sheet => sheet.hints.swap(1, 2))
+  teacher.send(Server.authoring.delete(Seen.of(as_written(teacher, id))))
 }
