@@ -117,6 +117,7 @@ test "a student is told when the answer is corrected, and when the problem close
     try_answer(tab, "48")
     revise(teacher, id, sheet => { sheet.answer = 48 })
     expect becomes_true(15s, () => tab.has_text(css(".alert"), "worth sending again: 48."))
+    expect not tab.has_text(css("form"), "isn't it")
     change_status(teacher, id, :closed)
     expect becomes_true(15s, () => tab.has_text(css(".alert"), "This problem is closed"))
     expect tab.count(css("main button")) == 0

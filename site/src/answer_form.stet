@@ -36,7 +36,8 @@ pub view AnswerForm(id: Text, desk: Desk) {
       </div>
       <button class="primary">"Check answer"</button>
     </div>
-    <p class="verdict" role="status">{@verdict}</p>
+    // If the answer has been corrected since, the verdict no longer stands.
+    <p class="verdict" role="status">if not desk.misses.is_empty() { {@verdict} }</p>
   </form>
   if not desk.misses.is_empty() {
     <p class="tries">

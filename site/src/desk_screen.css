@@ -3,6 +3,7 @@
 
 .solved { display: flex; flex-wrap: wrap; align-items: center; gap: .75rem; padding: .9rem 1rem; border-radius: var(--radius); background: var(--banked-soft) }
 .solved p { flex: 1 1 12rem }
+.solved .button { background: var(--banked); color: var(--background) }
 .solved :global(svg) { width: 1.6rem; height: 1.6rem; color: var(--banked) }
 
 @media (max-width: 50rem) {

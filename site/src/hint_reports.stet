@@ -54,7 +54,7 @@ fn shares(tally: Tally) -> List<Share> {
   ].filter(share => share.count > 0)
 }
 
-pub view Fates(tally: Tally) {
+view Fates(tally: Tally) {
   <div class="fate-bar" aria-hidden="true">
     for share in shares(tally) {
       <div style.flex-grow="{share.count}" style.background-color={share.color}></div>
