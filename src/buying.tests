@@ -130,5 +130,10 @@ test "a teacher can't take away what a student has paid for" {
     })
 
     expect hints_seen(ann, id) == ["Sketch the boxes."] and offered(ann, id).value.price == 80
+
+    // It's the student who has climbed highest that counts.
+    buy_hints(joined("bo"), id, 2)
+    expect revise(teacher, id, sheet => sheet.hints.truncate(1)) fails e
+      and e.message.starts_with("Hint 2 has been bought")
   })
 }

@@ -33,6 +33,9 @@ test "a student tries an answer, buys two hints, and banks what's left" with tes
     expect tab.has_text(css("dialog"), "A right answer will then bank 65 points.")
     tab.click("Buy it")
     expect tab.texts(css(".hint")) == ["Draw the boxes.", "Count in sevens."]
+    expect tab.texts(css(".bought small"))
+      == ["Hint 1, bought for 10 points", "Hint 2, bought for 25 points"]
+    expect not tab.has_text(css("aside"), "less than zero")
     expect tab.texts(css("aside dd")) == ["100", "−10", "−25", "65"]
     expect tab.attribute(css(".worth-bar > div"), "style") == "width: 65%;"
 

@@ -1,7 +1,7 @@
 import server/scenarios { TestClient }
 import ./account { joined, signed_in }
 import ./answering { answered }
-import ./authoring { pens, published }
+import ./authoring { pens, published, revise }
 import ./buying { buy_hints }
 import ./main { play }
 
@@ -36,6 +36,8 @@ test "a report follows each student up the ladder" with scenarios {
       Tally { solved: 0, moved_on: 0, stuck: 0, thinking: 1 },
     ]
     expect found.common_misses.map(miss => (miss.answer, miss.students)) == [(49, 3), (13, 1)]
+    revise(teacher, id, sheet => { sheet.answer = 49 })
+    expect teacher.send(Server.reports.one(id)).common_misses.is_empty()
 
     expect signed_in("ann").send(Server.reports.one(id)) fails e and e.kind is :forbidden
     expect signed_in("ann").send(Server.reports.all()) fails e and e.kind is :forbidden

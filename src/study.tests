@@ -41,5 +41,8 @@ test "the problem set shows a student's own score, and no drafts" with scenarios
     ]
     tab.click(css("a", showing: "Problem 2"))
     expect tab.address() == "/problems/{ids[1]}"
+
+    expect answered(ann, ids[2], 7) == :wrong
+    expect ann.send(Server.study.problem_set())[2].stage == :started
   })
 }

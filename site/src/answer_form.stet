@@ -37,7 +37,9 @@ pub view AnswerForm(id: Text, desk: Desk) {
       <button class="primary">"Check answer"</button>
     </div>
     // If the answer has been corrected since, the verdict no longer stands.
-    <p class="verdict" role="status">if not desk.misses.is_empty() { {@verdict} }</p>
+    <p class="verdict" role="status">
+      if not desk.misses.is_empty() { {@verdict} }
+    </p>
   </form>
   if not desk.misses.is_empty() {
     <p class="tries">
