@@ -37,4 +37,8 @@ The rules:
 - A hint may be free, or cost more than the problem is still worth. It can still be bought, and the problem is then worth 0.
 - A problem is worth 1 to 1,000 points and has up to 10 hints. Its answer has up to 15 digits, and may be negative.
 - A new problem is a draft. A closed problem can still be read, and can be opened again.
-- A teacher can reword a hint that has been bought, and its buyers see the new wording.
+- A teacher can reword a hint that has been bought, and its buyers see the new wording. Its report still counts those who bought the old wording.
+- A student has started a problem once they've tried an answer or bought a hint.
+- A student's newest 50 wrong answers to a problem are kept, and all of them are counted.
+- Wrong answers from before a correction aren't held against a hint, or listed as common.
+- The scores list every student's account, including those that are invited or disabled.

@@ -3,12 +3,12 @@
 import calls { Edit, Seen }
 import server/backend { Staff, Tx }
 import server/private_rows { Private }
+import ../share/limits { max_hints }
 import ./access
 import ./ordering
 import ./problem { Answer, HintId, HintText, Points, Price, Problem, Question, Rung, Status, Title }
 import ./rules
 import ./state { State }
-import ../share/limits { max_hints }
 import ./work { Work }
 
 pub data Hint { key id: HintId, text: HintText, price: Price }

@@ -17,8 +17,7 @@ pub type State {
   // A student with a second account could read hints for nothing, so a teacher can turn this off.
   pub is_joining_open: Bool = true,
 
-  // By user id. Show these to others, and not email addresses.
-  pub names: store.Table<Text, UserName> = store.Table(),
+  pub names: store.Table<Text, UserName> = store.Table(),    // by user id
   pub problems: store.Table<Text, Problem> = store.Table(),  // by id
 
   // The secrets. Each row's owner is its problem's id, and only access.stet can look inside one.
@@ -39,7 +38,7 @@ pub const store_options: saved_state.Options = saved_state.Options {
     token_transport: :cookie,
     names: :confirmed_emails,
     // So that an admin who leaves can be removed by another. Any admin can then demote or disable
-    // the rest, so say that in your README.
+    // the rest.
     top_role: Role.admin.rank(),
   },
 }
