@@ -35,7 +35,7 @@ The proofs take Stet's libraries on trust, and say nothing of timing.
 - Everything on the page, including that it sends the price and the worth that it showed.
 - That no other route gives away a hint, an answer or another's work, and that none gives away a draft.
 - That students are refused the teachers' queries, and that teachers can't answer or buy.
-- The reports' counts, the scores and their CSV, the order of problems, when a pause begins, and accounts.
+- The reports' counts, the scores and their CSV, the order of problems, when a pause begins and ends, and accounts.
 - Double clicks, two devices, presses at the same moment, lost replies, crashes and restarts.
 
 That every rung has its hint's words is checked on every change.

@@ -26,6 +26,8 @@ pub fn fate(problem: Problem, work: Work, rung: Int, now: Moment) -> Fate {
 pub data Tally { solved: Size, moved_on: Size, stuck: Size, thinking: Size }
 
 pub fn tally(fates: [Fate]) -> Tally {
+  claim (result.solved > 0) == fates.has(:solved)
+
   Tally {
     solved: fates.count(it => it is :solved),
     moved_on: fates.count(it => it is :moved_on),
