@@ -1,0 +1,26 @@
+// What the saved rows say, in the spec's own terms. Only claims call these functions. They share no
+// code with the exports that they judge, so that one slip can't change both.
+import ./problem { Problem }
+import ./roles { Role }
+import ./state { State }
+import ./work { Work }
+
+// The problem, if someone of this rank may work on it now.
+pub spec fn open_to(rank: Int, db: State, id: Str) -> Problem? {
+  problem = try db.problems.row(id)
+  if rank < Role.teacher.rank() and problem.status is :open { problem } else { none }
+}
+
+// A student who hasn't started a problem has an empty Work.
+pub spec fn work_of(db: State, id: Str, student_id: Str) -> Work {
+  db.work.row((id, student_id)) else Work {}
+}
+
+pub spec fn owns(work: Work, hint_id: Int) -> Bool {
+  any purchase in work.purchases { purchase.hint_id == hint_id }
+}
+
+// The value minus the prices paid, and never less than zero.
+pub spec fn worth(points: Int, work: Work) -> Int {
+  max(0, points - work.purchases.sum(purchase => Int(purchase.price)))
+}
