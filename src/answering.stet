@@ -2,6 +2,7 @@
 import calls { Seen }
 import server/backend { Tx }
 import ./access
+import ./on_record { work_of }
 import ./problem { Answer, Problem }
 import ./state { State }
 import ./work { Solve, Work }
@@ -16,6 +17,43 @@ export mutation try_answer(
   shown_worth: Seen<Int>,
   answer: Answer,
 ) -> Outcome {
+  spec student_id = (old tx).user_id
+  spec before = work_of(old db, id, student_id)
+  spec is_right = on_record.is_right(old db, id, answer)
+
+  // A right answer banks just what the student was shown, and they're told that amount.
+  claim if succeeds and before.solve is none and is_right {
+    result == :right(shown_worth.value)
+      and work_of(db, id, student_id)
+        == Work { ..before, solve: Solve { answer, earned: shown_worth.value, at: tx.now } }
+  }
+
+  // A wrong one costs nothing, and is saved as it was sent, unless it's already on record.
+  claim if succeeds and before.solve is none and not is_right {
+    db.problems.row(id) is some(saved)
+      and if on_record.has_tried(saved, before, answer) {
+        result is :already_tried and work_of(db, id, student_id) == before
+      } else {
+        result is :wrong and adds_only_a_miss(answer, before, work_of(db, id, student_id))
+      }
+  }
+
+  // Sending the right answer again tells them what they banked the first time.
+  claim if succeeds and before.solve is some(solve) {
+    answer == solve.answer and result == :right(solve.earned)
+  }
+
+  claim if fails { identical(work_of(db, id, student_id), before) }
+  claim db.work.differs_only_at((old db).work, (id, student_id))
+
+  // Nothing else gets an answer turned away, so a refusal is no clue to whether it's right.
+  claim if before.solve is none {
+    succeeds
+      == (on_record.open_to((old tx).role, old db, id) is some(saved)
+        and shown_worth.value == on_record.worth(saved.points, before)
+        and not on_record.is_paused(before, tx.now))
+  }
+
   problem = access.problem_to_work_on(db, tx, id)
   var work = access.work_to_change(db, tx, id)
   attempt = Attempt {
@@ -28,6 +66,13 @@ export mutation try_answer(
   outcome = mark(edit work, problem, attempt)
   db.work.put((id, tx.user_id), work)
   outcome
+}
+
+spec fn adds_only_a_miss(answer: Answer, before: Work, after: Work) -> Bool {
+  after.misses.last()?.answer == answer
+    and after.miss_count == before.miss_count + 1
+    and after.purchases == before.purchases
+    and after.solve is none
 }
 
 data Attempt { answer: Answer, is_right: Bool, shown_worth: Int, at: Moment }

@@ -1,6 +1,7 @@
 // What the saved rows say, in the spec's own terms. Only claims call these functions. They share no
 // code with the exports that they judge, so that one slip can't change both.
-import ./problem { Problem }
+import server/private_rows { Private }
+import ./problem { Answer, Problem }
 import ./roles { Role }
 import ./state { State }
 import ./work { Work }
@@ -23,4 +24,20 @@ pub spec fn owns(work: Work, hint_id: Int) -> Bool {
 // The value minus the prices paid, and never less than zero.
 pub spec fn worth(points: Int, work: Work) -> Int {
   max(0, points - work.purchases.sum(purchase => Int(purchase.price)))
+}
+
+// From the fifth wrong answer on, each is followed by 30 seconds in which no answer is checked.
+pub spec fn is_paused(work: Work, now: Moment) -> Bool {
+  work.miss_count >= 5 and work.misses.last() is some(miss) and 0s <= now - miss.at < 30s
+}
+
+pub spec fn is_right(db: State, id: Str, answer: Answer) -> Bool {
+  db.answers.row(id) == Private(id, answer)
+}
+
+// Whether this answer is on record as wrong, and the problem's hasn't been corrected since.
+pub spec fn has_tried(problem: Problem, work: Work, answer: Int) -> Bool {
+  any miss in work.misses {
+    miss.answer == answer and miss.answer_version == problem.answer_version
+  }
 }
