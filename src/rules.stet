@@ -20,6 +20,31 @@ pub fn earns_value_minus_prices(problem: Problem, work: Work) -> Bool {
   if paid > problem.points { solve.earned == 0 } else { solve.earned == problem.points - paid }
 }
 
+// Either the wrong answers and their count are as they were, or a new one was added and counted.
+// That may push out the oldest of 50.
+pub fn records_at_most_one_miss(problem: Problem, before: Work, after: Work, now: Moment) -> Bool {
+  if after.miss_count == before.miss_count { return after.misses == before.misses }
+  newest = after.misses.last() else return false
+  pushed_out = if before.misses.size < 50 { 0 } else { 1 }
+  is_repeat = before.misses.any(miss => {
+    miss.answer == newest.answer and miss.answer_version == newest.answer_version
+  })
+
+  before.miss_count.checked_add(1) == after.miss_count
+    and after.misses[..after.misses.size - 1] == before.misses[pushed_out..]
+    and newest.answer_version == problem.answer_version
+    and newest.hints == before.purchases.size
+    and newest.at == now
+    and not is_repeat
+}
+
+// No answer is checked in the 30 seconds that follow the fifth wrong one, or any later one.
+pub fn respects_the_pause(before: Work, after: Work, now: Moment) -> Bool {
+  if after.miss_count == before.miss_count and after.solve == before.solve { return true }
+  latest = before.misses.last() else return true
+  before.miss_count < 5 or not (0s <= now - latest.at < 30s)
+}
+
 // Whether an edit is fair to the students in `class`, who have all started the problem.
 pub fn respects_work(before: Problem, after: Problem, class: [Work]) -> Bool {
   class.all(work => {

@@ -89,6 +89,19 @@ pub State is saved_state.Stored {
     )
     proved require kept_solves
 
+    kept_misses = tx.keeps_rule(
+      "wrong answers are saved and counted as they come, and never rewritten",
+      misses_are_true(before, after, tx.now),
+    )
+    proved require kept_misses
+
+    are_patient = work.all_changes(before.work, (_, old_work, new_work) => {
+      rules.respects_the_pause(old_work else Work {}, new_work else Work {}, tx.now)
+    })
+
+    kept_pause = tx.keeps_rule("no answer is checked during a pause", are_patient)
+    proved require kept_pause
+
     only_unsolved = work.all_old_rows(before.work, old_work => old_work.solve is none)
     kept_banked = tx.keeps_rule("solved work never changes", only_unsolved)
     proved require kept_banked
@@ -128,6 +141,17 @@ fn solves_are_fair(before: State, after: State) -> Bool {
     problem = before.problems.get(key.0) else return false
     before.answers.get(key.0) == Private(key.0, solve.answer)
       and rules.earns_value_minus_prices(problem, work)
+  })
+}
+
+fn misses_are_true(before: State, after: State, now: Moment) -> Bool {
+  after.work.all_changes(before.work, (key, old_work, new_work) => {
+    problem = before.problems.get(key.0) else return false
+    (previous, work) = (old_work else Work {}, new_work else Work {})
+    is_right_answer = work.miss_count != previous.miss_count
+      and work.misses.last() is some(miss)
+      and before.answers.get(key.0) == Private(key.0, miss.answer)
+    rules.records_at_most_one_miss(problem, previous, work, now) and not is_right_answer
   })
 }
 

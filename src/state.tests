@@ -1,7 +1,7 @@
 // These tests break each rule in `State.rules` on purpose. The mutations never do, so nothing else
 // would notice if a rule were weakened or removed.
 import ./problem { Price, Rung }
-import ./work { Solve, paid }
+import ./work { Miss, Solve, paid }
 
 // It's worth 100, and its hints cost 10, 25 and 80.
 pub fn pens() -> Problem {
@@ -15,6 +15,13 @@ pub fn pens() -> Problem {
 
 pub fn solved(prices: [Price], earned: Int, answer: Answer = 42) -> Work {
   Work { ..paid(prices), solve: Solve { answer, earned, at: Moment.epoch() } }
+}
+
+// Work with one hint, and then the wrong answers 101, 102 and so on.
+fn missed(count: Int) -> Work {
+  var work = paid([10])
+  for i in 1..=count { work.add_miss(pens(), 100 + i, Moment.epoch()) }
+  work
 }
 
 fn add_problem(edit current: State, id: Str, problem: Problem) {
@@ -48,6 +55,22 @@ fn is_allowed(user_id: Str, make_edit: fn(edit State)) -> Bool {
 
 fn may_save(student: Str, work: Work) -> Bool {
   is_allowed(student, current => current.work.put(("pens", student), work))
+}
+
+// Whether the rules let Cy's work go from one state to the other, this long after the epoch.
+fn may_go(from: Work, to: Work, elapsed: Duration = 0s) -> Bool {
+  var before = sample_state()
+  before.work.insert(("pens", "cy"), from)
+  var after = copy before
+  var tx = saved_state.fake_tx("cy", Moment.epoch() + elapsed, Role.student.rank())
+  after.work.put(("pens", "cy"), to)
+  saved_state.run_rules(before, after, edit tx)
+  tx.broken_rule is none
+}
+
+fn altered(take work: Work, change: fn(edit Work)) -> Work {
+  change(edit work)
+  work
 }
 
 fn may_edit(id: Str, change: fn(edit Problem)) -> Bool {
@@ -100,6 +123,60 @@ test "only the right answer earns, and it earns the value minus the prices" {
   expect not may_save("ann", solved([10], 90, answer: 41))
   expect rules.earns_value_minus_prices(pens(), solved([10, 25, 80], 0))
   expect not rules.earns_value_minus_prices(pens(), solved([10, 25, 80], -15))
+}
+
+test "wrong answers and their count can't be dropped or rewritten" {
+  // That holds whether or not the change also adds one.
+  count = each(2, 3)
+  expect may_go(missed(2), missed(count))
+  expect not may_go(
+    missed(2),
+    each(
+      missed(0),
+      missed(1),
+      altered(missed(count), work => { work.miss_count -= 1 }),
+      altered(missed(count), work => { work.miss_count += 1 }),
+      altered(missed(count), work => { _ = work.misses.remove(0) }),
+      altered(missed(count), work => { work.misses[0].answer = 7 }),
+      altered(missed(count), work => work.misses.swap(0, 1)),
+    ),
+  )
+}
+
+test "a wrong answer is saved as it happened, one at a time, and only if it's wrong and new" {
+  expect may_go(missed(2), altered(missed(3), work => { work.misses[2].answer = 41 }))
+  expect not may_go(
+    missed(2),
+    each(
+      missed(4),
+      altered(missed(3), work => { work.misses[2].answer = 42 }),
+      altered(missed(3), work => { work.misses[2].answer = 101 }),
+      altered(missed(3), work => { work.misses[2].hints = 0 }),
+      altered(missed(3), work => { work.misses[2].answer_version = "other" }),
+      altered(missed(3), work => { work.misses[2].at = Moment.epoch() - 1m }),
+    ),
+  )
+}
+
+test "a wrong answer is only forgotten to make room for the fifty-first" {
+  count = each(49, 50)
+  added = altered(missed(count), work => {
+    work.misses.push(Miss { answer: 7, answer_version: "", hints: 1, at: Moment.epoch() + 1m })
+    work.miss_count += 1
+  })
+
+  trimmed = altered(added, work => { _ = work.misses.remove(0) })
+  expect may_go(missed(count), added, elapsed: 1m) == (count == 49)
+  expect may_go(missed(count), trimmed, elapsed: 1m) == (count == 50)
+}
+
+test "no answer is checked during a pause, though a hint can be bought" {
+  (count, elapsed, may) = each((4, 0s, true), (5, 0s, false), (6, 29s, false), (5, 30s, true))
+  wrong = altered(missed(count), work => work.add_miss(pens(), 7, Moment.epoch() + elapsed))
+  right = Work { ..missed(count), solve: solved([10], 90).solve }
+  hinted = Work { ..missed(count), purchases: paid([10, 25]).purchases }
+  expect may_go(missed(count), each(wrong, right), elapsed: elapsed) == may
+  expect may_go(missed(count), hinted, elapsed: elapsed)
 }
 
 test "solved work never changes" {
