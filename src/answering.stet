@@ -64,7 +64,7 @@ export mutation try_answer(
   }
 
   outcome = mark(edit work, problem, attempt)
-  db.work.put((id, tx.user_id), work)
+  db.save_work(id, tx.user_id, work)
   outcome
 }
 

@@ -57,7 +57,7 @@ export mutation buy_hint(edit db: State, edit tx: Tx, id: Text, shown: Seen<Offe
   problem = access.problem_to_work_on(db, tx, id)
   var work = access.work_to_change(db, tx, id)
   buy(edit work, problem, shown.value, tx.now)
-  db.work.put((id, tx.user_id), work)
+  db.save_work(id, tx.user_id, work)
 }
 
 // Whether all that's new is the hint that was shown, at its price, which leaves the promised worth.

@@ -1,6 +1,7 @@
 // Starts the server, which embeds the built page. Its settings are HOST, PORT, HOSTS, DATA,
 // STET_BEHIND_PROXY, ADMIN_EMAIL, ADMIN_PASSWORD and those in mail_settings.stet.
 
+import calls
 import cores
 import settings
 import system
@@ -13,6 +14,8 @@ import server/http
 import server/private_rows
 import server/saved_state
 import ./access
+import ./answering
+import ./buying
 import ./people
 import ./privacy  // so that its claims are proved
 import ./routes
@@ -20,6 +23,11 @@ import ./state { database }
 
 // Only these functions can look inside a saved hint or answer.
 claim never uses private_rows.read_as except [access.bought_hint, access.any_hint, access.answer]
+
+// State.rules can't see what a student was shown, so the claims about that are on these two
+// mutations. No other may sell a hint or bank points, or call them with an offer of its own making.
+claim never uses state.State.save_work except [buying.buy_hint, answering.try_answer]
+claim never uses calls.Seen.of
 
 fn main() {
   system.private_file_modes()  // so that this machine's other users can't read what it saves

@@ -77,6 +77,6 @@ pub fn others_work_changes_no_reply(
 
   if student_id == user.id { return proof_only(true) }
   before = reply_to(db, user, query)
-  db.work.put((id, student_id), other_work)
+  db.save_work(id, student_id, other_work)
   proof_only(identical(before, reply_to(db, user, query)))
 }

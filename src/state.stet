@@ -25,10 +25,15 @@ pub type State {
   pub hints: store.Table<(Text, Int), Private<HintText>> = store.Table(),  // by problem and hint
 
   // By problem and student. A student has a row once they've tried an answer or bought a hint.
-  pub work: store.Table<(Text, Text), Work> = store.Table(),
+  pub readonly work: store.Table<(Text, Text), Work> = store.Table(),
 }
 
 pub State is store.Tables
+
+// Other modules have no other way to change `work`, and main.stet lists who may call this.
+pub fn State.save_work(edit self, id: Str, student_id: Str, take work: Work) {
+  @work.put((id, student_id), work)
+}
 
 pub const database = saved_state.Database<State>.new()
 
@@ -76,6 +81,10 @@ pub State is saved_state.Stored {
     kept_own_work =
       tx.keeps_rule("only its student can change work, while the problem is open", only_own_work)
     proved require kept_own_work
+
+    same_work = work.all_changes(before.work, (_, _, _) => false)
+    kept_students_only = tx.keeps_rule("a teacher can't answer or buy", not is_teacher or same_work)
+    proved require kept_students_only
 
     kept_purchases = tx.keeps_rule(
       "hints are bought one at a time, in order, at their price, for good",

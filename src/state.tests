@@ -105,6 +105,11 @@ test "only its student can change work, while the problem is open" {
   expect not is_allowed("ann", current => current.work.remove(("pens", "ann")))
 }
 
+test "a teacher can't answer or buy" {
+  work = each(paid([10]), solved([], 100))
+  expect may_save("cy", work) and not may_save("tess", work)
+}
+
 test "hints are bought one at a time, in order, at their price, for good" {
   expect may_save("ann", paid([10, 25]))
   expect not may_save(
