@@ -20,6 +20,7 @@ import ./people
 import ./privacy  // so that its claims are proved
 import ./routes
 import ./state { database }
+import ./write_privacy  // so that its claims are proved
 
 // Only these functions can look inside a saved hint or answer.
 claim never uses private_rows.read_as except [access.bought_hint, access.any_hint, access.answer]

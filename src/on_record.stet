@@ -6,6 +6,12 @@ import ./roles { Role }
 import ./state { State }
 import ./work { Work }
 
+// The problem, unless it's a draft.
+pub spec fn published(db: State, id: Str) -> Problem? {
+  problem = try db.problems.row(id)
+  if problem.status is :draft { none } else { problem }
+}
+
 // The problem, if someone of this rank may work on it now.
 pub spec fn open_to(rank: Int, db: State, id: Str) -> Problem? {
   problem = try db.problems.row(id)

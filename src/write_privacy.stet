@@ -1,0 +1,68 @@
+// Proves that a student's mutations give away no secret. Nothing calls this code. Each proof sends
+// one request to two servers, which may differ in everything but the problem as it's published and
+// the student's own work on it. Both reply or refuse alike, and leave that work alike, so a later
+// query has nothing to give away either.
+import calls { Seen }
+import server/backend { Tx }
+import ./answering
+import ./buying { Offer }
+import ./on_record { published, work_of }
+import ./problem { Answer }
+import ./state { State }
+
+type Reply<T, E> = replied(T) | refused(E)
+
+fn reply_to<T, E>(request: fn() -> T fails E) -> Reply<T, E> {
+  :replied(request() catch refusal { return :refused(refusal) })
+}
+
+spec fn is_same_caller(a: Tx, b: Tx) -> Bool {
+  a.user_id == b.user_id and a.role == b.role and a.now == b.now
+}
+
+// A draft looks just like a problem that doesn't exist.
+spec fn look_alike(a: State, b: State, id: Str, student_id: Str) -> Bool {
+  identical(published(a, id), published(b, id))
+    and identical(work_of(a, id, student_id), work_of(b, id, student_id))
+}
+
+pub fn buying_tells_no_secret(
+  edit db: State,
+  edit tx: Tx,
+  edit other_db: State,
+  edit other_tx: Tx,
+  id: Text,
+  shown: Seen<Offer>,
+) -> ProofOnly<Bool> fails nothing {
+  proved require is_same_caller(tx, other_tx) and look_alike(db, other_db, id, tx.user_id)
+  claim result
+
+  reply = reply_to(() => buying.buy_hint(edit db, edit tx, id, shown))
+  other_reply = reply_to(() => buying.buy_hint(edit other_db, edit other_tx, id, shown))
+  proof_only(identical(reply, other_reply) and look_alike(db, other_db, id, tx.user_id))
+}
+
+pub fn answering_only_tells_if_it_is_right(
+  edit db: State,
+  edit tx: Tx,
+  edit other_db: State,
+  edit other_tx: Tx,
+  id: Text,
+  worth: Seen<Int>,
+  guess: Answer,
+) -> ProofOnly<Bool> fails nothing {
+  proved require is_same_caller(tx, other_tx) and look_alike(db, other_db, id, tx.user_id)
+  claim result
+
+  spec is_marked_alike =
+    on_record.is_right(db, id, guess) == on_record.is_right(other_db, id, guess)
+  reply = reply_to(() => answering.try_answer(edit db, edit tx, id, worth, guess))
+  other_reply = reply_to(() => answering.try_answer(edit other_db, edit other_tx, id, worth, guess))
+
+  // A refusal doesn't tell even that.
+  proof_only(
+    if is_marked_alike or reply is :refused(_) {
+      identical(reply, other_reply) and look_alike(db, other_db, id, tx.user_id)
+    }
+  )
+}
