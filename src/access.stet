@@ -4,6 +4,7 @@ import calls
 import error
 import server/backend { Staff, Tx, User }
 import server/private_rows { Private }
+import ./on_record
 import ./problem { Answer, HintText, Problem }
 import ./roles { Role }
 import ./state { State }
@@ -11,15 +12,17 @@ import ./work { Work }
 
 const no_such_problem = "There's no such problem. It may have been withdrawn."
 
-fn in_order(db: State) -> List<(Text, Problem)> {
-  db.problems.all().to_list().sorted_by(((_, problem)) => problem.position)
+fn in_order(problems: [(Text, Problem)]) -> List<(Text, Problem)> {
+  problems.sorted_by(((_, problem)) => problem.position)
 }
 
 // ## Everyone who is signed in
 
 // The problems that every user may see, each with its id.
 pub fn published_problems(db: State) -> List<(Text, Problem)> {
-  in_order(db).filter(((_, problem)) => problem.status != :draft)
+  claim identical(result, in_order(on_record.all_published(db)))
+
+  in_order(db.problems.all().to_list().filter(((_, problem)) => problem.status != :draft))
 }
 
 // A draft gets the same refusal as a problem that doesn't exist.
@@ -77,7 +80,9 @@ pub fn is_answer(db: State, id: Str, guess: Answer) -> Bool {
 // ## Teachers
 // Only the server can make a `Staff`, and it only does that for a teacher.
 
-pub fn all_problems(db: State, _staff: Staff) -> List<(Text, Problem)> { in_order(db) }
+pub fn all_problems(db: State, _staff: Staff) -> List<(Text, Problem)> {
+  in_order(db.problems.all().to_list())
+}
 
 pub fn any_problem(db: State, _staff: Staff, id: Str) -> Problem {
   db.problems.get(id) else fail calls.not_found(no_such_problem)

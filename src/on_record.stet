@@ -12,6 +12,11 @@ pub spec fn published(db: State, id: Str) -> Problem? {
   if problem.status is :draft { none } else { problem }
 }
 
+// Every problem but the drafts, each with its id.
+pub spec fn all_published(db: State) -> [(Text, Problem)] {
+  db.problems.entries().filter(((_, problem)) => problem.status != :draft)
+}
+
 // The problem, if someone of this rank may work on it now.
 pub spec fn open_to(rank: Int, db: State, id: Str) -> Problem? {
   problem = try db.problems.row(id)

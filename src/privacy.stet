@@ -4,7 +4,8 @@ import calls { CallError }
 import error
 import server/backend { User }
 import server/private_rows { Private }
-import ./problem { Answer, HintText }
+import ./on_record
+import ./problem { Answer, HintText, Problem }
 import ./state { State }
 import ./study { Card, Desk }
 import ./work { Work }
@@ -79,4 +80,25 @@ pub fn others_work_changes_no_reply(
   before = reply_to(db, user, query)
   db.save_work(id, student_id, other_work)
   proof_only(identical(before, reply_to(db, user, query)))
+}
+
+// This adds a draft, or rewrites one. Read backward, it deletes one.
+pub fn draft_changes_no_reply(
+  edit db: State,
+  user: User,
+  query: Query,
+  id: Str,
+  draft: Problem,
+) -> ProofOnly<Bool> fails nothing {
+  claim result
+
+  if draft.status != :draft { return proof_only(true) }
+  if db.problems.get(id) is some(saved) and saved.status != :draft { return proof_only(true) }
+  before = reply_to(db, user, query)
+  db.problems.put(id, draft)
+  after = reply_to(db, user, query)
+  prove identical(on_record.all_published(db), on_record.all_published(old db))
+  prove if query is :desk(_) { identical(before, after) }
+  prove if query is :problem_set { identical(before, after) }
+  proof_only(identical(before, after))
 }
