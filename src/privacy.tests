@@ -68,6 +68,9 @@ test "a student can't tell that there's a draft" {
     _ = published(teacher, pens())
     adding = Server.authoring.add(Sheet { ..pens(), title: "Friday's test" })
     _ = worlds.secretly(owner: teacher, outsiders: [ann], () => teacher.post_call(adding))
+
+    // Nor does the draft leave a gap that shows, such as in a later problem's number.
+    _ = published(teacher, Sheet { ..pens(), title: "Cups" })
   })
 }
 
