@@ -42,6 +42,12 @@ pub spec fn is_paused(work: Work, now: Moment) -> Bool {
   work.miss_count >= 5 and work.misses.last() is some(miss) and 0s <= now - miss.at < 30s
 }
 
+pub spec fn is_hint(db: State, id: Str, hint_id: Int, text: Text) -> Bool {
+  db.hints.row((id, hint_id)) is some(stored)
+    and stored.read(private_rows.read_as(id)) is some(words)
+    and words == text
+}
+
 pub spec fn is_right(db: State, id: Str, answer: Answer) -> Bool {
   db.answers.row(id) == Private(id, answer)
 }

@@ -3,7 +3,8 @@
 import server/backend { User }
 import ./access
 import ./buying { Offer }
-import ./problem { Problem }
+import ./on_record
+import ./problem { Problem, Rung }
 import ./state { State }
 import ./work { Solve, Work }
 
@@ -39,8 +40,29 @@ pub data Desk {
 }
 
 export query problem_set(user: User, db: State) -> List<Card> {
-  access.published_problems(db)
-    .map(((id, problem)) => card(id, problem, access.own_work(db, user, id)))
+  // Each published problem has one card, so the page's totals miss none and count none twice.
+  claim succeeds
+    and is_permutation(result.map(shown => shown.id), on_record.all_published(db).map(row => row.0))
+
+  claim succeeds and every shown in result {
+    on_record.published(db, shown.id) is some(saved)
+      and shown.is_true_to(saved, on_record.work_of(db, shown.id, user.id))
+  }
+
+  problems = access.published_problems(db)
+  cards = problems.map(((id, problem)) => card(id, problem, access.own_work(db, user, id)))
+  prove identical(cards.map(shown => shown.id), problems.map(row => row.0))
+  proof permutation_map(problems, on_record.all_published(db), row => row.0)
+  cards
+}
+
+spec fn Card.is_true_to(self, problem: Problem, work: Work) -> Bool {
+  @points == problem.points
+    and @amount == (work.solve?.earned else on_record.worth(problem.points, work))
+    and @hints_bought == work.purchases.size
+    and @hint_count == problem.ladder.size
+    and (@stage is :solved) == (work.solve is not none)
+    and (@stage is :closed) == (work.solve is none and problem.status is :closed)
 }
 
 fn card(id: Str, problem: Problem, work: Work) -> Card {
@@ -62,6 +84,42 @@ fn stage(problem: Problem, work: Work) -> Stage {
 }
 
 export query desk(user: User, db: State, id: Text) -> Desk {
+  spec visible = on_record.published(db, id)
+  spec saved_work = on_record.work_of(db, id, user.id)
+
+  claim if succeeds {
+    visible is some(saved)
+      and result.points == saved.points
+      and result.worth == on_record.worth(saved.points, saved_work)
+      and result.solve == saved_work.solve
+  }
+
+  claim if succeeds and visible is some(saved) {
+    result.steps.size == saved.ladder.size and every i in 0..saved.ladder.size {
+      result.steps[i].is_true_to(db, id, saved.ladder[i], saved_work)
+    }
+  }
+
+  // A student is offered just what `buy_hint` would honor.
+  claim if succeeds {
+    if on_record.open_to(user.role, db, id) is some(saved) {
+      result.offer == buying.offer_for(saved, saved_work)
+    } else {
+      result.offer is none
+    }
+  }
+
+  claim if succeeds and visible is some(saved) {
+    every answer: Int {
+      result.misses.has(answer) == on_record.has_tried(saved, saved_work, answer)
+    }
+  }
+
+  claim if visible is some(saved)
+      and every rung in saved.ladder { db.hints.row((id, rung.hint_id))?.owner == id } {
+    succeeds
+  }
+
   problem = access.published_problem(db, id)
   work = access.own_work(db, user, id)
   refusal = access.work_refusal(user.role, problem)
@@ -78,6 +136,17 @@ export query desk(user: User, db: State, id: Text) -> Desk {
     outdated_misses: work.misses.map(miss => Int(miss.answer)).filter(it => not misses.has(it)),
     refusal,
   }
+}
+
+spec fn Step.is_true_to(self, db: State, id: Str, rung: Rung, work: Work) -> Bool {
+  @hint_id == rung.hint_id
+    and if @text is some(text) {
+      on_record.is_hint(db, id, rung.hint_id, text) and any purchase in work.purchases {
+        purchase.hint_id == rung.hint_id and purchase.price == @price
+      }
+    } else {
+      @price == rung.price and not on_record.owns(work, rung.hint_id)
+    }
 }
 
 fn steps(db: State, user: User, id: Str, problem: Problem, work: Work) -> List<Step> {
