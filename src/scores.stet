@@ -3,10 +3,12 @@ import csv
 import fields
 import server/backend { Staff }
 import server/http
+import server/members { Member }
 import server/sheets
 import ./access
 import ./account
-import ./roles
+import ./on_record { work_of }
+import ./roles { Role }
 import ./state { database, State }
 import ./work { Work }
 
@@ -36,20 +38,64 @@ pub fn download(staff: Staff) -> http.Response {
 }
 
 fn read_book(staff: Staff) -> MarkBook {
-  db = database.state()
-  problems = access.published_problems(db)
-  var scores = List<Score>()
-  for member in database.members().list().items {
-    if roles.with_rank(member.role) != :student { continue }
-    marks = problems.map(((id, _)) => mark(access.student_work(db, staff, id, member.id)))
-    banked = marks.sum(it => it.earned else 0)
-    name = account.name_of(db, member.id)
-    scores.push(Score { id: member.id, name, email: member.name, banked, marks })
+  book_for(database.state(), staff, database.members().list().items)
+}
+
+fn book_for(db: State, staff: Staff, everyone: [Member]) -> MarkBook {
+  // There's one column for each published problem, and one row for each student.
+  claim succeeds
+    and is_permutation(
+      result.headings.map(heading => heading.id),
+      on_record.all_published(db).map(row => row.0),
+    )
+  claim succeeds and every heading in result.headings {
+    db.problems.row(heading.id) is some(saved)
+      and heading.title == saved.title
+      and heading.points == saved.points
   }
 
+  claim succeeds
+    and result.scores.map(row => row.id)
+      == everyone.filter(member => member.role < Role.teacher.rank()).map(member => member.id)
+
+  claim succeeds and every row in result.scores { row.is_true_to(db, result.headings) }
+
+  problems = access.published_problems(db)
   headings =
     problems.map(((id, problem)) => Heading { id, title: problem.title, points: problem.points })
+  prove identical(headings.map(heading => heading.id), problems.map(row => row.0))
+  proof permutation_map(problems, on_record.all_published(db), row => row.0)
+
+  students = everyone.filter(member => roles.with_rank(member.role) is :student)
+  scores = students.map(student => score_of(db, staff, student, headings))
   MarkBook { headings, scores }
+}
+
+// Whether each mark is this student's work on its column's problem, and the total is what they've
+// banked on those.
+spec fn Score.is_true_to(self, db: State, headings: [Heading]) -> Bool {
+  @banked == headings.sum(heading => work_of(db, heading.id, @id).solve?.earned else 0)
+    and @marks.size == headings.size
+    and every i in 0..headings.size {
+      work = work_of(db, headings[i].id, @id)
+      @marks[i].earned == work.solve?.earned
+        and @marks[i].hints == work.purchases.size
+        and @marks[i].misses == work.miss_count
+    }
+}
+
+fn score_of(db: State, staff: Staff, student: Member, headings: [Heading]) -> Score {
+  claim succeeds and result.id == student.id and result.is_true_to(db, headings)
+
+  marks = headings.map(heading => mark(access.student_work(db, staff, heading.id, student.id)))
+  banked = marks.sum(it => it.earned else 0)
+  Score {
+    id: student.id,
+    name: account.name_of(db, student.id),
+    email: student.name,
+    banked,
+    marks,
+  }
 }
 
 fn mark(work: Work) -> Mark {
