@@ -100,7 +100,19 @@ pub fn answer(db: State, _staff: Staff, id: Str) -> Answer {
 
 // The work of each student who has started the problem.
 pub fn class_work(db: State, _staff: Staff, id: Str) -> List<Work> {
-  db.work.all().under(id).values()
+  claim identical(result, on_record.class(db, id))
+  claim identical(result, db.work.all().under(id).values())  // as State.rules reads it
+
+  rows = db.work.all().under(id).to_list()
+
+  // The walk and the filter have the same rows, and both are in the order of their keys.
+  spec filtered = db.work.entries().filter(((key, _)) => key.0 == id)
+  proof same_members_sorted(rows, filtered, (a, b) => a.0 < b.0)
+
+  var class = List<Work>()
+  for (_, work) in take rows { class.push(work) }
+
+  class
 }
 
 pub fn student_work(db: State, _staff: Staff, id: Str, student_id: Str) -> Work {

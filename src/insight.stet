@@ -1,5 +1,6 @@
 // What a class's work says about one rung of a ladder. Rungs are numbered from 1, and rung 0 stands
 // for the question by itself.
+import ./on_record
 import ./problem { Problem }
 import ./work { Work }
 
@@ -12,6 +13,7 @@ pub type Fate = not_reached | solved | moved_on | stuck | thinking
 pub fn fate(problem: Problem, work: Work, rung: Int, now: Moment) -> Fate {
   // A solve is credited to the last hint that was bought before it, and to no other.
   claim (result is :solved) == (work.solve is not none and work.purchases.size == rung)
+  claim (result is :stuck) == on_record.is_stuck_after(problem, work, rung, now)
 
   if work.purchases.size < rung { return :not_reached }
   if work.purchases.size > rung { return :moved_on }
@@ -27,6 +29,11 @@ pub data Tally { solved: Size, moved_on: Size, stuck: Size, thinking: Size }
 
 pub fn tally(fates: [Fate]) -> Tally {
   claim (result.solved > 0) == fates.has(:solved)
+  claim result.solved == fates.count(it => it is :solved)
+
+  // Everyone who reached the rung is counted once.
+  claim result.solved + result.moved_on + result.stuck + result.thinking
+    == fates.count(it => it is not :not_reached)
 
   Tally {
     solved: fates.count(it => it is :solved),
@@ -39,8 +46,12 @@ pub fn tally(fates: [Fate]) -> Tally {
 pub type Verdict = not_bought | too_early | helps | helps_nobody
 
 pub fn verdict(counts: Tally) -> Verdict {
-  // A teacher is never told to rewrite a hint that has worked, or that hasn't had its chance.
-  claim if result is :helps_nobody { counts.solved == 0 and counts.moved_on + counts.stuck > 0 }
+  // A teacher is never told to rewrite a hint that has worked, or that hasn't had its chance, and
+  // is always told of any other.
+  claim (result is :helps_nobody) == (counts.solved == 0 and counts.moved_on + counts.stuck > 0)
+  claim (result is :helps) == (counts.solved > 0)
+  claim (result is :not_bought)
+    == (counts.solved + counts.moved_on + counts.stuck + counts.thinking == 0)
 
   if counts.solved > 0 { return :helps }
   if counts.moved_on > 0 or counts.stuck > 0 { return :helps_nobody }

@@ -28,6 +28,11 @@ pub spec fn work_of(db: State, id: Str, student_id: Str) -> Work {
   db.work.row((id, student_id)) else Work {}
 }
 
+// The work of each student who has started the problem.
+pub spec fn class(db: State, id: Str) -> [Work] {
+  db.work.entries().filter(((key, _)) => key.0 == id).map(((_, work)) => work)
+}
+
 pub spec fn owns(work: Work, hint_id: Int) -> Bool {
   any purchase in work.purchases { purchase.hint_id == hint_id }
 }
@@ -57,4 +62,19 @@ pub spec fn has_tried(problem: Problem, work: Work, answer: Int) -> Bool {
   any miss in work.misses {
     miss.answer == answer and miss.answer_version == problem.answer_version
   }
+}
+
+pub spec fn solved_after(work: Work, hints: Int) -> Bool {
+  work.solve is not none and work.purchases.size == hints
+}
+
+// They've gone no further, and have answered wrongly since their last hint, or had it for a day.
+pub spec fn is_stuck_after(problem: Problem, work: Work, hints: Int, now: Moment) -> Bool {
+  has_missed = any miss in work.misses {
+    miss.hints == hints and miss.answer_version == problem.answer_version
+  }
+
+  has_waited =
+    hints > 0 and work.purchases.get(hints - 1) is some(purchase) and now - purchase.at >= 24h
+  work.solve is none and work.purchases.size == hints and (has_missed or has_waited)
 }

@@ -2,6 +2,7 @@
 import server/backend { Now, Staff }
 import ./access
 import ./insight { Tally, Verdict }
+import ./on_record { is_stuck_after, solved_after }
 import ./problem { Problem, Status }
 import ./state { State }
 import ./work { Work }
@@ -27,26 +28,88 @@ pub data Report {
 const common_misses_shown = 5
 
 export query all(staff: Staff, db: State, now: Now) -> List<Report> {
-  access.all_problems(db, staff).map(((id, problem)) => report(db, staff, id, problem, now))
+  claim succeeds
+    and is_permutation(result.map(shown => shown.id), db.problems.entries().map(row => row.0))
+  claim succeeds and every shown in result { shown.is_true_to(db, now) }
+
+  problems = access.all_problems(db, staff)
+  reports = problems.map(((id, problem)) => report(db, staff, id, problem, now))
+  prove identical(reports.map(shown => shown.id), problems.map(row => row.0))
+  proof permutation_map(problems, db.problems.entries(), row => row.0)
+  reports
 }
 
 export query one(staff: Staff, db: State, now: Now, id: Text) -> Report {
+  claim succeeds == (db.problems.row(id) is not none)
+  claim if succeeds { result.id == id and result.is_true_to(db, now) }
+
   report(db, staff, id, access.any_problem(db, staff, id), now)
 }
 
+// Whether each count is that of the class's saved work, and stands beside the hint that it's about.
+spec fn Report.is_true_to(self, db: State, now: Moment) -> Bool {
+  problem = db.problems.row(@id) else return false
+  class = on_record.class(db, @id)
+  @started == class.size
+    and @solved == class.count(work => work.solve is not none)
+    and @banked == class.sum(work => work.solve?.earned else 0)
+    and is_tally_of(@unaided, problem, class, 0, now)
+    and @hints.size == problem.ladder.size
+    and every i in 0..@hints.size { @hints[i].is_true_to(problem, class, i + 1, now) }
+    and every i in 0..@hints.size {
+      on_record.is_hint(db, @id, problem.ladder[i].hint_id, @hints[i].text)
+    }
+}
+
+spec fn HintReport.is_true_to(
+  self,
+  problem: Problem,
+  class: [Work],
+  number: Int,
+  now: Moment,
+) -> Bool {
+  has_helped = any work in class { solved_after(work, number) }
+  has_let_down = any work in class {
+    work.purchases.size > number or is_stuck_after(problem, work, number, now)
+  }
+
+  @number == number
+    and is_tally_of(@tally, problem, class, number, now)
+    and (@verdict is :helps) == has_helped
+    and (@verdict is :helps_nobody) == (has_let_down and not has_helped)
+}
+
+spec fn is_tally_of(
+  tally: Tally,
+  problem: Problem,
+  class: [Work],
+  hints: Int,
+  now: Moment,
+) -> Bool {
+  tally.solved == class.count(work => solved_after(work, hints))
+    and tally.moved_on == class.count(work => work.purchases.size > hints)
+    and tally.stuck == class.count(work => is_stuck_after(problem, work, hints, now))
+    and tally.solved + tally.moved_on + tally.stuck + tally.thinking
+      == class.count(work => work.purchases.size >= hints)
+}
+
 fn report(db: State, staff: Staff, id: Str, problem: Problem, now: Moment) -> Report {
+  proved require identical(db.problems.row(id), some(problem))
+  claim succeeds and result.id == id and result.is_true_to(db, now)
+
   class = access.class_work(db, staff, id)
   var hints = List<HintReport>()
   for i, rung in problem.ladder {
-    tally = tally_at(problem, class, i + 1, now)
+    invariant hints.size == i and every k in 0..i {
+      hints[k].is_true_to(problem, on_record.class(db, id), k + 1, now)
+    }
+
+    invariant every k in 0..i {
+      on_record.is_hint(db, id, problem.ladder[k].hint_id, hints[k].text)
+    }
+
     text = access.any_hint(db, staff, id, rung.hint_id)
-    hints.push(HintReport {
-      number: i + 1,
-      text,
-      price: rung.price,
-      tally,
-      verdict: insight.verdict(tally),
-    })
+    hints.push(hint_report(problem, class, i + 1, text, now))
   }
 
   Report {
@@ -63,7 +126,23 @@ fn report(db: State, staff: Staff, id: Str, problem: Problem, now: Moment) -> Re
   }
 }
 
+fn hint_report(
+  problem: Problem,
+  class: [Work],
+  number: Int,
+  take text: Text,
+  now: Moment,
+) -> HintReport {
+  claim result.is_true_to(problem, class, number, now)
+
+  tally = tally_at(problem, class, number, now)
+  price = problem.ladder[number - 1].price
+  HintReport { number, text, price, tally, verdict: insight.verdict(tally) }
+}
+
 fn tally_at(problem: Problem, class: [Work], rung: Int, now: Moment) -> Tally {
+  claim is_tally_of(result, problem, class, rung, now)
+
   insight.tally(class.map(work => insight.fate(problem, work, rung, now)))
 }
 
