@@ -8,7 +8,7 @@ import ./answering { answered }
 import ./authoring { as_written, pens, published, revise }
 import ./buying { buy_hints }
 import ./main { play }
-import ./people { invited }
+import ./people { invited, send_invitation }
 import ./study
 
 // This fails if a user can see or change what's another's, or use what's only for staff. It finds
@@ -64,6 +64,7 @@ fn set_up_users(name: Str) -> Customer {
   expect signed_out.post("/_calls/sign_out", "").status() == 204
   ((clerk, _), (leaver, leaver_id)) =
     (invited("clerk-{name}", :teacher), invited("left-{name}", :teacher))
+  _ = send_invitation(admin, "late-{name}")  // so that there's one to withdraw
   problem_id = user.send(Server.study.problem_set())[0].id
   buy_hints(user, problem_id, 1)
   expect answered(user, problem_id, 41) == :wrong

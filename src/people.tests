@@ -1,17 +1,31 @@
+import tasks
 import test_tabs { css, open_tab }
-import server/scenarios { TestClient, anonymous, checkpoint }
-import ./account { mailed_code, signed_in }
+import server/scenarios { TestClient, anonymous, checkpoint, kill, start }
+import ./account { joined, mailed_code, signed_in }
 import ./main { play }
 import ./people
 import ./reset
 import ./roles { Role }
+import ./scores
 
 // Returns someone whom the admin has invited, and their account's id.
 pub fn invited(name: Str, role: Role = :student) -> (TestClient, Text) {
-  (admin, since) = (signed_in("admin"), checkpoint())
-  admin.send(Server.people.invite(name, "{name}@example.com", role))
-  anonymous().send(Server.reset.set_password(mailed_code(name, since), "a-password"))
-  (signed_in(name), id_of(admin, name))
+  link = send_invitation(signed_in("admin"), name, role)
+  anonymous().send(Server.reset.set_password(link.code, "a-password"))
+  (signed_in(name), link.member_id)
+}
+
+pub data Link { member_id: Text, code: Text }
+
+// Invites someone, who doesn't yet accept.
+pub fn send_invitation(staff: TestClient, name: Str, role: Role = :student) -> Link {
+  since = checkpoint()
+  staff.send(Server.people.invite(name, "{name}@example.com", role))
+  Link { member_id: id_of(staff, name), code: mailed_code(name, since) }
+}
+
+fn names_listed(staff: TestClient) -> List<Text> {
+  staff.send(Server.people.list()).map(person => person.name)
 }
 
 fn id_of(staff: TestClient, name: Str) -> Text {
@@ -60,5 +74,82 @@ test "an admin can disable another, even the first, but not themselves" with sce
     ann.send(Server.people.set_disabled(id_of(ann, "admin"), true))
     expect first.send(Server.people.list()) fails e and e.kind is :signed_out
     expect ann.send(Server.people.set_disabled(ann_id, true)) fails e and e.kind is :forbidden
+  })
+}
+
+test "withdrawing an invitation ends its link, and frees the address" with scenarios, test_tabs {
+  play(() => {
+    admin = signed_in("admin")
+    (link, kept) = (
+      send_invitation(admin, "ann", each(Role.student, Role.teacher)),
+      send_invitation(admin, "bo"),
+    )
+    office = admin.open_tab("/people")
+    office.click("Manage ann@example.com")
+    office.click("Withdraw invitation")
+    expect office.texts(css("tbody tr"))
+      == ["Admin admin@example.com Admin", "bo Invited bo@example.com Student"]
+
+    kill()
+    start([])
+    expect admin.send(Server.scores.mark_book()).scores.map(score => score.name) == ["bo"]
+    expect anonymous().send(Server.reset.set_password(link.code, "a-password")) fails e
+      and e.kind is :invalid
+    anonymous().send(Server.reset.set_password(kept.code, "a-password"))
+
+    // The role that she was offered has gone too.
+    expect joined("ann").send(Server.account.profile()).role is :student
+  })
+}
+
+test "a teacher can only withdraw a student's invitation, and a student nobody's" with scenarios {
+  play(() => {
+    (admin, (tess, _), sam) = (signed_in("admin"), invited("tess", :teacher), joined("sam"))
+    role = each(Role.student, Role.teacher, Role.admin)
+    withdrawing = Server.people.withdraw(send_invitation(admin, "ann", role).member_id)
+    expect anonymous().send(withdrawing) fails e and e.kind is :signed_out
+    expect sam.send(withdrawing) fails e and e.kind is :forbidden
+    if role is :student {
+      tess.send(withdrawing)
+    } else {
+      expect tess.send(withdrawing) fails e and e.kind is :forbidden
+      expect names_listed(admin) == ["Admin", "tess", "sam", "ann"]
+      admin.send(withdrawing)
+    }
+
+    expect names_listed(admin) == ["Admin", "tess", "sam"]
+  })
+}
+
+test "a list that's out of date can't withdraw someone who has an account" with scenarios {
+  play(() => {
+    (admin, (ann, _), bo) = (signed_in("admin"), invited("ann"), joined("bo"))
+    for name in ["ann", "bo"] {
+      expect admin.send(Server.people.withdraw(id_of(admin, name))) fails e and e.code == "in_use"
+    }
+
+    expect ann.send(Server.account.profile()).name == "ann"
+    expect bo.send(Server.account.profile()).name == "bo"
+  })
+}
+
+test "if accepting races a withdrawal, just one of them goes through" with scenarios {
+  play(() => {
+    (admin, ann) = (signed_in("admin"), anonymous())
+    link = send_invitation(admin, "ann")
+    accepter = each(0, 1)
+    replies = simulate(only: [], () => {
+      tasks.map_index(2, i => if i == accepter {
+        ann.post_call(Server.reset.set_password(link.code, "a-password"))
+      } else {
+        admin.post_call(Server.people.withdraw(link.member_id))
+      })
+    })
+
+    is_in = replies[accepter].status() == 200
+    expect replies[1 - accepter].status() == if is_in { 409 } else { 200 }
+    expect names_listed(admin).has("ann") == is_in
+    signing_in = Server.account.sign_in("ann@example.com", "a-password")
+    expect (anonymous().post_call(signing_in).status() == 200) == is_in
   })
 }
