@@ -104,6 +104,16 @@ pub State is saved_state.Stored {
     )
     proved require kept_misses
 
+    // A new version sets aside the whole class's wrong answers.
+    only_corrections = problems.all_changes(before.problems, (id, old_problem, new_problem) => {
+      previous = old_problem else return true
+      edited = new_problem else return true
+      edited.answer_version == previous.answer_version or answers.get(id) != before.answers.get(id)
+    })
+
+    kept_version = tx.keeps_rule("only a correction sets wrong answers aside", only_corrections)
+    proved require kept_version
+
     are_patient = work.all_changes(before.work, (_, old_work, new_work) => {
       rules.respects_the_pause(old_work else Work {}, new_work else Work {}, tx.now)
     })
@@ -128,6 +138,17 @@ pub State is saved_state.Stored {
       and after.answers.all_changes(before.answers, (id, _, _) => after.is_complete(id))
       and after.hints.all_changes(before.hints, (key, _, _) => after.is_complete(key.0))
     checks.guard_rule("a problem has its answer, and a hint for each rung", are_complete)
+
+    // Otherwise one purchase would open two rungs.
+    are_distinct = after.problems.all_new_values(
+      before.problems,
+      problem => problem.ladder,
+      ladder => {
+        ladder.all(rung => ladder.count(other => other.hint_id == rung.hint_id) == 1)
+      },
+    )
+
+    checks.guard_rule("no hint is on a ladder twice", are_distinct)
   }
 }
 

@@ -175,6 +175,16 @@ test "a wrong answer is only forgotten to make room for the fifty-first" {
   expect may_go(missed(count), trimmed, elapsed: 1m) == (count == 50)
 }
 
+test "only a correction sets wrong answers aside" {
+  answer = each(42, 43)
+  may = is_allowed("tess", current => {
+    current.answers.put("pens", Private("pens", answer))
+    current.problems.put("pens", Problem { ..pens(), answer_version: "second" })
+  })
+
+  expect may == (answer != 42)
+}
+
 test "no answer is checked during a pause, though a hint can be bought" {
   (count, elapsed, may) = each((4, 0s, true), (5, 0s, false), (6, 29s, false), (5, 30s, true))
   wrong = altered(missed(count), work => work.add_miss(pens(), 7, Moment.epoch() + elapsed))
@@ -205,4 +215,8 @@ test "a problem has its answer, and a hint for each rung" {
   expect not is_allowed("tess", current => current.answers.remove("pens"))
   expect not is_allowed("tess", current => current.hints.remove(("pens", 2)))
   expect not may_edit("pens", problem => problem.ladder.push(Rung { hint_id: 4, price: 1 }))
+}
+
+test "no hint is on a ladder twice" {
+  expect not may_edit("closed", problem => { problem.ladder[2].hint_id = 1 })
 }
