@@ -43,3 +43,16 @@ test "a report follows each student up the ladder" with scenarios {
     expect signed_in("ann").send(Server.reports.all()) fails e and e.kind is :forbidden
   })
 }
+
+test "the five commonest wrong answers are listed, with ties in order, and repeats counted once"
+    with scenarios {
+  play(() => {
+    teacher = signed_in("admin")
+    id = published(teacher, pens())
+    work_on(id, "ann", hints: 0, answers: [8, 8, 8, 5, 9, 3])
+    work_on(id, "bo", hints: 0, answers: [7, 9, -1, 4])
+    listed = teacher.send(Server.reports.one(id)).common_misses
+    expect listed.map(miss => (miss.answer, miss.students))
+      == [(9, 2), (-1, 1), (3, 1), (4, 1), (5, 1)]
+  })
+}
