@@ -79,7 +79,10 @@ pub fn others_work_changes_no_reply(
   if student_id == user.id { return proof_only(true) }
   before = reply_to(db, user, query)
   db.save_work(id, student_id, other_work)
-  proof_only(identical(before, reply_to(db, user, query)))
+  after = reply_to(db, user, query)
+  prove if query is :desk(_) { identical(before, after) }
+  prove if query is :problem_set { identical(before, after) }
+  proof_only(identical(before, after))
 }
 
 // This adds a draft, or rewrites one. Read backward, it deletes one.
