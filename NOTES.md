@@ -30,15 +30,17 @@ The rules:
 9. Only a student can change their own work, and only while the problem is open.
 10. Only a teacher can change a problem.
 11. Once anyone has started a problem, it keeps its value, and can't be deleted or hidden.
+12. A wrong answer is never rewritten. A student's newest 50 on a problem are kept, and all of them are counted.
+13. From the fifth wrong answer on a problem, each is followed by a 30-second pause in which no answer is checked, so that counting upward isn't a way to solve it.
 
 ## Other rules that a user would notice
-- A wrong answer costs no points. From the fifth on a problem, each is followed by a 30-second pause, so that counting upward isn't a way to solve it.
+- A wrong answer costs no points, and a hint can still be bought during a pause.
 - Sending a recent wrong answer again doesn't count as another try.
 - A hint may be free, or cost more than the problem is still worth. It can still be bought, and the problem is then worth 0.
 - A problem is worth 1 to 1,000 points and has up to 10 hints. Its answer has up to 15 digits, and may be negative.
 - A new problem is a draft. A closed problem can still be read, and can be opened again.
 - A teacher can reword a hint that has been bought, and its buyers see the new wording. Its report still counts those who bought the old wording.
 - A student has started a problem once they've tried an answer or bought a hint.
-- A student's newest 50 wrong answers to a problem are kept, and all of them are counted.
 - Wrong answers from before a correction aren't held against a hint, or listed as common.
 - The scores list every student's account, including those that are invited or disabled.
+- An invitation can be withdrawn until it's accepted, which ends its link and frees the address. Only an admin can withdraw a teacher's or an admin's.

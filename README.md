@@ -16,32 +16,46 @@ A teacher writes problems with whole-number answers, each with a ladder of price
 That command and the tests need Node 22.15 or later. To check a change, run `stet prove --thorough` and `stet test --thorough --scripts`, and `stet accept` if a saved type has changed.
 
 ## What's proved
-For every mutation, including any that's added later (`State.rules` in src/state.stet):
+**For every mutation,** including any that's added later (`State.rules` in src/state.stet):
 - A change buys at most one hint for a problem, which is the next on its ladder, at its listed price. No purchase is ever altered or undone.
 - Only the right answer solves a problem. It earns the value minus the prices paid, never less than zero, and solved work never changes again.
-- Nobody can change someone else's work, or their own unless the problem is open.
-- Only a teacher can change a problem. Once it's started, it keeps its value and the places of its bought hints, and can't be hidden or deleted.
+- Wrong answers and their count only change by adding one that's wrong and not already on record, with its true time and number of hints. None is rewritten, and only the oldest of 50 is ever dropped. Only a correction of the answer sets them aside.
+- No answer is saved, right or wrong, in the 30 seconds after the fifth or a later wrong one.
+- Nobody can change someone else's work, or their own unless the problem is open. A teacher can't answer or buy.
+- Only a teacher can change a problem, or open or close joining. Once a problem is started, it keeps its value and the places of its bought hints, and can't be hidden or deleted.
 
-For the functions that decide. That the exports pass them the right rows, and save or show what they return, is only tested:
-- Accepting the same offer again buys nothing more. A purchase costs the price in the offer, and leaves the worth in the offer, and an offer that still stands is honored (src/buying.stet).
-- A right answer banks the worth that was sent with it, and no answer changes what was paid. On an unsolved problem, an answer is only turned away for a wrong worth or during a pause, and never for being right or wrong (src/answering.stet).
-- A solve is credited to the last hint bought and to no other, and a hint that has a solve is never said to help nobody (src/insight.stet).
+**For `buy_hint` and `try_answer`** (src/buying.stet, src/answering.stet). "Shown" means the offer or the worth that the request carries. The compiler checks that no other route saves work, and that the server doesn't make up what was shown (src/main.stet).
+- Sending an offer twice never buys two hints, whatever happens in between.
+- A purchase is the hint shown, at the price shown, and leaves the worth shown. An offer that still stands is honored, and a refusal buys nothing.
+- A right answer banks the worth shown, and the reply gives that amount. A wrong one costs nothing, and is saved unless it's already on record.
+- A student's answer to an open, unsolved problem is turned away just when the worth shown is out of date, or during a pause.
 
-For the two queries that show students problems (src/privacy.stet): neither's reply depends on the words of a hint that the user hasn't bought, on a saved answer, or on another student's work.
+**For the figures that the server sends:**
+- A student's desk has the problem's value minus what they've paid, never less than zero, and what they've banked. Each hint that they've bought has its saved words and the price that they paid, and each other has its listed price and no words. Its offer is the one that `buy_hint` would honor (src/study.stet).
+- Their problem set has one card for each published problem, with that same worth or banked amount, and how many hints they've bought.
+- A report counts exactly how many students solved the problem after each hint or none, how many bought the next, and how many are stuck or still thinking. So do its totals of who started, who solved and what they banked (src/reports.stet).
+- A hint is said to help nobody just when no one solved the problem right after it, and someone bought the next or is stuck.
+- The mark book has one column for each published problem, and one row for each student among the accounts that it's given. Each mark is that student's saved work, and each total is what they've banked in those columns (`book_for` in src/scores.stet). Fetching the accounts and the store for it is only tested.
 
-The proofs take Stet's libraries on trust, and say nothing of timing.
+**For secrets,** in both replies and refusals:
+- `desk` and `problem_set` don't depend on the words of a hint that the user hasn't bought, on a saved answer, on another student's work, or on whether there's a draft and what it says (src/privacy.stet).
+- `buy_hint` and `try_answer` depend on nothing that's saved but the published problem, the caller's own work on it and, for an answer that's checked, whether it's right. That goes for the work that they save too. To both, a draft is a problem that doesn't exist (src/write_privacy.stet).
+
+The proofs take Stet's libraries on trust, including sign-in. They say nothing of timing, or of a call that panics.
 
 ## What's only tested
-- Everything on the page, including that it sends the price and the worth that it showed.
-- That no other route gives away a hint, an answer or another's work, and that none gives away a draft.
-- That students are refused the teachers' queries, and that teachers can't answer or buy.
-- The reports' counts, the scores and their CSV, the order of problems, when a pause begins and ends, and accounts.
+- Everything on the page, including that it sends the price and the worth that it showed, and the totals that it adds up from a student's cards.
+- That no other route gives away a hint, an answer, a draft or another's work, and that students are refused the teachers' queries.
+- That a problem is saved as the teacher wrote it, and that a correction does set earlier wrong answers aside.
+- The common wrong answers, the scores' CSV, and the order of problems.
+- Accounts, roles, and sending and withdrawing invitations.
 - Double clicks, two devices, presses at the same moment, lost replies, crashes and restarts.
 
-That every rung has its hint's words is checked on every change.
+## What's checked on every change
+These aren't proved, but a change that breaks one isn't saved: a problem has its answer and each rung's words, no hint is on a ladder twice, and only a teacher sets someone else's name.
 
 ## Reading the code
-src/ is the server. Start with problem.stet and work.stet for the data, state.stet for the rules, and access.stet for who may see what. Students call study, buying and answering, and teachers call authoring, ordering, reports and scores. site/src/ is the page, which starts in app.stet.
+src/ is the server. Start with problem.stet and work.stet for the data, state.stet for the rules, and access.stet for who may see what. Students call study, buying and answering, and teachers call authoring, ordering, reports and scores. on_record.stet has the terms that the claims are written in. site/src/ is the page, which starts in app.stet.
 
 The page uses Stet's look, data table, sortable list, dialog, menus, toasts, avatar and icons. It has no tabs, since each section has an address of its own, and no tooltips, since explanations are written out where a phone can show them. Stet has no part for charts, so the bars are plain CSS.
 
