@@ -50,6 +50,17 @@ test "when two students each press four times at once, each buys one hint" {
   })
 }
 
+// This is short, so that the simulation can try many more orders than it does above.
+test "two presses at once buy one hint" {
+  play(() => {
+    (id, ann) = (published(signed_in("admin"), pens()), joined("ann"))
+    press = Server.buying.buy_hint(id, offered(ann, id))
+    replies = simulate(only: [], () => tasks.map_index(2, _ => ann.post_call(press)))
+    expect replies.all(reply => reply.status() == 200)
+    expect desk_of(ann, id).worth == 90 and hints_seen(ann, id) == ["Draw the boxes."]
+  })
+}
+
 test "a hint is bought once, even if the server crashes and the student presses again" {
   play(() => {
     (id, ann) = (published(signed_in("admin"), pens()), joined("ann"))
