@@ -24,7 +24,7 @@ That command and the tests need Node 22.15 or later. To check a change, run `ste
 - Nobody can change someone else's work, or their own unless the problem is open. A teacher can't answer or buy.
 - Only a teacher can change a problem, or open or close joining. Once a problem is started, it keeps its value and the places of its bought hints, and can't be hidden or deleted.
 
-**For `buy_hint` and `try_answer`** (src/buying.stet, src/answering.stet). "Shown" means the offer or the worth that the request carries. The compiler checks that no other route saves work, and that the server doesn't make up what was shown (src/main.stet).
+**For `buy_hint` and `try_answer`** (src/buying.stet, src/answering.stet). "Shown" means the offer or the worth that the request carries. The compiler checks that no other route saves work, and that the server never calls `Seen.of` to make up what was shown (src/main.stet).
 - Sending an offer twice never buys two hints, whatever happens in between.
 - A purchase is the hint shown, at the price shown, and leaves the worth shown. An offer that still stands is honored, and a refusal buys nothing.
 - A right answer banks the worth shown, and the reply gives that amount. A wrong one costs nothing, and is saved unless it's already on record.
@@ -33,7 +33,7 @@ That command and the tests need Node 22.15 or later. To check a change, run `ste
 **For the figures that the server sends:**
 - A student's desk has the problem's value minus what they've paid, never less than zero, and what they've banked. Each hint that they've bought has its saved words and the price that they paid, and each other has its listed price and no words. Its offer is the one that `buy_hint` would honor (src/study.stet).
 - Their problem set has one card for each published problem, with that same worth or banked amount, and how many hints they've bought.
-- A report counts exactly how many students solved the problem after each hint or none, how many bought the next, and how many are stuck or still thinking. So do its totals of who started, who solved and what they banked (src/reports.stet).
+- A report counts exactly how many students solved the problem after each hint or none, how many bought the next, and how many are stuck or still thinking. Its totals of who started, who solved and what they banked are exact too (src/reports.stet).
 - A hint is said to help nobody just when no one solved the problem right after it, and someone bought the next or is stuck.
 - The mark book has one column for each published problem, and one row for each student among the accounts that it's given. Each mark is that student's saved work, and each total is what they've banked in those columns (`book_for` in src/scores.stet). Fetching the accounts and the store for it is only tested.
 
