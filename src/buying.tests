@@ -50,7 +50,6 @@ test "when two students each press four times at once, each buys one hint" {
   })
 }
 
-// This is short, so that the simulation can try many more orders than it does above.
 test "two presses at once buy one hint" {
   play(() => {
     (id, ann) = (published(signed_in("admin"), pens()), joined("ann"))
