@@ -82,3 +82,22 @@ test "a started problem can be repriced, but keeps its value and its bought hint
     expect tab.address() == "/teach/{id}" and tab.is_visible("Hint 1, 15 points")
   })
 }
+
+test "an edit can still be saved if a student buys a hint that it has removed" with test_tabs {
+  play(() => {
+    teacher = signed_in("admin")
+    id = published(teacher, pens())
+    tab = teacher.open_tab("/teach/{id}/edit")
+    tab.type("Question", "How many pens are in six boxes of seven?")
+    tab.click("Remove hint 1")
+    buy_hints(joined("ann"), id, 1)
+    wait(5s)
+    expect not tab.is_visible("Bought")  // Nobody has bought the hint that's now first.
+
+    tab.click("Put bought hints back")
+    tab.click("Save")
+    sheet = as_written(teacher, id).sheet
+    expect sheet.question == "How many pens are in six boxes of seven?"
+    expect sheet.hints == pens().hints
+  })
+}
