@@ -101,3 +101,42 @@ test "an edit can still be saved if a student buys a hint that it has removed" w
     expect sheet.hints == pens().hints
   })
 }
+
+type Rearrangement = remove(number: Int) | raise(number: Int)
+
+test "whatever is bought during an edit, the right hints are locked, and no typing is lost"
+    with test_tabs {
+  set_time_limit(5m)
+  play(() => {
+    teacher = signed_in("admin")
+    id = published(teacher, pens())
+    tab = teacher.open_tab("/teach/{id}/edit")
+    tab.type("Hint 2", "Count in sixes.")
+    var typed = pens().hints
+    typed[1].text = "Count in sixes."
+    match each(Rearrangement.remove(1), :remove(2), :remove(3), :raise(2), :raise(3)) {
+      :remove(number) => {
+        tab.click("Remove hint {number}")
+        _ = typed.remove(number - 1)
+      }
+      :raise(number) => {
+        move_up(tab, number)
+        typed.swap(number - 2, number - 1)
+      }
+    }
+
+    bought = pens().hints[..each(1, 2)]
+    buy_hints(joined("ann"), id, bought.size)
+    wait(5s)
+    for i, hint in typed {
+      expect tab.is_visible("Remove hint {i + 1}") == not bought.any(it => it.id == hint.id)
+    }
+
+    expected = bought.map(hint => copy (typed.first_where(it => it.id == hint.id) else hint))
+      + typed.filter(hint => not bought.any(it => it.id == hint.id))
+    if expected != typed { tab.click("Put bought hints back") }
+    expect not tab.is_visible("Put bought hints back")
+    tab.click("Save")
+    expect as_written(teacher, id).sheet.hints == expected
+  })
+}
