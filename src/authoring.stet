@@ -25,13 +25,15 @@ pub data Sheet {
 // A problem as a teacher saw it when they chose to publish, close or delete it.
 pub data Written { id: Text, sheet: Sheet, status: Status }
 
-// What students have done that limits an edit. The first `hints_bought` hints have to stay put.
-pub data Locks { is_started: Bool = false, hints_bought: Int = 0 }
+// What students have done that limits an edit. The ladder has to begin with the `bought` hints.
+pub data Locks { is_started: Bool = false, bought: List<Hint> = [] }
 
 export query written(staff: Staff, db: State, id: Text) -> Written { read_written(db, staff, id) }
 
 export query locks(staff: Staff, db: State, id: Text) -> Locks {
-  locks_for(access.class_work(db, staff, id))
+  class = access.class_work(db, staff, id)
+  hints = read_written(db, staff, id).sheet.hints
+  Locks { is_started: not class.is_empty(), bought: hints[..most_hints_bought(class)] }
 }
 
 export mutation add(staff: Staff, edit db: State, edit tx: Tx, sheet: Sheet) -> Text {
@@ -105,25 +107,22 @@ fn read_written(db: State, staff: Staff, id: Str) -> Written {
   Written { id, sheet: Sheet { title, question, answer, points, hints }, status }
 }
 
-fn locks_for(class: [Work]) -> Locks {
-  Locks {
-    is_started: not class.is_empty(),
-    hints_bought: class.map(work => Int(work.purchases.size)).max() else 0,
-  }
+fn most_hints_bought(class: [Work]) -> Int {
+  class.map(work => Int(work.purchases.size)).max() else 0
 }
 
 fn check_edit(saved: Problem, edited: Problem, class: [Work]) {
   claim if succeeds and edited.status == saved.status { rules.respects_work(saved, edited, class) }
 
-  locked = locks_for(class)
-  if locked.is_started and edited.points != saved.points {
+  if not class.is_empty() and edited.points != saved.points {
     fail calls.invalid(
       "Students have started this problem, so it has to stay worth {saved.points}."
     )
   }
 
+  hints_bought = most_hints_bought(class)
   for i, rung in saved.ladder {
-    if i < locked.hints_bought and edited.ladder.get(i)?.hint_id != rung.hint_id {
+    if i < hints_bought and edited.ladder.get(i)?.hint_id != rung.hint_id {
       fail calls.invalid("Hint {i + 1} has been bought, so it can't be moved or removed.")
     }
   }

@@ -87,5 +87,5 @@ view SheetFields(edit sheet: Draft<Sheet>, locks: Locks) {
       <Field label="Points" inputmode="numeric" value={edit @sheet.points} required/>
     </div>
   </div>
-  <LadderEditor sheet={edit @sheet} hints_bought={locks.hints_bought}/>
+  <LadderEditor sheet={edit @sheet} bought={locks.bought}/>
 }

@@ -7,8 +7,9 @@ import ../../share/limits { max_hints }
 import ../../src/authoring { Hint, Sheet }
 import ./wording
 
-pub view LadderEditor(edit sheet: Draft<Sheet>, hints_bought: Int) {
+pub view LadderEditor(edit sheet: Draft<Sheet>, bought: List<Hint>) {
   live ids = @sheet.hints.map(hint => Int(hint.id.value() else 0))
+  live is_any_misplaced = bought.any(hint => @ids.find(hint.id) != bought.find(hint))
 
   fn add_hint() {
     edit hint = @sheet.hints.add()
@@ -18,7 +19,7 @@ pub view LadderEditor(edit sheet: Draft<Sheet>, hints_bought: Int) {
   }
 
   fn move_hint(from: Int, to: Int) {
-    if min(from, to) < hints_bought {
+    if min(from, to) < bought.size {
       return toasts.show("Hints that have been bought keep their places.", kind: :warning)
     }
 
@@ -26,11 +27,25 @@ pub view LadderEditor(edit sheet: Draft<Sheet>, hints_bought: Int) {
     @sheet.hints.insert(to, hint)
   }
 
+  // A student can buy a hint that this form has already moved or removed.
+  fn put_bought_hints_back() {
+    for place, saved in bought {
+      hint = if @ids.find(saved.id) is some(i) { @sheet.hints.remove(i) } else { Draft.of(saved) }
+      @sheet.hints.insert(place, hint)
+    }
+  }
+
   <div class="stack">
     <hgroup>
       <h2>"Hints"</h2>
       <p>"Students buy these in order, so start with a nudge. They see every price in advance."</p>
     </hgroup>
+    if @is_any_misplaced {
+      <div class="alert warning row" role="status">
+        <p>"A student has bought a hint that you've moved or removed, so it has to keep its place."</p>
+        <button type="button" on.click={put_bought_hints_back()}>"Put bought hints back"</button>
+      </div>
+    }
     if not @ids.is_empty() {
       <Sortable
         class="hint-rows"
@@ -47,7 +62,7 @@ pub view LadderEditor(edit sheet: Draft<Sheet>, hints_bought: Int) {
             hint={edit @sheet.hints[i]}
             number={i + 1}
             leaves={worth_after(@sheet, i)}
-            is_bought={i < hints_bought}
+            is_bought={bought.any(hint => hint.id == id)}
             on.remove={_ = @sheet.hints.remove(i)}
           />
         }
