@@ -2,6 +2,7 @@
 import test_tabs { BrowserTab, css }
 import server/scenarios { becomes_true, wait }
 import ./account { joined, signed_in }
+import ./answering { answered }
 import ./authoring { change_status, pens, published, revise }
 import ./buying { buy_hints, desk_of }
 import ./main { play }
@@ -140,5 +141,43 @@ test "if the worth changes while a student is typing, they're told before it's b
     expect tab.has_text(css("form"), "changed") and worth(tab) == "Worth to you 50 of 50"
     tab.click("Check answer")
     expect worth(tab) == "Banked 50 of 50"
+  })
+}
+
+test "after a correction, the new answer isn't called wrong" with test_tabs {
+  play(() => {
+    (teacher, ann) = (signed_in("admin"), joined("ann"))
+    id = published(teacher, pens())
+    tab = ann.open_tab("/problems/{id}")
+    try_answer(tab, "48")
+    revise(teacher, id, sheet => { sheet.answer = 48 })
+    expect answered(ann, id, 7) == :wrong  // on another device
+    wait(5s)
+    expect tab.texts(css(".tries .badge")) == ["7"] and not tab.has_text(css("form"), "48")
+  })
+}
+
+test "after a correction, the old answer isn't called right, and keeps its points" with test_tabs {
+  play(() => {
+    (teacher, ann) = (signed_in("admin"), joined("ann"))
+    id = published(teacher, pens())
+    expect answered(ann, id, 42) == :right(100)
+    revise(teacher, id, sheet => { sheet.answer = 48 })
+    tab = ann.open_tab("/problems/{id}")
+    expect tab.texts(css(".solved p")) == ["42 was accepted. You banked 100 points."]
+    expect tab.has_text(css(".alert"), "so 42 may not be right. You keep your points.")
+  })
+}
+
+test "after two corrections, an earlier try is listed once" {
+  play(() => {
+    (teacher, ann) = (signed_in("admin"), joined("ann"))
+    id = published(teacher, pens())
+    for corrected in [48, 49] {
+      expect answered(ann, id, 7) == :wrong
+      revise(teacher, id, sheet => { sheet.answer = corrected })
+    }
+
+    expect desk_of(ann, id).outdated_misses == [7]
   })
 }
