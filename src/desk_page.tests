@@ -181,3 +181,53 @@ test "after two corrections, an earlier try is listed once" {
     expect desk_of(ann, id).outdated_misses == [7]
   })
 }
+
+type Guess = Int where 41 <= it <= 43
+type Event = try_here(Guess) | try_elsewhere(Guess) | correct_to(Guess)
+type Events = List<Event> where it.size <= 8
+
+test "whatever is tried and corrected, each verdict on the desk is true" (events: Events)
+    with test_tabs {
+  set_time_limit(5m)
+  play(() => {
+    (teacher, ann) = (signed_in("admin"), joined("ann"))
+    id = published(teacher, pens())
+    tab = ann.open_tab("/problems/{id}")
+    var answer = 42, accepted: Int? = none
+    var tried = Set<Int>(), tried_since_correction = Set<Int>()
+    for event in events {
+      match event {
+        :correct_to(other) => {
+          revise(teacher, id, sheet => { sheet.answer = other })
+          if other != answer { tried_since_correction.clear() }
+          answer = other
+        }
+        :try_here(guess) | :try_elsewhere(guess) => {
+          if accepted is not none { continue }
+          if event is :try_here(_) {
+            try_answer(tab, "{guess}")
+          } else {
+            _ = answered(ann, id, guess)
+          }
+
+          tried.add(guess)
+          tried_since_correction.add(guess)
+          if guess == answer { accepted = guess }
+        }
+      }
+
+      wait(30s)  // so that any pause is over
+      screen = tab.screen()
+      for guess in 41..=43 {
+        stands = tried_since_correction.has(guess)
+        expect screen.contains("{guess} is right") == (accepted == guess and stands)
+        expect screen.contains("{guess} may not be right") == (accepted == guess and not stands)
+        expect not screen.contains("{guess} isn't it") or (stands and guess != answer)
+        if accepted is not none { continue }
+        expect tab.count(css(".tries .badge", text: "{guess}")) == if stands { 1 } else { 0 }
+        times_listed = tab.texts(css(".alert")).join("").split_text("{guess}").list().size - 1
+        expect times_listed == if tried.has(guess) and not stands { 1 } else { 0 }
+      }
+    }
+  })
+}
