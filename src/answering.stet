@@ -24,8 +24,11 @@ export mutation try_answer(
   // A right answer banks just what the student was shown, and they're told that amount.
   claim if succeeds and before.solve is none and is_right {
     result == :right(shown_worth.value)
-      and work_of(db, id, student_id)
-        == Work { ..before, solve: Solve { answer, earned: shown_worth.value, at: tx.now } }
+      and db.problems.row(id) is some(Problem { answer_version, .. })
+      and work_of(db, id, student_id) == Work {
+        ..before,
+        solve: Solve { answer, answer_version, earned: shown_worth.value, at: tx.now },
+      }
   }
 
   // A wrong one costs nothing, and is saved as it was sent, unless it's already on record.
@@ -110,7 +113,13 @@ fn mark(edit work: Work, problem: Problem, attempt: Attempt) -> Outcome {
   }
 
   if attempt.is_right {
-    work.solve = Solve { answer: attempt.answer, earned: worth, at: attempt.at }
+    work.solve = Solve {
+      answer: attempt.answer,
+      answer_version: problem.answer_version,
+      earned: worth,
+      at: attempt.at,
+    }
+
     return :right(worth)
   }
 

@@ -34,6 +34,7 @@ pub data Desk {
   steps: List<Step>,
   offer: Offer?,
   solve: Solve?,
+  is_solve_outdated: Bool,  // whether the answer has been corrected since
   misses: List<Int>,
   outdated_misses: List<Int>,  // those from before the answer was corrected
   refusal: Text?,              // why they can't answer or buy, if they can't
@@ -132,10 +133,21 @@ export query desk(user: User, db: State, id: Text) -> Desk {
     steps: steps(db, user, id, problem, work),
     offer: if refusal is none { buying.offer_for(problem, work) } else { none },
     solve: work.solve,
+    is_solve_outdated: work.solve?.answer_version is some(version) and version != problem.answer_version,
     misses,
-    outdated_misses: work.misses.map(miss => Int(miss.answer)).filter(it => not misses.has(it)),
+    outdated_misses: other_misses(work, misses),
     refusal,
   }
+}
+
+// An answer that was tried again after a correction is on record twice, and is listed once.
+fn other_misses(work: Work, standing: [Int]) -> List<Int> {
+  var others = List<Int>()
+  for miss in work.misses {
+    if not standing.has(miss.answer) and not others.has(miss.answer) { others.push(miss.answer) }
+  }
+
+  others
 }
 
 spec fn Step.is_true_to(self, db: State, id: Str, rung: Rung, work: Work) -> Bool {

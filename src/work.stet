@@ -14,7 +14,8 @@ pub data Purchase { hint_id: Int, price: Price, at: Moment }
 // A wrong answer. `hints` is how many the student had at the time.
 pub data Miss { answer: Answer, answer_version: Text, hints: Int, at: Moment }
 
-pub data Solve { answer: Answer, earned: Int, at: Moment }
+// A solve that was saved before they had an `answer_version` has none.
+pub data Solve { answer: Answer, earned: Int, at: Moment, answer_version: Text? = none }
 
 pub data Work {
   purchases: List<Purchase> = [],  // in the ladder's order

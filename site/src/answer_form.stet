@@ -4,18 +4,22 @@ import ../../src/answering
 import ../../src/problem { Answer }
 import ../../src/study { Desk }
 
+data Verdict { answer: Int, text: Text }
+
 pub view AnswerForm(id: Text, desk: Desk) {
   live decision = calls.deciding_on(desk.worth)
-  var verdict = ""
+  var verdict: Verdict? = none
 
   fn check(answer: Answer) {
-    @verdict = ""
+    @verdict = none
     outcome = await Server.answering.try_answer(id, @decision.seen, answer)
-    @verdict = match outcome {
+    text = match outcome {
       :right(_) => ""
       :wrong => "{answer} isn't it. That cost you nothing, so keep going."
       :already_tried => "You've already tried {answer}."
     }
+
+    @verdict = Verdict { answer, text }
   }
 
   <form
@@ -38,7 +42,7 @@ pub view AnswerForm(id: Text, desk: Desk) {
     </div>
     // If the answer has been corrected since, the verdict no longer stands.
     <p class="verdict" role="status">
-      if not desk.misses.is_empty() { {@verdict} }
+      if @verdict is some(verdict) and desk.misses.has(verdict.answer) { {verdict.text} }
     </p>
   </form>
   if not desk.misses.is_empty() {

@@ -30,11 +30,18 @@ view Response(id: Text, desk: Desk) {
     <div class="solved" role="status">
       <Icon name={icons.circle_check}/>
       <p>
-        <strong>"{solve.answer} is right."</strong>
+        <strong>
+          if desk.is_solve_outdated { "{solve.answer} was accepted." } else { "{solve.answer} is right." }
+        </strong>
         " You banked {wording.points(solve.earned)}."
       </p>
       <a class="button" href="/problems">"Choose another"</a>
     </div>
+    if desk.is_solve_outdated {
+      <p class="alert warning">
+        "Your teacher has since corrected the answer, so {solve.answer} may not be right. You keep your points."
+      </p>
+    }
   } else if desk.refusal is some(reason) {
     <p class="alert">{reason}</p>
   } else {
