@@ -3,7 +3,8 @@ import test_tabs { css }
 import server/scenarios { becomes_true, wait }
 import ./account { joined, signed_in }
 import ./answering { answered }
-import ./authoring { as_written, pens }
+import ./authoring { Sheet, as_written, pens, published, revise }
+import ./buying { buy_hints }
 import ./main { play }
 import ./reports { worked_on }
 
@@ -63,5 +64,20 @@ test "a student who opens a teacher's screen is turned away" with test_tabs {
     id = signed_in("admin").send(Server.authoring.add(pens()))
     tab = joined("ann").open_tab("/teach/{id}")
     expect tab.texts(css("h1")) == ["You don't have permission to do that."]
+  })
+}
+
+test "a hint that led to the right answer isn't blamed for the teacher's mistake" with test_tabs {
+  play(() => {
+    (teacher, ann) = (signed_in("admin"), joined("ann"))
+    id = published(teacher, Sheet { ..pens(), answer: 48 })
+    buy_hints(ann, id, 1)
+    expect answered(ann, id, 42) == :wrong
+    if each(true, false) { buy_hints(ann, id, 1) } else { wait(25h) }
+    revise(teacher, id, sheet => { sheet.answer = 42 })
+
+    outcomes = teacher.open_tab("/teach/{id}").texts(css(".outcome"))
+    expect outcomes.map(outcome => outcome.starts_with("Has helped")) == [true, false, false]
+    expect outcomes[0].ends_with("Before the correction, 1 right answer was marked wrong here.")
   })
 }
