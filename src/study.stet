@@ -133,7 +133,8 @@ export query desk(user: User, db: State, id: Text) -> Desk {
     steps: steps(db, user, id, problem, work),
     offer: if refusal is none { buying.offer_for(problem, work) } else { none },
     solve: work.solve,
-    is_solve_outdated: work.solve?.answer_version is some(version) and version != problem.answer_version,
+    is_solve_outdated: work.solve?.answer_version is some(version)
+      and version != problem.answer_version,
     misses,
     outdated_misses: other_misses(work, misses),
     refusal,

@@ -31,7 +31,11 @@ view Response(id: Text, desk: Desk) {
       <Icon name={icons.circle_check}/>
       <p>
         <strong>
-          if desk.is_solve_outdated { "{solve.answer} was accepted." } else { "{solve.answer} is right." }
+          if desk.is_solve_outdated {
+            "{solve.answer} was accepted."
+          } else {
+            "{solve.answer} is right."
+          }
         </strong>
         " You banked {wording.points(solve.earned)}."
       </p>

@@ -42,7 +42,9 @@ pub view LadderEditor(edit sheet: Draft<Sheet>, bought: List<Hint>) {
     </hgroup>
     if @is_any_misplaced {
       <div class="alert warning row" role="status">
-        <p>"A student has bought a hint that you've moved or removed, so it has to keep its place."</p>
+        <p>
+          "A student has bought a hint that you've moved or removed, so it has to keep its place."
+        </p>
         <button type="button" on.click={put_bought_hints_back()}>"Put bought hints back"</button>
       </div>
     }
