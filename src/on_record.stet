@@ -68,6 +68,12 @@ pub spec fn solved_after(work: Work, hints: Int) -> Bool {
   work.solve is not none and work.purchases.size == hints
 }
 
+// Whether they sent what's now the answer while they had this many hints, however it was marked.
+pub spec fn was_right_after(db: State, id: Str, work: Work, hints: Int) -> Bool {
+  (work.solve is some(solve) and work.purchases.size == hints and is_right(db, id, solve.answer))
+    or any miss in work.misses { miss.hints == hints and is_right(db, id, miss.answer) }
+}
+
 // They've gone no further, and have answered wrongly since their last hint, or had it for a day.
 pub spec fn is_stuck_after(problem: Problem, work: Work, hints: Int, now: Moment) -> Bool {
   has_missed = any miss in work.misses {

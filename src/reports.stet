@@ -97,6 +97,15 @@ fn report(db: State, staff: Staff, id: Str, problem: Problem, now: Moment) -> Re
   proved require identical(db.problems.row(id), some(problem))
   claim succeeds and result.id == id and result.is_true_to(db, now)
 
+  // A teacher is never told to rewrite a hint that has brought someone to the right answer.
+  claim succeeds and every hint in result.hints {
+    if hint.verdict is :helps_nobody {
+      every work in on_record.class(db, id) {
+        not on_record.was_right_after(db, id, work, hint.number)
+      }
+    }
+  }
+
   class = access.class_work(db, staff, id)
   var hints = List<HintReport>()
   for i, rung in problem.ladder {
