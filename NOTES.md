@@ -3,7 +3,7 @@
 ## Open questions about the spec
 Each has the answer that the app gives today.
 
-- **When does a hint "seem to help nobody"?** When it was never the last hint before a solve, and it has let at least one buyer down: they bought the next hint, answered wrongly after it, or were still stuck a day later. The counts are shown beside the verdict, since one student is thin evidence.
+- **When does a hint "seem to help nobody"?** When it was never the last hint before a solve, or before a right answer that was marked wrong by the teacher's mistake, and it has let at least one buyer down: they bought the next hint, answered wrongly after it, or were still stuck a day later. The counts are shown beside the verdict, since one student is thin evidence.
 - **May a problem's value change once students have started?** No, so that "its value" means the same for everyone. A price may change, for later buyers only.
 - **What if the teacher's answer was wrong?** They can correct it. Points that were banked stay banked, nothing is refunded, and nobody is marked again: students are told that their earlier tries may be worth sending again, or that the answer which was accepted may not be right.
 - **What stops a student from reading hints on a second account?** Only the teacher, who sees every account and can close joining once the class is in.

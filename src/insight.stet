@@ -45,15 +45,17 @@ pub fn tally(fates: [Fate]) -> Tally {
 
 pub type Verdict = not_bought | too_early | helps | helps_nobody
 
-pub fn verdict(counts: Tally) -> Verdict {
-  // A teacher is never told to rewrite a hint that has worked, or that hasn't had its chance, and
-  // is always told of any other.
-  claim (result is :helps_nobody) == (counts.solved == 0 and counts.moved_on + counts.stuck > 0)
-  claim (result is :helps) == (counts.solved > 0)
+// `marked_wrong` is how many students sent the right answer from this rung while the teacher's own
+// was mistaken.
+pub fn verdict(counts: Tally, marked_wrong: Size) -> Verdict {
+  // A teacher is told to rewrite a hint just when it has let someone down, and has never worked.
+  spec has_worked = counts.solved + marked_wrong > 0
+  claim (result is :helps_nobody) == (not has_worked and counts.moved_on + counts.stuck > 0)
+  claim (result is :helps) == has_worked
   claim (result is :not_bought)
-    == (counts.solved + counts.moved_on + counts.stuck + counts.thinking == 0)
+    == (not has_worked and counts.moved_on + counts.stuck + counts.thinking == 0)
 
-  if counts.solved > 0 { return :helps }
+  if counts.solved > 0 or marked_wrong > 0 { return :helps }
   if counts.moved_on > 0 or counts.stuck > 0 { return :helps_nobody }
   if counts.thinking > 0 { :too_early } else { :not_bought }
 }

@@ -4,7 +4,7 @@ import ./work { paid }
 // The verdict on each of the three hints, this long after they were bought.
 fn verdicts(class: [Work], elapsed: Duration = 1h) -> List<Verdict> {
   [1, 2, 3].map(
-    rung => verdict(tally(class.map(work => fate(pens(), work, rung, Moment.epoch() + elapsed))))
+    rung => verdict(tally(class.map(work => fate(pens(), work, rung, Moment.epoch() + elapsed))), 0)
   )
 }
 

@@ -53,6 +53,12 @@ pub spec fn is_hint(db: State, id: Str, hint_id: Int, text: Text) -> Bool {
     and words == text
 }
 
+pub spec fn answer_to(db: State, id: Str) -> Answer? {
+  stored = try db.answers.row(id)
+  answer = try stored.read(private_rows.read_as(id))
+  answer
+}
+
 pub spec fn is_right(db: State, id: Str, answer: Answer) -> Bool {
   db.answers.row(id) == Private(id, answer)
 }
@@ -68,10 +74,9 @@ pub spec fn solved_after(work: Work, hints: Int) -> Bool {
   work.solve is not none and work.purchases.size == hints
 }
 
-// Whether they sent what's now the answer while they had this many hints, however it was marked.
-pub spec fn was_right_after(db: State, id: Str, work: Work, hints: Int) -> Bool {
-  (work.solve is some(solve) and work.purchases.size == hints and is_right(db, id, solve.answer))
-    or any miss in work.misses { miss.hints == hints and is_right(db, id, miss.answer) }
+// While they had this many hints, they sent this answer, and were told that it was wrong.
+pub spec fn was_marked_wrong_after(work: Work, hints: Int, answer: Answer) -> Bool {
+  any miss in work.misses { miss.hints == hints and miss.answer == answer }
 }
 
 // They've gone no further, and have answered wrongly since their last hint, or had it for a day.

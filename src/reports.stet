@@ -2,12 +2,19 @@
 import server/backend { Now, Staff }
 import ./access
 import ./insight { Tally, Verdict }
-import ./on_record { is_stuck_after, solved_after }
-import ./problem { Problem, Status }
+import ./on_record { is_stuck_after, solved_after, was_marked_wrong_after }
+import ./problem { Answer, Problem, Status }
 import ./state { State }
 import ./work { Work }
 
-pub data HintReport { key number: Int, text: Text, price: Int, tally: Tally, verdict: Verdict }
+pub data HintReport {
+  key number: Int,
+  text: Text,
+  price: Int,
+  tally: Tally,
+  marked_wrong: Size,  // how many sent the right answer after this hint, but before a correction
+  verdict: Verdict,
+}
 
 // `students` is how many have tried this wrong answer.
 pub data CommonMiss { key answer: Int, students: Int }
@@ -49,13 +56,14 @@ export query one(staff: Staff, db: State, now: Now, id: Text) -> Report {
 // Whether each count is that of the class's saved work, and stands beside the hint that it's about.
 spec fn Report.is_true_to(self, db: State, now: Moment) -> Bool {
   problem = db.problems.row(@id) else return false
+  answer = on_record.answer_to(db, @id) else return false
   class = on_record.class(db, @id)
   @started == class.size
     and @solved == class.count(work => work.solve is not none)
     and @banked == class.sum(work => work.solve?.earned else 0)
     and is_tally_of(@unaided, problem, class, 0, now)
     and @hints.size == problem.ladder.size
-    and every i in 0..@hints.size { @hints[i].is_true_to(problem, class, i + 1, now) }
+    and every i in 0..@hints.size { @hints[i].is_true_to(problem, answer, class, i + 1, now) }
     and every i in 0..@hints.size {
       on_record.is_hint(db, @id, problem.ladder[i].hint_id, @hints[i].text)
     }
@@ -64,17 +72,19 @@ spec fn Report.is_true_to(self, db: State, now: Moment) -> Bool {
 spec fn HintReport.is_true_to(
   self,
   problem: Problem,
+  answer: Answer,
   class: [Work],
   number: Int,
   now: Moment,
 ) -> Bool {
-  has_helped = any work in class { solved_after(work, number) }
+  has_helped = @marked_wrong > 0 or any work in class { solved_after(work, number) }
   has_let_down = any work in class {
     work.purchases.size > number or is_stuck_after(problem, work, number, now)
   }
 
   @number == number
     and is_tally_of(@tally, problem, class, number, now)
+    and @marked_wrong == class.count(work => was_marked_wrong_after(work, number, answer))
     and (@verdict is :helps) == has_helped
     and (@verdict is :helps_nobody) == (has_let_down and not has_helped)
 }
@@ -101,16 +111,19 @@ fn report(db: State, staff: Staff, id: Str, problem: Problem, now: Moment) -> Re
   claim succeeds and every hint in result.hints {
     if hint.verdict is :helps_nobody {
       every work in on_record.class(db, id) {
-        not on_record.was_right_after(db, id, work, hint.number)
+        not solved_after(work, hint.number) and not any miss in work.misses {
+          miss.hints == hint.number and on_record.is_right(db, id, miss.answer)
+        }
       }
     }
   }
 
   class = access.class_work(db, staff, id)
+  answer = access.answer(db, staff, id)
   var hints = List<HintReport>()
   for i, rung in problem.ladder {
     invariant hints.size == i and every k in 0..i {
-      hints[k].is_true_to(problem, on_record.class(db, id), k + 1, now)
+      hints[k].is_true_to(problem, answer, on_record.class(db, id), k + 1, now)
     }
 
     invariant every k in 0..i {
@@ -118,7 +131,17 @@ fn report(db: State, staff: Staff, id: Str, problem: Problem, now: Moment) -> Re
     }
 
     text = access.any_hint(db, staff, id, rung.hint_id)
-    hints.push(hint_report(problem, class, i + 1, text, now))
+    hints.push(hint_report(problem, answer, class, i + 1, text, now))
+  }
+
+  prove every other: Answer {
+    if on_record.is_right(db, id, other) { other == answer }
+  }
+
+  prove every hint in hints {
+    if hint.verdict is :helps_nobody {
+      every work in class { not was_marked_wrong_after(work, hint.number, answer) }
+    }
   }
 
   Report {
@@ -137,16 +160,20 @@ fn report(db: State, staff: Staff, id: Str, problem: Problem, now: Moment) -> Re
 
 fn hint_report(
   problem: Problem,
+  answer: Answer,
   class: [Work],
   number: Int,
   take text: Text,
   now: Moment,
 ) -> HintReport {
-  claim result.is_true_to(problem, class, number, now)
+  claim result.is_true_to(problem, answer, class, number, now)
 
   tally = tally_at(problem, class, number, now)
   price = problem.ladder[number - 1].price
-  HintReport { number, text, price, tally, verdict: insight.verdict(tally) }
+  marked_wrong =
+    class.count(work => work.misses.any(miss => miss.hints == number and miss.answer == answer))
+  verdict = insight.verdict(tally, marked_wrong)
+  HintReport { number, text, price, tally, marked_wrong, verdict }
 }
 
 fn tally_at(problem: Problem, class: [Work], rung: Int, now: Moment) -> Tally {

@@ -12,7 +12,7 @@ pub view HintReports(hints: List<HintReport>) {
     </ol>
     if hints.any(hint => hint.verdict != :not_bought) {
       <small class="muted">
-        "A hint seems to help nobody if no one has solved the problem right after it, and someone has needed the next hint or is still stuck. Stuck means a wrong answer since the hint, or a day with no solve."
+        "A hint seems to help nobody if no one has found the answer right after it, and someone has needed the next hint or is still stuck. Stuck means a wrong answer since the hint, or a day with no solve."
       </small>
     }
   </div>
@@ -29,6 +29,10 @@ view HintRow(hint: HintReport) {
       <div class="outcome">
         <VerdictBadge verdict={hint.verdict}/>
         if hint.verdict != :not_bought { <Fates tally={hint.tally}/> }
+        if hint.marked_wrong > 0 {
+          answers = hint.marked_wrong.with_noun("right answer was", "right answers were")
+          <small class="muted">"Before the correction, {answers} marked wrong here."</small>
+        }
       </div>
     </div>
   </li>
