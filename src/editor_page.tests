@@ -1,7 +1,7 @@
 // The form in which a teacher writes a problem.
-import test_tabs { BrowserTab, css }
+import test_tabs { BrowserTab, css, open_tab }
 import server/scenarios { wait }
-import ./account { joined, signed_in }
+import ./account { joined, sign_in_by_form, signed_in }
 import ./authoring { as_written, pens, published }
 import ./buying { buy_hints }
 import ./main { play }
@@ -19,6 +19,16 @@ fn move_up(tab: BrowserTab, number: Int) {
   tab.press_in(css(".hint-rows > li:nth-child({number}) > button"), "space")
   tab.press("up")
   tab.press("space")
+}
+
+fn sign_out(tab: BrowserTab) {
+  tab.click("Account menu")
+  tab.click("Sign out")
+}
+
+fn is_stored(tab: BrowserTab, words: Str) -> Bool {
+  tab.stored_keys(:unsent)
+    .any(key => tab.stored(:unsent, key) is some(text) and text.contains(words))
 }
 
 test "a teacher writes a problem, which is saved once though the reply is lost" with test_tabs {
@@ -138,5 +148,27 @@ test "whatever is bought during an edit, the right hints are locked, and no typi
     expect not tab.is_visible("Put bought hints back")
     tab.click("Save")
     expect as_written(teacher, id).sheet.hints == expected
+  })
+}
+
+test "a teacher's unsaved hints don't stay on a computer that a student uses next" with test_tabs {
+  play(() => {
+    (id, _) = (published(signed_in("admin"), pens()), joined("ann"))
+    editor: Text = each("/teach/new", "/teach/{id}/edit")
+    tab = open_tab(editor)
+    sign_in_by_form(tab, "admin", "a-password")
+    tab.click("Add a hint")
+    tab.type("Hint 1", "It's twice 21.")
+    wait(5s)
+    expect is_stored(tab, "twice 21")
+
+    for name in ["ann", "admin"] {
+      sign_out(tab)
+      if tab.is_visible("Erase and sign out") { tab.click("Erase and sign out") }
+      sign_in_by_form(tab, name, "a-password")
+    }
+
+    // A test only sees the signed-in account's storage. What's there now was there for Ann too.
+    expect not is_stored(tab, "twice 21")
   })
 }
