@@ -7,6 +7,7 @@ Each has the answer that the app gives today.
 - **May a problem's value change once students have started?** No, so that "its value" means the same for everyone. A price may change, for later buyers only.
 - **What if the teacher's answer was wrong?** They can correct it. Points that were banked stay banked, nothing is refunded, and nobody is marked again: students are told that their earlier tries may be worth sending again, or that the answer which was accepted may not be right.
 - **What stops a student from reading hints on a second account?** Only the teacher, who sees every account and can close joining once the class is in.
+- **Do teachers and students share computers?** The app assumes so. A problem that's typed and not saved is erased from the device when its teacher signs out, which asks first, or when someone else signs in. It may also go once their session has expired. Keeping it would let the next person read its hints.
 - **Is there more than one class?** No. A server has one problem set, which all of its teachers share.
 
 ## Rules that must always hold

@@ -162,13 +162,32 @@ test "a teacher's unsaved hints don't stay on a computer that a student uses nex
     wait(5s)
     expect is_stored(tab, "twice 21")
 
-    for name in ["ann", "admin"] {
-      sign_out(tab)
-      if tab.is_visible("Erase and sign out") { tab.click("Erase and sign out") }
-      sign_in_by_form(tab, name, "a-password")
-    }
+    sign_out(tab)
+    tab.click("Erase and sign out")
+    sign_in_by_form(tab, "ann", "a-password")
 
     // A test only sees the signed-in account's storage. What's there now was there for Ann too.
+    sign_out(tab)
+    sign_in_by_form(tab, "admin", "a-password")
     expect not is_stored(tab, "twice 21")
+  })
+}
+
+test "signing out asks first, just while there's typing that it would erase" with test_tabs {
+  play(() => {
+    teacher = signed_in("admin")
+    editor: Text = "/teach/{published(teacher, pens())}/edit"
+    tab = teacher.open_tab(editor)
+    tab.type("Hint 1", "It's twice 21.")
+    if each(false, true) { tab.visit("/scores") }
+    sign_out(tab)
+    tab.click("Stay signed in")
+    tab.visit(editor)
+    expect tab.value("Hint 1") == "It's twice 21."
+
+    tab.click(each("Save", "Cancel"))
+    tab.click("Edit")
+    sign_out(tab)
+    expect tab.is_visible("Sign in")
   })
 }

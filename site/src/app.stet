@@ -15,7 +15,8 @@ import ./reset_screens
 import ./scores_screen
 import ./welcome { Welcome }
 
-const config = site.Config {}
+// A teacher's unsaved problem has hints and an answer, and a student may use the computer next.
+const config = site.Config { erase_unsent_at_sign_out: true }
 
 // This takes a screen's place if there's no such address, or if a query that the screen awaits is
 // refused.

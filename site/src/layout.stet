@@ -71,8 +71,21 @@ view AccountMenu(me: Profile) {
       <span class="wide-only">{me.name}</span>
     }
     <menus.MenuLink href="/account">"Change password"</menus.MenuLink>
-    <menus.MenuItem on.click={Server.sign_out("/")}>"Sign out"</menus.MenuItem>
+    <menus.MenuItem on.click={await sign_out()}>"Sign out"</menus.MenuItem>
   </menus.Menu>
+}
+
+fn sign_out() {
+  is_sure = drafts.all.is_empty()
+    or await dialog.confirm(
+      "Sign out without saving your problem?",
+      detail: "What you typed will be erased, so that nobody else can read it on this device.",
+      accept: "Erase and sign out",
+      decline: "Stay signed in",
+      is_destructive: true,
+    )
+
+  if is_sure { Server.sign_out("/") }
 }
 
 // An input and its label. If what's typed is refused, Stet puts the reason after the label, inside
