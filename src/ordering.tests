@@ -1,6 +1,7 @@
+import calls { Seen }
 import server/scenarios { TestClient }
 import ./account { joined, signed_in }
-import ./authoring { Sheet, pens, published }
+import ./authoring { Sheet, as_written, pens, published }
 import ./main { play }
 import ./study
 
@@ -18,5 +19,16 @@ test "students see the problems in the teacher's order, and a new one comes last
     expect titles_shown_to(ann) == ["C", "B", "A", "D"]
     expect ann.send(Server.ordering.move(ids[2], none)) fails e and e.kind is :forbidden
     expect teacher.send(Server.ordering.move("gone", none)) fails e and e.kind is :not_found
+  })
+}
+
+test "a problem that's dropped ahead of a deleted one isn't sent to the end" with scenarios {
+  play(() => {
+    teacher = signed_in("admin")
+    ids = ["A", "B", "C", "D"].map(title => published(teacher, Sheet { ..pens(), title }))
+    teacher.send(Server.authoring.delete(Seen.of(as_written(teacher, ids[0]))))
+    expect teacher.send(Server.ordering.move(ids[2], ids[0])) fails e
+      and e.message == "The list has changed, so nothing was moved. Try again."
+    expect titles_shown_to(teacher) == ["B", "C", "D"]
   })
 }
