@@ -32,3 +32,22 @@ test "a problem that's dropped ahead of a deleted one isn't sent to the end" wit
     expect titles_shown_to(teacher) == ["B", "C", "D"]
   })
 }
+
+test "every move puts a problem just where it was asked to, or is refused" with scenarios {
+  play(() => {
+    teacher = signed_in("admin")
+    ids = ["A", "B", "C"].map(title => published(teacher, Sheet { ..pens(), title }))
+    id = ids[each(0..3)]
+    neighbors: List<Text?> = [ids[0], ids[1], ids[2], "gone", none]
+    ahead_of = neighbors[each(0..5)]
+    is_moved = teacher.post_call(Server.ordering.move(id, ahead_of)).status() == 200
+
+    order = teacher.send(Server.study.problem_set()).map(card => card.id)
+    if is_moved {
+      expect order.find(id) is some(place) and order.get(place + 1) == ahead_of
+      expect order.filter(other => other != id) == ids.filter(other => other != id)
+    } else {
+      expect order == ids and (ahead_of == "gone" or ahead_of == id)
+    }
+  })
+}
