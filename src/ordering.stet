@@ -1,4 +1,5 @@
 // The order of the problems in the set.
+import calls
 import server/backend { Staff }
 import ./access
 import ./problem { Problem }
@@ -8,7 +9,14 @@ import ./state { State }
 export mutation move(staff: Staff, edit db: State, id: Text, ahead_of: Text?) {
   _ = access.any_problem(db, staff, id)
   var ids = access.all_problems(db, staff).map(row => row.0).filter(other => other != id)
-  ids.insert(ids.find_where(other => other == ahead_of) else ids.size, id)
+  if ahead_of is some(next) {
+    place = ids.find(next)
+      else fail calls.invalid("The list has changed, so nothing was moved. Try again.")
+    ids.insert(place, id)
+  } else {
+    ids.push(id)
+  }
+
   renumber(edit db, ids)
 }
 
