@@ -40,6 +40,7 @@ That command and the tests need Node 22.15 or later. To check a change, run `ste
 **For secrets,** in both replies and refusals:
 - `desk` and `problem_set` don't depend on the words of a hint that the user hasn't bought, on a saved answer, on another student's work, or on whether there's a draft and what it says (src/privacy.stet).
 - `buy_hint` and `try_answer` depend on nothing that's saved but the published problem, the caller's own work on it and, for an answer that's checked, whether it's right. That goes for the work that they save too. To both, a draft is a problem that doesn't exist (src/write_privacy.stet).
+- The compiler checks that no student's route but `try_answer` compares a guess with a saved answer, so none gets round the pause (src/main.stet).
 
 The proofs take Stet's libraries on trust, including sign-in. They say nothing of timing, or of a call that panics.
 

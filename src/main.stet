@@ -15,6 +15,7 @@ import server/private_rows
 import server/saved_state
 import ./access
 import ./answering
+import ./authoring
 import ./buying
 import ./people
 import ./privacy  // so that its claims are proved
@@ -24,6 +25,16 @@ import ./write_privacy  // so that its claims are proved
 
 // Only these functions can look inside a saved hint or answer.
 claim never uses private_rows.read_as except [access.bought_hint, access.any_hint, access.answer]
+
+// Comparing a secret with a guess gives it away too, so only `try_answer` may, which has the pause.
+claim never uses access.is_answer except [answering.try_answer]
+
+claim never uses private_rows.Private.new except [
+  access.is_answer,
+  authoring.add_draft,
+  authoring.update,
+  state.State.rules,
+]
 
 // State.rules can't see what a student was shown, so the claims about that are on these two
 // mutations. No other may sell a hint or bank points, or call them with an offer of its own making.
