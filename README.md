@@ -33,7 +33,7 @@ That command and the tests need Node 22.15 or later. To check a change, run `ste
 **For the figures that the server sends:**
 - A student's desk has the problem's value minus what they've paid, never less than zero, and what they've banked. Each hint that they've bought has its saved words and the price that they paid, and each other has its listed price and no words. Its offer is the one that `buy_hint` would honor (src/study.stet).
 - Their problem set has one card for each published problem, with that same worth or banked amount, and how many hints they've bought.
-- A report counts exactly how many students solved the problem after each hint or none, how many bought the next, and how many are stuck or still thinking. Its totals of who started, who solved and what they banked are exact too (src/reports.stet).
+- A report counts exactly how many students solved the problem after each hint or none, how many bought the next, and how many are stuck or still thinking. Its totals of who started, who solved and what they banked are exact too, and its value and prices are the listed ones (src/reports.stet).
 - A hint is said to help nobody just when no one solved the problem right after it, or sent what a correction has since made the answer, and someone bought the next or is stuck.
 - The mark book has one column for each published problem, and one row for each student among the accounts that it's given. Each mark is that student's saved work, and each total is what they've banked in those columns (`book_for` in src/scores.stet). Fetching the accounts and the store for it is only tested.
 

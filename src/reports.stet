@@ -58,7 +58,8 @@ spec fn Report.is_true_to(self, db: State, now: Moment) -> Bool {
   problem = db.problems.row(@id) else return false
   answer = on_record.answer_to(db, @id) else return false
   class = on_record.class(db, @id)
-  @started == class.size
+  @points == problem.points
+    and @started == class.size
     and @solved == class.count(work => work.solve is not none)
     and @banked == class.sum(work => work.solve?.earned else 0)
     and is_tally_of(@unaided, problem, class, 0, now)
@@ -83,6 +84,7 @@ spec fn HintReport.is_true_to(
   }
 
   @number == number
+    and problem.ladder.get(number - 1)?.price == @price
     and is_tally_of(@tally, problem, class, number, now)
     and @marked_wrong == class.count(work => was_marked_wrong_after(work, number, answer))
     and (@verdict is :helps) == has_helped
