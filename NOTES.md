@@ -4,9 +4,13 @@
 Each has the answer that the app gives today.
 
 - **When does a hint "seem to help nobody"?** When it was never the last hint before a solve, or before a right answer that was marked wrong by the teacher's mistake, and it has let at least one buyer down: they bought the next hint, answered wrongly after it, or were still stuck a day later. The counts are shown beside the verdict, since one student is thin evidence.
+- **Should that day run while the problem is closed, or its answer is mistaken?** It does, so a hint that's bought a minute before closing is blamed the next day. Counting only open time would instead leave those who gave up in a one-hour lesson "still thinking" for good.
+- **Should a reworded hint or question start a fresh report?** It doesn't, so a hint that's been rewritten stays under "helps nobody" until someone solves the problem after it. Starting afresh would lose the evidence whenever a typo is mended.
 - **May a problem's value change once students have started?** No, so that "its value" means the same for everyone. A price may change, for later buyers only.
-- **What if the teacher's answer was wrong?** They can correct it. Points that were banked stay banked, nothing is refunded, and nobody is marked again: students are told that their earlier tries may be worth sending again, or that the answer which was accepted may not be right.
-- **What stops a student from reading hints on a second account?** Only the teacher, who sees every account and can close joining once the class is in.
+- **What if the teacher's answer was wrong?** They can correct it. Points that were banked stay banked, nothing is refunded, and nobody is marked again: students are told that their earlier tries may be worth sending again, or that the answer which was accepted may not be right. So a student whose right answer was marked wrong gets nothing unless they send it again while the problem is open, and still pays for hints that they bought since. A solve with the mistaken answer still counts for its hint. The alternative is to mark everyone again, which would change banked points.
+- **Is a 30-second pause enough to discourage guessing?** It's all that there is. Counting up from 1 reaches 12 in under 4 minutes, and 42 in under 19, and banks more than buying a hint would. The alternatives are a pause that grows, a limit on tries, or a price for them.
+- **What stops a student from reading hints on a second account?** Only the teacher, who sees every account and can close joining once the class is in. Joining starts open to anyone who can reach the server, and ann+2@example.com counts as a new address. Disabling such an account leaves its purchases in the reports. The alternative is to start with invitations only.
+- **Should disabling or demoting someone end the invitations that they sent?** It doesn't, so an admin who's removed can come back by a spare invitation, within its week. Whoever removes them has to look under People, and withdraw it.
 - **Do teachers and students share computers?** The app assumes so. A problem that's typed and not saved is erased from the device when its teacher signs out, which asks first, or when someone else signs in. It may also go once their session has expired. Keeping it would let the next person read its hints.
 - **Is there more than one class?** No. A server has one problem set, which all of its teachers share.
 
@@ -32,7 +36,7 @@ The rules:
 10. Only a teacher can change a problem.
 11. Once anyone has started a problem, it keeps its value, and can't be deleted or hidden.
 12. A wrong answer is never rewritten. A student's newest 50 on a problem are kept, and all of them are counted.
-13. From the fifth wrong answer on a problem, each is followed by a 30-second pause in which no answer is checked, so that counting upward isn't a way to solve it.
+13. From the fifth wrong answer on a problem, each is followed by a 30-second pause in which no answer is checked, which slows counting upward.
 
 ## Other rules that a user would notice
 - A wrong answer costs no points, and a hint can still be bought during a pause.
@@ -40,8 +44,9 @@ The rules:
 - A hint may be free, or cost more than the problem is still worth. It can still be bought, and the problem is then worth 0.
 - A problem is worth 1 to 1,000 points and has up to 10 hints. Its answer has up to 15 digits, and may be negative.
 - A new problem is a draft. A closed problem can still be read, and can be opened again.
-- A teacher can reword a hint that has been bought, and its buyers see the new wording. Its report still counts those who bought the old wording.
+- A teacher can reword a hint that has been bought, and its buyers see the new wording.
 - A student has started a problem once they've tried an answer or bought a hint.
 - Wrong answers from before a correction aren't held against a hint, or listed as common.
-- The scores list every student's account, including those that are invited or disabled.
+- The scores list every student's account, including those that are invited or disabled. A student who's made a teacher leaves the scores, but their work stays in the reports.
+- If a student buys a hint that a teacher has moved or removed in an unsaved edit, the editor offers to put it back.
 - An invitation can be withdrawn until it's accepted, which ends its link and frees the address. Only an admin can withdraw a teacher's or an admin's.

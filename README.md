@@ -45,9 +45,9 @@ That command and the tests need Node 22.15 or later. To check a change, run `ste
 The proofs take Stet's libraries on trust, including sign-in. They say nothing of timing, or of a call that panics.
 
 ## What's only tested
-- Everything on the page, including that it sends the price and the worth that it showed, and the totals that it adds up from a student's cards.
+- Everything on the page, including that it sends the price and the worth that it showed, the totals that it adds up from a student's cards, and that signing out erases an unsaved problem from the device.
 - That no other route gives away a hint, an answer, a draft or another's work, and that students are refused the teachers' queries.
-- That a problem is saved as the teacher wrote it, and that a correction does set earlier wrong answers aside.
+- That a problem is saved as the teacher wrote it, and that a correction does set earlier wrong answers aside, and is pointed out to those who had tried or solved the problem.
 - The common wrong answers, the scores' CSV, and the order of problems.
 - Accounts, roles, and sending and withdrawing invitations.
 - Double clicks, two devices, presses at the same moment, lost replies, crashes and restarts.
