@@ -24,7 +24,7 @@ pub fn send_invitation(staff: TestClient, name: Str, role: Role = :student) -> L
   Link { member_id: id_of(staff, name), code: mailed_code(name, since) }
 }
 
-fn names_listed(staff: TestClient) -> List<Text> {
+pub fn names_listed(staff: TestClient) -> List<Text> {
   staff.send(Server.people.list()).map(person => person.name)
 }
 
