@@ -78,3 +78,99 @@ test "an admin who changes an invited person's role becomes the sender" {
     expect role_by(link, "zed") is none
   })
 }
+
+// Both senders start as admins. Only the first admin changes their accounts.
+type Sender = al | bea
+type Guest = xan | yi
+
+type Event =
+  | invite(Sender, Guest, Role)
+  | change_role(Sender, Guest, Role)
+  | withdraw(Guest)
+  | accept(Guest)
+  | give_role(Sender, Role)
+  | disable_and_enable(Sender)
+
+type Events = List<Event> where it.size <= 12
+
+// `sender` is none once they've accepted.
+data Visitor { link: Link, role: Role, sender: Sender? }
+
+table could_send(sender: Role, offered: Role) -> Bool {
+  :admin   | _        => true
+  :teacher | :student => true
+  _        | _        => false
+}
+
+test "whatever happens, an invitation lasts just while its last sender could still send it" (
+  first: Role,
+  second: Role,
+  events: Events,
+) {
+  set_time_limit(5m)
+  play(() => {
+    admin = signed_in("admin")
+    var senders = Sender.all.map(sender => invited(sender.name, :admin))
+    var role_of = [Role.admin; 2]
+    var visitors = Map<Guest, Visitor>(), ended = List<(Guest, Link)>()
+    for event in [Event.invite(:al, :xan, first), Event.invite(:bea, :yi, second)] + events {
+      var lapsed = List<Guest>()
+      match event {
+        :invite(sender, guest, role) => {
+          present = visitors.get(guest)?.role else :student
+          has_accepted = visitors.get(guest) is some(visitor) and visitor.sender is none
+          if has_accepted or not [present, role].all(it => could_send(role_of[Int(sender)], it)) {
+            continue
+          }
+
+          link = send_invitation(senders[Int(sender)].0, guest.name, role)
+          visitors[guest] = Visitor { link, role, sender }
+        }
+        :change_role(sender, guest, role) => {
+          if role_of[Int(sender)] != :admin { continue }
+          edit visitor = visitors.get(guest) else continue
+          senders[Int(sender)].0.send(Server.people.set_role(visitor.link.member_id, role))
+          if visitor.sender is not none { visitor.sender = sender }
+          visitor.role = role
+        }
+        :withdraw(guest) => {
+          visitor = visitors.get(guest) else continue
+          if visitor.sender is none { continue }
+          admin.send(Server.people.withdraw(visitor.link.member_id))
+          lapsed.push(guest)
+        }
+        :accept(guest) => {
+          edit visitor = visitors.get(guest) else continue
+          if visitor.sender is not none { expect role_by(visitor.link, guest.name) == visitor.role }
+          visitor.sender = none
+        }
+        :give_role(sender, role) => {
+          admin.send(Server.people.set_role(senders[Int(sender)].1, role))
+          role_of[Int(sender)] = role
+          for guest, visitor in visitors {
+            if visitor.sender == sender and not could_send(role, visitor.role) {
+              lapsed.push(guest)
+            }
+          }
+        }
+        :disable_and_enable(sender) => {
+          admin.send(Server.people.set_disabled(senders[Int(sender)].1, true))
+          admin.send(Server.people.set_disabled(senders[Int(sender)].1, false))
+          senders[Int(sender)].0 = signed_in(sender.name)
+          lapsed = Guest.all.filter(guest => visitors.get(guest)?.sender == sender)
+        }
+      }
+
+      for guest in lapsed {
+        if visitors.swap_remove(guest) is some(visitor) { ended.push((guest, visitor.link)) }
+      }
+
+      expect names_listed(admin)[3..].sorted() == visitors.keys().map(it => Text(it.name)).sorted()
+    }
+
+    for (guest, link) in ended { expect role_by(link, guest.name) is none }
+    for guest, visitor in visitors {
+      if visitor.sender is not none { expect role_by(visitor.link, guest.name) == visitor.role }
+    }
+  })
+}
