@@ -10,7 +10,6 @@ Each has the answer that the app gives today.
 - **What if the teacher's answer was wrong?** They can correct it. Points that were banked stay banked, nothing is refunded, and nobody is marked again: students are told that their earlier tries may be worth sending again, or that the answer which was accepted may not be right. So a student whose right answer was marked wrong gets nothing unless they send it again while the problem is open, and still pays for hints that they bought since. A solve with the mistaken answer still counts for its hint. The alternative is to mark everyone again, which would change banked points.
 - **Is a 30-second pause enough to discourage guessing?** It's all that there is. Counting up from 1 reaches 12 in under 4 minutes, and 42 in under 19, and banks more than buying a hint would. The alternatives are a pause that grows, a limit on tries, or a price for them.
 - **What stops a student from reading hints on a second account?** Only the teacher, who sees every account and can close joining once the class is in. Joining starts open to anyone who can reach the server, and ann+2@example.com counts as a new address. Disabling such an account leaves its purchases in the reports. The alternative is to start with invitations only.
-- **Should disabling or demoting someone end the invitations that they sent?** It doesn't, so an admin who's removed can come back by a spare invitation, within its week. Whoever removes them has to look under People, and withdraw it.
 - **Do teachers and students share computers?** The app assumes so. A problem that's typed and not saved is erased from the device when its teacher signs out, which asks first, or when someone else signs in. It may also go once their session has expired. Keeping it would let the next person read its hints.
 - **Is there more than one class?** No. A server has one problem set, which all of its teachers share.
 
@@ -37,6 +36,7 @@ The rules:
 11. Once anyone has started a problem, it keeps its value, and can't be deleted or hidden.
 12. A wrong answer is never rewritten. A student's newest 50 on a problem are kept, and all of them are counted.
 13. From the fifth wrong answer on a problem, each is followed by a 30-second pause in which no answer is checked, which slows counting upward.
+14. No invitation lets anyone in with a role that its sender can no longer give. README.md has the one exception, for those from before senders were saved.
 
 ## Other rules that a user would notice
 - A wrong answer costs no points, and a hint can still be bought during a pause.
@@ -50,3 +50,5 @@ The rules:
 - The scores list every student's account, including those that are invited or disabled. A student who's made a teacher leaves the scores, but their work stays in the reports.
 - If a student buys a hint that a teacher has moved or removed in an unsaved edit, the editor offers to put it back.
 - An invitation can be withdrawn until it's accepted, which ends its link and frees the address. Only an admin can withdraw a teacher's or an admin's.
+- An invitation's sender is whoever last sent it or set its role. Asking for its link again, under "Forgot your password?", changes no sender.
+- Disabling someone, or making them a student, withdraws all their unaccepted invitations, including any that have expired. Making an admin a teacher withdraws those for teachers and admins. The page says how many, if there were any, and restoring the sender brings none back.

@@ -13,6 +13,8 @@ A teacher writes problems with whole-number answers, each with a ladder of price
 3. In another browser, create a student's account. The code that it would mail is printed in the terminal.
 4. Once the class is in, turn off joining under People. An admin adds teachers there too, and can demote or disable any other admin.
 
+Demoting or disabling someone withdraws the unaccepted invitations that they could no longer send. **Invitations from before the app saved their senders aren't covered.** They stay until they expire, after a week, or are withdrawn by hand under People. Sending one again, or changing its role, gives it a sender.
+
 That command and the tests need Node 22.15 or later. To check a change, run `stet prove --thorough` and `stet test --thorough --scripts`, and `stet accept` if a saved type has changed.
 
 ## What's proved
@@ -49,14 +51,14 @@ The proofs take Stet's libraries on trust, including sign-in. They say nothing o
 - That no other route gives away a hint, an answer, a draft or another's work, and that students are refused the teachers' queries.
 - That a problem is saved as the teacher wrote it, and that a correction does set earlier wrong answers aside, and is pointed out to those who had tried or solved the problem.
 - The common wrong answers, the scores' CSV, and the order of problems.
-- Accounts, roles, and sending and withdrawing invitations.
+- Accounts, roles, and sending and withdrawing invitations, including that a withdrawn link is refused, and that no more are withdrawn than should be.
 - Double clicks, two devices, presses at the same moment, lost replies, crashes and restarts.
 
 ## What's checked on every change
-These aren't proved, but a change that breaks one isn't saved: a problem has its answer and each rung's words, no hint is on a ladder twice, and only a teacher sets someone else's name.
+These aren't proved, but a change that breaks one isn't saved: a problem has its answer and each rung's words, no hint is on a ladder twice, and only a teacher sets someone else's name. Whoever gives an invited person a role is saved as the invitation's sender, and no change by a teacher or an admin leaves an invitation that its saved sender could no longer send.
 
 ## Reading the code
-src/ is the server. Start with problem.stet and work.stet for the data, state.stet for the rules, and access.stet for who may see what. Students call study, buying and answering, and teachers call authoring, ordering, reports and scores. on_record.stet has the terms that the claims are written in. site/src/ is the page, which starts in app.stet.
+src/ is the server. Start with problem.stet and work.stet for the data, state.stet for the rules, and access.stet for who may see what. Students call study, buying and answering, and teachers call authoring, ordering, reports, scores and people. on_record.stet has the terms that the claims are written in. site/src/ is the page, which starts in app.stet.
 
 The page uses Stet's look, data table, sortable list, dialog, menus, toasts, avatar and icons. It has no tabs, since each section has an address of its own, and no tooltips, since explanations are written out where a phone can show them. Stet has no part for charts, so the bars are plain CSS.
 

@@ -62,9 +62,11 @@ fn play_with_a_problem(scene: fn()) {
 fn set_up_users(name: Str) -> Customer {
   (user, signed_out, admin) = (joined(name), joined("old-{name}"), signed_in("admin"))
   expect signed_out.post("/_calls/sign_out", "").status() == 204
-  ((clerk, _), (leaver, leaver_id)) =
+  ((clerk, clerk_id), (leaver, leaver_id)) =
     (invited("clerk-{name}", :teacher), invited("left-{name}", :teacher))
-  _ = send_invitation(admin, "late-{name}")  // so that there's one to withdraw
+  _ = send_invitation(admin, "late-{name}")   // so that there's one to withdraw
+  _ = send_invitation(clerk, "guest-{name}")  // and one that can lapse
+  expect admin.send(Server.people.set_role(clerk_id, :teacher)) == 0
   problem_id = user.send(Server.study.problem_set())[0].id
   buy_hints(user, problem_id, 1)
   expect answered(user, problem_id, 41) == :wrong

@@ -1,6 +1,7 @@
+import tasks
 import test_tabs { css }
-import server/scenarios { anonymous, kill, start }
-import ./account { joined, signed_in }
+import server/scenarios { anonymous, checkpoint, kill, start, wait }
+import ./account { joined, mailed_code, signed_in }
 import ./main { play }
 import ./people { Link, invited, names_listed, send_invitation }
 import ./reset
@@ -73,9 +74,52 @@ test "an admin who changes an invited person's role becomes the sender" {
   play(() => {
     (bea, (al, al_id)) = (signed_in("admin"), invited("al", :admin))
     link = send_invitation(bea, "zed")
-    al.send(Server.people.set_role(link.member_id, :admin))
-    bea.send(Server.people.set_role(al_id, :teacher))
+    expect al.send(Server.people.set_role(link.member_id, :admin)) == 0
+    expect bea.send(Server.people.set_role(al_id, :teacher)) == 1
     expect role_by(link, "zed") is none
+  })
+}
+
+test "a teacher who's made a student loses every invitation, even one whose account is disabled" {
+  play(() => {
+    (admin, (tess, tess_id)) = (signed_in("admin"), invited("tess", :teacher))
+    (zed, wes) = (send_invitation(tess, "zed"), send_invitation(tess, "wes"))
+    expect tess.send(Server.people.set_disabled(wes.member_id, true)) == 0
+    expect admin.send(Server.people.set_role(tess_id, :student)) == 2
+    expect names_listed(admin) == ["Admin", "tess"] and role_by(zed, "zed") is none
+  })
+}
+
+test "a link that an invited person asks for again lapses with the invitation" {
+  play(() => {
+    (admin, (al, al_id)) = (signed_in("admin"), invited("al", :admin))
+    _ = send_invitation(al, "xan", :admin)
+    wait(11m)
+    since = checkpoint()
+    anonymous().send(Server.reset.send_link("xan@example.com"))
+    code = mailed_code("xan", since)
+    expect admin.send(Server.people.set_disabled(al_id, true)) == 1
+    expect anonymous().send(Server.reset.set_password(code, "a-password")) fails e
+      and e.code == "bad-link"
+  })
+}
+
+test "an invitation that races its sender's removal is refused or withdrawn" {
+  play(() => {
+    (admin, (al, al_id)) = (signed_in("admin"), invited("al", :admin))
+    removing =
+      each(Server.people.set_disabled(al_id, true), Server.people.set_role(al_id, :teacher))
+    inviter = each(0, 1)
+    replies = simulate(only: [], () => {
+      tasks.map_index(2, i => if i == inviter {
+        al.post_call(Server.people.invite("xan", "xan@example.com", :admin))
+      } else {
+        admin.post_call(removing)
+      })
+    })
+
+    expect replies[1 - inviter].body == if replies[inviter].status() == 200 { "1" } else { "0" }
+    expect names_listed(admin) == ["Admin", "al"]
   })
 }
 
@@ -129,7 +173,8 @@ test "whatever happens, an invitation lasts just while its last sender could sti
         :change_role(sender, guest, role) => {
           if role_of[Int(sender)] != :admin { continue }
           edit visitor = visitors.get(guest) else continue
-          senders[Int(sender)].0.send(Server.people.set_role(visitor.link.member_id, role))
+          changing = Server.people.set_role(visitor.link.member_id, role)
+          expect senders[Int(sender)].0.send(changing) == 0
           if visitor.sender is not none { visitor.sender = sender }
           visitor.role = role
         }
@@ -145,19 +190,20 @@ test "whatever happens, an invitation lasts just while its last sender could sti
           visitor.sender = none
         }
         :give_role(sender, role) => {
-          admin.send(Server.people.set_role(senders[Int(sender)].1, role))
           role_of[Int(sender)] = role
           for guest, visitor in visitors {
             if visitor.sender == sender and not could_send(role, visitor.role) {
               lapsed.push(guest)
             }
           }
+
+          expect admin.send(Server.people.set_role(senders[Int(sender)].1, role)) == lapsed.size
         }
         :disable_and_enable(sender) => {
-          admin.send(Server.people.set_disabled(senders[Int(sender)].1, true))
-          admin.send(Server.people.set_disabled(senders[Int(sender)].1, false))
-          senders[Int(sender)].0 = signed_in(sender.name)
           lapsed = Guest.all.filter(guest => visitors.get(guest)?.sender == sender)
+          expect admin.send(Server.people.set_disabled(senders[Int(sender)].1, true)) == lapsed.size
+          expect admin.send(Server.people.set_disabled(senders[Int(sender)].1, false)) == 0
+          senders[Int(sender)].0 = signed_in(sender.name)
         }
       }
 

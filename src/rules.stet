@@ -1,7 +1,17 @@
 // The tests that State.rules makes of each row that changes. They share no code with the mutations
 // that they check. A student who hasn't started a problem has an empty Work.
+import server/members { Member }
 import ./problem { Problem }
+import ./roles { Role }
 import ./work { Work }
+
+// A teacher may invite students, and an admin anyone.
+pub fn could_still_invite(sender: Member?, invitee: Member?) -> Bool {
+  (some(from), some(to)) = (sender, invitee) else return false
+  may_give_role = from.role >= Role.admin.rank()
+    or (from.role >= Role.teacher.rank() and to.role == Role.student.rank())
+  to.invited and not from.disabled and may_give_role
+}
 
 // Either the purchases are as they were, or the ladder's next hint was added at its listed price.
 pub fn buys_at_most_the_next_hint(problem: Problem, before: Work, after: Work) -> Bool {

@@ -20,6 +20,10 @@ pub type State {
   pub names: store.Table<Text, UserName> = store.Table(),    // by user id
   pub problems: store.Table<Text, Problem> = store.Table(),  // by id
 
+  // By the id of someone who's invited and hasn't accepted, the id of whoever last sent the
+  // invitation or set its role. Invitations from before this table have no row.
+  pub invited_by: store.Table<Text, Text> = store.Table(),
+
   // The secrets. Each row's owner is its problem's id, and only access.stet can look inside one.
   pub answers: store.Table<Text, Private<Answer>> = store.Table(),         // by problem
   pub hints: store.Table<(Text, Int), Private<HintText>> = store.Table(),  // by problem and hint
@@ -56,7 +60,7 @@ pub State is saved_state.Stored {
   // This runs after every change, and nothing is saved if a rule is broken. Each `proved require`
   // has `stet prove` show that no mutation can break that rule.
   fn rules(before: State, after: State, edit tx: saved_state.Tx) {
-    State { is_joining_open, names, problems, answers, hints, work } = after
+    State { is_joining_open, names, problems, invited_by, answers, hints, work } = after
     is_teacher = tx.role >= Role.teacher.rank()
 
     same_joining = is_joining_open == before.is_joining_open
@@ -66,6 +70,19 @@ pub State is saved_state.Stored {
 
     only_own_name = names.all_changes(before.names, (member_id, _, _) => member_id == tx.user_id)
     tx.guard_rule("only a teacher can set someone else's name", only_own_name or is_teacher)
+
+    has_senders = tx.members.new_roles().all(given => {
+      tx.members.get(given.id)?.invited != true or invited_by.get(given.id) == tx.user_id
+    })
+
+    tx.guard_rule("whoever gives an invited person a role is the invitation's sender", has_senders)
+
+    // Only teachers change accounts, so a student's change is spared this walk.
+    are_backed = not is_teacher or invited_by.all().to_list().all(((id, sender_id)) => {
+      rules.could_still_invite(tx.members.get(sender_id), tx.members.get(id))
+    })
+
+    tx.guard_rule("an invitation lasts only while its sender could still send it", are_backed)
 
     same_problems = problems.all_changes(before.problems, (_, _, _) => false)
       and answers.all_changes(before.answers, (_, _, _) => false)

@@ -1,5 +1,7 @@
 // These tests break each rule in `State.rules` on purpose. The mutations never do, so nothing else
 // would notice if a rule were weakened or removed.
+import system { FakeDisk }
+import server/password_reset
 import ./problem { Price, Rung }
 import ./work { Miss, Solve, paid }
 
@@ -85,6 +87,45 @@ test "only a teacher can open or close joining" {
 test "only a teacher can set someone else's name" {
   expect is_allowed(each("ann", "tess"), current => current.names.put("ann", "Ann"))
   expect not is_allowed("bo", current => current.names.put("ann", "Ann"))
+}
+
+// Whether the rules let Al invite Xan, if the same change then does `more` with their two ids.
+fn may_invite(
+  sender: Role,
+  offered: Role,
+  more: fn(edit State, edit saved_state.Tx, Str, Str),
+) -> Bool {
+  var setup = saved_state.fake_tx("", Moment.epoch())
+  password = members.hash_password("a-password", database)
+  al = members.add_account(edit setup, "al@example.com", password, database).id
+  xan = password_reset.invite(edit setup, "xan@example.com", members.allowed_by_app(), database).id
+  members.set_role(edit setup, al, sender.rank(), members.allowed_by_app(), database)
+  members.set_role(edit setup, xan, offered.rank(), members.allowed_by_app(), database)
+
+  var after = State {}, tx = saved_state.fake_tx(al, Moment.epoch(), Role.teacher.rank())
+  tx.members = setup.members
+  after.invited_by.put(xan, al)
+  more(edit after, edit tx, al, xan)
+  saved_state.run_rules(State {}, after, edit tx)
+  tx.broken_rule is none
+}
+
+test "whoever gives an invited person a role is the invitation's sender"
+    with Fs, Disk, FileInfo, FileControl = FakeDisk.new(),
+      saved_state.Store = database.open_in("data", store_options) {
+  expect not may_invite(:admin, :student, (current, _, _, xan) => current.invited_by.remove(xan))
+}
+
+test "an invitation lasts only while its sender could still send it"
+    with Fs, Disk, FileInfo, FileControl = FakeDisk.new(),
+      saved_state.Store = database.open_in("data", store_options) {
+  offered = each(Role.student, Role.teacher, Role.admin)
+  expect may_invite(:admin, offered, (_, _, _, _) => {})
+  expect may_invite(:teacher, offered, (_, _, _, _) => {}) == (offered is :student)
+  expect not may_invite(:student, offered, (_, _, _, _) => {})
+  expect not may_invite(:admin, offered, (_, tx, al, _) => {
+    members.disable(edit tx, al, members.allowed_by_app(), database)
+  })
 }
 
 test "only a teacher can change a problem" {

@@ -59,11 +59,13 @@ view PersonMenu(person: Person, is_admin: Bool) {
   <menus.Menu class="ghost icon small" aria-label="Manage {person.email}">
     view label() { <Icon name={icons.ellipsis}/> }
     for role in Role.all.filter(it => is_admin and it != person.role) key role {
-      <menus.MenuItem on.click={await Server.people.set_role(person.id, role)}>
+      <menus.MenuItem on.click={tell_withdrawn(await Server.people.set_role(person.id, role))}>
         "Make {role.name}"
       </menus.MenuItem>
     }
-    <menus.MenuItem on.click={await Server.people.set_disabled(person.id, not person.is_disabled)}>
+    <menus.MenuItem
+      on.click={tell_withdrawn(await Server.people.set_disabled(person.id, not person.is_disabled))}
+    >
       if person.is_disabled { "Enable" } else { "Disable" }
     </menus.MenuItem>
     if person.is_invited {
@@ -72,6 +74,12 @@ view PersonMenu(person: Person, is_admin: Bool) {
       </menus.MenuItem>
     }
   </menus.Menu>
+}
+
+fn tell_withdrawn(count: Int) {
+  if count > 0 {
+    toasts.show("{count.with_noun("invitation was", "invitations were")} withdrawn.")
+  }
 }
 
 view InvitationForm(is_admin: Bool) {
