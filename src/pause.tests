@@ -1,0 +1,58 @@
+import server/scenarios { TestClient, now, wait }
+import ./account { joined, signed_in }
+import ./answering { answered }
+import ./authoring { Sheet, pens, published, revise }
+import ./buying { buy_hints, desk_of }
+import ./main { play }
+import ./problem { Answer }
+import ./scores
+
+with scenarios
+
+// Waits out a pause, and expects the guess to be refused a second before its end.
+fn sit_out(student: TestClient, id: Str, guess: Answer, pause: Duration) {
+  wait(pause - 1s)
+  expect answered(student, id, guess) fails e and e.message.ends_with("try again in 1 second.")
+  wait(1s)
+}
+
+// The ticket's pauses, by how many wrong answers there have been.
+fn pause_for(count: Int) -> Duration { [0s, 0s, 0s, 0s, 0s, 30s, 1m, 2m, 4m].get(count) else 5m }
+
+// Sends 1, 2 and so on up to `last`, each as soon as it may be sent. All of them are wrong.
+fn count_up(student: TestClient, id: Str, last: Answer) {
+  for guess in 1..=last {
+    if guess > 5 { sit_out(student, id, guess, pause_for(guess - 1)) }
+    expect answered(student, id, guess) == :wrong
+  }
+}
+
+test "counting upward reaches 12 after 1,350 seconds, and 42 after 10,350" {
+  set_time_limit(2m)
+  play(() => {
+    (answer, seconds) = each((12, 1_350), (42, 10_350))
+    (id, ann) = (published(signed_in("admin"), Sheet { ..pens(), answer }), joined("ann"))
+    began = now()
+    count_up(ann, id, answer - 1)
+    sit_out(ann, id, answer, 5m)
+    expect answered(ann, id, answer) == :right(100) and (now() - began) / 1_000 == seconds
+  })
+}
+
+test "a hint doesn't shorten a pause, and a correction ends it and starts the count again" {
+  play(() => {
+    (teacher, ann) = (signed_in("admin"), joined("ann"))
+    id = published(teacher, pens())
+    count_up(ann, id, 9)
+    wait(1m)
+    buy_hints(ann, id, 1)
+    expect desk_of(ann, id).worth == 90
+    expect answered(ann, id, 42) fails e and e.message.ends_with("try again in 240 seconds.")
+
+    revise(teacher, id, sheet => { sheet.answer = 48 })
+    count_up(ann, id, 5)
+    sit_out(ann, id, 48, 30s)
+    expect answered(ann, id, 48) == :right(90)
+    expect teacher.send(Server.scores.mark_book()).scores[0].marks[0].misses == 14
+  })
+}
