@@ -54,7 +54,17 @@ export mutation try_answer(
     succeeds
       == (on_record.open_to((old tx).role, old db, id) is some(saved)
         and shown_worth.value == on_record.worth(saved.points, before)
-        and not on_record.is_paused(before, tx.now))
+        and on_record.pause_left(saved, before, tx.now) is none)
+  }
+
+  // Nobody is shut out by a wrong answer that's five minutes old, or from before a correction.
+  claim if before.solve is none
+      and on_record.open_to((old tx).role, old db, id) is some(saved)
+      and shown_worth.value == on_record.worth(saved.points, before)
+      and every miss in before.misses {
+        tx.now - miss.at >= 5m or miss.answer_version != saved.answer_version
+      } {
+    succeeds
   }
 
   problem = access.problem_to_work_on(db, tx, id)

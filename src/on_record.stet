@@ -4,7 +4,7 @@ import server/private_rows { Private }
 import ./problem { Answer, Problem }
 import ./roles { Role }
 import ./state { State }
-import ./work { Work }
+import ./work { Miss, Work }
 
 // The problem, unless it's a draft.
 pub spec fn published(db: State, id: Str) -> Problem? {
@@ -42,9 +42,20 @@ pub spec fn worth(points: Int, work: Work) -> Int {
   max(0, points - work.purchases.sum(purchase => Int(purchase.price)))
 }
 
-// From the fifth wrong answer on, each is followed by 30 seconds in which no answer is checked.
-pub spec fn is_paused(work: Work, now: Moment) -> Bool {
-  work.miss_count >= 5 and work.misses.last() is some(miss) and 0s <= now - miss.at < 30s
+// The wrong answers that count toward a pause, which are those since the last correction.
+pub spec fn counted_misses(problem: Problem, work: Work) -> [Miss] {
+  work.misses.filter(miss => miss.answer_version == problem.answer_version)
+}
+
+// How long no answer is checked after this many wrong ones.
+pub spec fn pause_after(count: Int) -> Duration {
+  if count < 5 { 0s } else { [30s, 1m, 2m, 4m].get(count - 5) else 5m }
+}
+
+pub spec fn pause_left(problem: Problem, work: Work, now: Moment) -> Duration? {
+  misses = counted_misses(problem, work)
+  (waited, pause) = (now - (try misses.last()).at, pause_after(misses.size))
+  if 0s <= waited < pause { pause - waited } else { none }
 }
 
 pub spec fn is_hint(db: State, id: Str, hint_id: Int, text: Text) -> Bool {

@@ -48,11 +48,13 @@ pub fn records_at_most_one_miss(problem: Problem, before: Work, after: Work, now
     and not is_repeat
 }
 
-// No answer is checked in the 30 seconds that follow the fifth wrong one, or any later one.
-pub fn respects_the_pause(before: Work, after: Work, now: Moment) -> Bool {
+// No answer is checked in the pause that follows the fifth wrong one since the last correction, or
+// any later one.
+pub fn respects_the_pause(problem: Problem, before: Work, after: Work, now: Moment) -> Bool {
   if after.miss_count == before.miss_count and after.solve == before.solve { return true }
-  latest = before.misses.last() else return true
-  before.miss_count < 5 or not (0s <= now - latest.at < 30s)
+  counted = before.misses.filter(miss => miss.answer_version == problem.answer_version)
+  latest = counted.last() else return true
+  counted.size < 5 or not (0s <= now - latest.at < [30s, 1m, 2m, 4m, 5m][min(counted.size, 9) - 5])
 }
 
 // Whether an edit is fair to the students in `class`, who have all started the problem.

@@ -131,8 +131,9 @@ pub State is saved_state.Stored {
     kept_version = tx.keeps_rule("only a correction sets wrong answers aside", only_corrections)
     proved require kept_version
 
-    are_patient = work.all_changes(before.work, (_, old_work, new_work) => {
-      rules.respects_the_pause(old_work else Work {}, new_work else Work {}, tx.now)
+    are_patient = work.all_changes(before.work, (key, old_work, new_work) => {
+      problem = before.problems.get(key.0) else return false
+      rules.respects_the_pause(problem, old_work else Work {}, new_work else Work {}, tx.now)
     })
 
     kept_pause = tx.keeps_rule("no answer is checked during a pause", are_patient)
