@@ -8,7 +8,6 @@ Each has the answer that the app gives today.
 - **Should a reworded hint or question start a fresh report?** It doesn't, so a hint that's been rewritten stays under "helps nobody" until someone solves the problem after it. Starting afresh would lose the evidence whenever a typo is mended.
 - **May a problem's value change once students have started?** No, so that "its value" means the same for everyone. A price may change, for later buyers only.
 - **What if the teacher's answer was wrong?** They can correct it. Points that were banked stay banked, nothing is refunded, and nobody is marked again: students are told that their earlier tries may be worth sending again, or that the answer which was accepted may not be right. So a student whose right answer was marked wrong gets nothing unless they send it again while the problem is open, and still pays for hints that they bought since. A solve with the mistaken answer still counts for its hint. The alternative is to mark everyone again, which would change banked points.
-- **Is a 30-second pause enough to discourage guessing?** It's all that there is. Counting up from 1 reaches 12 in under 4 minutes, and 42 in under 19, and banks more than buying a hint would. The alternatives are a pause that grows, a limit on tries, or a price for them.
 - **What stops a student from reading hints on a second account?** Only the teacher, who sees every account and can close joining once the class is in. Joining starts open to anyone who can reach the server, and ann+2@example.com counts as a new address. Disabling such an account leaves its purchases in the reports. The alternative is to start with invitations only.
 - **Do teachers and students share computers?** The app assumes so. A problem that's typed and not saved is erased from the device when its teacher signs out, which asks first, or when someone else signs in. It may also go once their session has expired. Keeping it would let the next person read its hints.
 - **Is there more than one class?** No. A server has one problem set, which all of its teachers share.
@@ -35,11 +34,13 @@ The rules:
 10. Only a teacher can change a problem.
 11. Once anyone has started a problem, it keeps its value, and can't be deleted or hidden.
 12. A wrong answer is never rewritten. A student's newest 50 on a problem are kept, and all of them are counted.
-13. From the fifth wrong answer on a problem, each is followed by a 30-second pause in which no answer is checked, which slows counting upward.
+13. No answer is checked during a pause, and no pause is longer than 5 minutes.
 14. No invitation lets anyone in with a role that its sender can no longer give. README.md has the one exception, for those from before senders were saved.
 
 ## Other rules that a user would notice
-- A wrong answer costs no points, and a hint can still be bought during a pause.
+- A wrong answer costs no points. A pause of 30 seconds follows the fifth, 1 minute the sixth, 2 the seventh, 4 the eighth, and 5 minutes each later one.
+- Only that student's wrong answers on that problem count toward a pause, and only those since its answer was last corrected. So a correction ends a pause, though the scores still count every wrong answer.
+- An answer that's sent during a pause is neither checked nor counted, and doesn't lengthen it. A hint can still be bought, and doesn't shorten it.
 - Sending a recent wrong answer again doesn't count as another try.
 - A hint may be free, or cost more than the problem is still worth. It can still be bought, and the problem is then worth 0.
 - A problem is worth 1 to 1,000 points and has up to 10 hints. Its answer has up to 15 digits, and may be negative.

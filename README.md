@@ -22,7 +22,7 @@ That command and the tests need Node 22.15 or later. To check a change, run `ste
 - A change buys at most one hint for a problem, which is the next on its ladder, at its listed price. No purchase is ever altered or undone.
 - Only the right answer solves a problem. It earns the value minus the prices paid, never less than zero, and solved work never changes again.
 - Wrong answers and their count only change by adding one that's wrong and not already on record, with its true time and number of hints. None is rewritten, and only the oldest of 50 is ever dropped. Only a correction of the answer sets them aside.
-- No answer is saved, right or wrong, in the 30 seconds after the fifth or a later wrong one.
+- No answer is saved, right or wrong, during a pause. That's 30 seconds after a student's fifth wrong answer since the problem's last correction, then 1, 2 and 4 minutes, and 5 after each later one.
 - Nobody can change someone else's work, or their own unless the problem is open. A teacher can't answer or buy.
 - Only a teacher can change a problem, or open or close joining. Once a problem is started, it keeps its value and the places of its bought hints, and can't be hidden or deleted.
 
@@ -30,7 +30,7 @@ That command and the tests need Node 22.15 or later. To check a change, run `ste
 - Sending an offer twice never buys two hints, whatever happens in between.
 - A purchase is the hint shown, at the price shown, and leaves the worth shown. An offer that still stands is honored, and a refusal buys nothing.
 - A right answer banks the worth shown, and the reply gives that amount. A wrong one costs nothing, and is saved unless it's already on record.
-- A student's answer to an open, unsolved problem is turned away just when the worth shown is out of date, or during a pause.
+- A student's answer to an open, unsolved problem is turned away just when the worth shown is out of date, or during a pause. No pause lasts over 5 minutes by the server's clock, and wrong answers that a correction has set aside cause none.
 
 **For the figures that the server sends:**
 - A student's desk has the problem's value minus what they've paid, never less than zero, and what they've banked. Each hint that they've bought has its saved words and the price that they paid, and each other has its listed price and no words. Its offer is the one that `buy_hint` would honor (src/study.stet).

@@ -102,7 +102,7 @@ fn mark(edit work: Work, problem: Problem, attempt: Attempt) -> Outcome {
   claim if (old work).solve is none {
     succeeds
       == (attempt.shown_worth == (old work).worth(problem.points)
-        and (old work).pause_left(attempt.at) is none)
+        and (old work).pause_left(problem, attempt.at) is none)
   }
 
   if work.solve is some(solve) {
@@ -117,7 +117,7 @@ fn mark(edit work: Work, problem: Problem, attempt: Attempt) -> Outcome {
     )
   }
 
-  if work.pause_left(attempt.at) is some(left) {
+  if work.pause_left(problem, attempt.at) is some(left) {
     seconds = left.ms().ceil_div(1_000).with_noun("second", "seconds")
     fail calls.invalid("That wasn't checked. Take a moment to think, and try again in {seconds}.")
   }

@@ -86,7 +86,7 @@ test "from the fifth wrong answer, each is followed by a pause, even for the rig
     expect answered(bo, id, 6) == :wrong
     wait(30s)
     expect answered(ann, id, 6) == :wrong
-    wait(29s)
+    wait(59s)
     expect answered(ann, id, 42) fails e and e.message.ends_with("try again in 1 second.")
     wait(1s)
     expect answered(ann, id, 42) == :right(100)

@@ -1,4 +1,6 @@
-import server/scenarios { TestClient, now, wait }
+import calls { Seen }
+import tasks
+import server/scenarios { TestClient, kill, now, start, wait }
 import ./account { joined, signed_in }
 import ./answering { answered }
 import ./authoring { Sheet, pens, published, revise }
@@ -54,5 +56,33 @@ test "a hint doesn't shorten a pause, and a correction ends it and starts the co
     sit_out(ann, id, 48, 30s)
     expect answered(ann, id, 48) == :right(90)
     expect teacher.send(Server.scores.mark_book()).scores[0].marks[0].misses == 14
+  })
+}
+
+test "a pause outlasts a restart and a rewording, and a repeated answer starts none" {
+  play(() => {
+    (teacher, ann) = (signed_in("admin"), joined("ann"))
+    id = published(teacher, pens())
+    count_up(ann, id, 6)
+    revise(teacher, id, sheet => { sheet.question = "How many pens?" })
+    kill()
+    start([])
+    expect answered(ann, id, each(6, 7, 42)) fails e
+      and e.message.starts_with("That wasn't checked.")
+
+    wait(1m)
+    expect answered(ann, id, 6) == :already_tried and answered(ann, id, 7) == :wrong
+    sit_out(ann, id, 42, 2m)
+  })
+}
+
+test "of eight answers that are sent at once, five are checked" {
+  play(() => {
+    (id, ann) = (published(signed_in("admin"), pens()), joined("ann"))
+    replies = simulate(only: [], () => {
+      tasks.map_index(8, i => ann.post_call(Server.answering.try_answer(id, Seen.of(100), i)))
+    })
+
+    expect replies.count(reply => reply.status() == 200) == 5 and desk_of(ann, id).misses.size == 5
   })
 }

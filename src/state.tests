@@ -207,13 +207,13 @@ test "a wrong answer is saved as it happened, one at a time, and only if it's wr
 test "a wrong answer is only forgotten to make room for the fifty-first" {
   count = each(49, 50)
   added = altered(missed(count), work => {
-    work.misses.push(Miss { answer: 7, answer_version: "", hints: 1, at: Moment.epoch() + 1m })
+    work.misses.push(Miss { answer: 7, answer_version: "", hints: 1, at: Moment.epoch() + 5m })
     work.miss_count += 1
   })
 
   trimmed = altered(added, work => { _ = work.misses.remove(0) })
-  expect may_go(missed(count), added, elapsed: 1m) == (count == 49)
-  expect may_go(missed(count), trimmed, elapsed: 1m) == (count == 50)
+  expect may_go(missed(count), added, elapsed: 5m) == (count == 49)
+  expect may_go(missed(count), trimmed, elapsed: 5m) == (count == 50)
 }
 
 test "only a correction sets wrong answers aside" {
@@ -227,7 +227,20 @@ test "only a correction sets wrong answers aside" {
 }
 
 test "no answer is checked during a pause, though a hint can be bought" {
-  (count, elapsed, may) = each((4, 0s, true), (5, 0s, false), (6, 29s, false), (5, 30s, true))
+  (count, elapsed, may) = each(
+    (4, 0s, true),
+    (5, 0s, false),
+    (5, 30s, true),
+    (6, 59s, false),
+    (6, 1m, true),
+    (7, 119s, false),
+    (7, 2m, true),
+    (8, 239s, false),
+    (8, 4m, true),
+    (9, 299s, false),
+    (60, 299s, false),
+    (60, 5m, true),
+  )
   wrong = altered(missed(count), work => work.add_miss(pens(), 7, Moment.epoch() + elapsed))
   right = Work { ..missed(count), solve: solved([10], 90).solve }
   hinted = Work { ..missed(count), purchases: paid([10, 25]).purchases }

@@ -1,10 +1,6 @@
 // One student's work on one problem, and what that leaves the problem worth.
 import ./problem { Answer, Points, Price, Problem }
 
-// Wrong answers are free, so without a pause a student could simply count upward.
-const misses_before_pause = 5
-const pause = 30s
-
 // Only the newest wrong answers are saved, so that guessing can't fill the server.
 const misses_kept = 50
 
@@ -52,12 +48,22 @@ pub fn Work.add_miss(edit self, problem: Problem, answer: Answer, at: Moment) {
   @miss_count += 1
 }
 
-// How long until another answer will be checked, or none if one would be now.
-pub fn Work.pause_left(self, now: Moment) -> Duration? {
-  // Nobody is locked out for long, even if the server's clock has been set back.
-  claim if result is some(left) { left <= 30s }
+// Wrong answers are free, so without a pause that grows, a student could simply count upward.
+table pause_after(standing_misses: Size) -> Duration {
+  0..=4 => 0s
+  5     => 30s
+  6     => 1m
+  7     => 2m
+  8     => 4m
+  else  => 5m
+}
 
-  if @miss_count < misses_before_pause { return none }
-  waited = now - (try @misses.last()).at
+// How long until another answer will be checked, or none if one would be now.
+pub fn Work.pause_left(self, problem: Problem, now: Moment) -> Duration? {
+  // Nobody is locked out for long, even if the server's clock has been set back.
+  claim if result is some(left) { left <= 5m }
+
+  standing = @standing_misses(problem)
+  (waited, pause) = (now - (try standing.last()).at, pause_after(standing.size))
   if 0s <= waited < pause { pause - waited } else { none }
 }
