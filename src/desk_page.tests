@@ -11,7 +11,7 @@ with scenarios
 
 fn worth(tab: BrowserTab) -> Text { tab.texts(css(".worth")).join("") }
 
-fn try_answer(tab: BrowserTab, answer: Str) {
+pub fn try_answer(tab: BrowserTab, answer: Str) {
   tab.type("Your answer", answer)
   tab.click("Check answer")
 }

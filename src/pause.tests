@@ -22,7 +22,7 @@ fn sit_out(student: TestClient, id: Str, guess: Answer, pause: Duration) {
 fn pause_for(count: Int) -> Duration { [0s, 0s, 0s, 0s, 0s, 30s, 1m, 2m, 4m].get(count) else 5m }
 
 // Sends 1, 2 and so on up to `last`, each as soon as it may be sent. All of them are wrong.
-fn count_up(student: TestClient, id: Str, last: Answer) {
+pub fn count_up(student: TestClient, id: Str, last: Answer) {
   for guess in 1..=last {
     if guess > 5 { sit_out(student, id, guess, pause_for(guess - 1)) }
     expect answered(student, id, guess) == :wrong
