@@ -1,11 +1,13 @@
 // What a student's screen says about pauses.
+import calls { Seen }
 import test_tabs { BrowserTab, css, role }
 import server/scenarios { wait }
 import ./account { joined, signed_in }
 import ./answering { answered }
-import ./authoring { pens, published }
+import ./authoring { pens, published, revise }
 import ./desk_page { try_answer }
 import ./main { play }
+import ./pause { count_up }
 
 with scenarios, test_tabs
 
@@ -37,5 +39,60 @@ test "the page warns of a pause, shows it as it begins, and counts it down until
     expect tab.count(css(".alert")) == 0 and phone.count(css(".alert")) == 0
     try_answer(tab, "42")
     expect tab.is_visible("42 is right. You banked 100 points.")
+  })
+}
+
+// The time that a text such as "Wait for 2 minutes 5 seconds." gives, or 0 if it gives none.
+fn seconds_in(text: Str) -> Int {
+  var total = 0, number = 0
+  for word in text.split(' ') {
+    if word.starts_with("minute") { total += number * 60 }
+    if word.starts_with("second") { total += number }
+    number = word.to_int() else 0
+  }
+
+  total
+}
+
+type Tries = Int where 1 <= it <= 8
+type Seconds = Int where 1 <= it <= 300
+type Event = try_here | try_elsewhere | wait(Seconds) | reload | correct
+type Events = List<Event> where it.size <= 6
+
+test "whatever is tried and corrected, the page shows just the pause that the server keeps" (
+  tries: Tries,
+  events: Events,
+) {
+  set_time_limit(5m)
+  play(() => {
+    (teacher, ann) = (signed_in("admin"), joined("ann"))
+    id = published(teacher, pens())
+    count_up(ann, id, tries)
+    tab = ann.open_tab("/problems/{id}")
+    for i, event in events {
+      (left, warned) =
+        (seconds_in(countdown(tab)), seconds_in(tab.texts(css(".next-pause")).join("")))
+      match event {
+        :try_here => try_answer(tab, "{100 + i}")
+        :try_elsewhere => {
+          reply = ann.post_call(Server.answering.try_answer(id, Seen.of(100), 100 + i))
+          expect (reply.status() == 200) == (left == 0)
+        }
+        :wait(seconds) => wait(1s * seconds)
+        :reload => tab.reload()
+        :correct => {
+          revise(teacher, id, sheet => { sheet.answer += 1 })
+          expect answered(ann, id, 1) == :wrong
+        }
+      }
+
+      // This lets the page catch up, and keeps the clock off the turn of a second.
+      wait(130ms)
+      var refusal = ""
+      _ = answered(ann, id, 1) catch e { refusal = e.message }  // A repeat changes nothing.
+      expect seconds_in(countdown(tab)) == seconds_in(refusal)
+      expect refusal.is_empty() or not tab.has_text(css("main"), "keep going")
+      if left == 0 and event is :try_here | :try_elsewhere { expect seconds_in(refusal) == warned }
+    }
   })
 }
