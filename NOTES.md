@@ -41,6 +41,7 @@ The rules:
 - A wrong answer costs no points. A pause of 30 seconds follows the fifth, 1 minute the sixth, 2 the seventh, 4 the eighth, and 5 minutes each later one.
 - Only that student's wrong answers on that problem count toward a pause, and only those since its answer was last corrected. So a correction ends a pause, though the scores still count every wrong answer.
 - An answer that's sent during a pause is neither checked nor counted, and doesn't lengthen it. A hint can still be bought, and doesn't shorten it.
+- The page counts a pause down, on each of the student's devices. Whenever another wrong answer would start one, which is from the fourth on, it says so and for how long.
 - Sending a recent wrong answer again doesn't count as another try.
 - A hint may be free, or cost more than the problem is still worth. It can still be bought, and the problem is then worth 0.
 - A problem is worth 1 to 1,000 points and has up to 10 hints. Its answer has up to 15 digits, and may be negative.

@@ -34,20 +34,21 @@ That command and the tests need Node 22.15 or later. To check a change, run `ste
 
 **For the figures that the server sends:**
 - A student's desk has the problem's value minus what they've paid, never less than zero, and what they've banked. Each hint that they've bought has its saved words and the price that they paid, and each other has its listed price and no words. Its offer is the one that `buy_hint` would honor (src/study.stet).
+- The time that's left of their pause is the same that `try_answer` goes by, and the pause that they're warned of is the one that follows one more wrong answer.
 - Their problem set has one card for each published problem, with that same worth or banked amount, and how many hints they've bought.
 - A report counts exactly how many students solved the problem after each hint or none, how many bought the next, and how many are stuck or still thinking. Its totals of who started, who solved and what they banked are exact too, and its value and prices are the listed ones (src/reports.stet).
 - A hint is said to help nobody just when no one solved the problem right after it, or sent what a correction has since made the answer, and someone bought the next or is stuck.
 - The mark book has one column for each published problem, and one row for each student among the accounts that it's given. Each mark is that student's saved work, and each total is what they've banked in those columns (`book_for` in src/scores.stet). Fetching the accounts and the store for it is only tested.
 
 **For secrets,** in both replies and refusals:
-- `desk` and `problem_set` don't depend on the words of a hint that the user hasn't bought, on a saved answer, on another student's work, or on whether there's a draft and what it says (src/privacy.stet).
+- `desk`, `pauses` and `problem_set` don't depend on the words of a hint that the user hasn't bought, on a saved answer, on another student's work, or on whether there's a draft and what it says (src/privacy.stet).
 - `buy_hint` and `try_answer` depend on nothing that's saved but the published problem, the caller's own work on it and, for an answer that's checked, whether it's right. That goes for the work that they save too. To both, a draft is a problem that doesn't exist (src/write_privacy.stet).
 - The compiler checks that no student's route but `try_answer` compares a guess with a saved answer, so none gets round the pause (src/main.stet).
 
 The proofs take Stet's libraries on trust, including sign-in. They say nothing of timing, or of a call that panics.
 
 ## What's only tested
-- Everything on the page, including that it sends the price and the worth that it showed, the totals that it adds up from a student's cards, and that signing out erases an unsaved problem from the device.
+- Everything on the page, including that it sends the price and the worth that it showed, the totals that it adds up from a student's cards, its countdown of a pause, and that signing out erases an unsaved problem from the device.
 - That no other route gives away a hint, an answer, a draft or another's work, and that students are refused the teachers' queries.
 - That a problem is saved as the teacher wrote it, and that a correction does set earlier wrong answers aside, and is pointed out to those who had tried or solved the problem.
 - The common wrong answers, the scores' CSV, and the order of problems.

@@ -20,7 +20,8 @@ test "each route keeps users apart" with scenarios {
     :shared("/_calls/reset/*"),
 
     // Every student works on the same problems.
-    :shared_input("/_calls/study/desk /_calls/buying/buy_hint /_calls/answering/try_answer", "id"),
+    :shared_input("/_calls/study/desk /_calls/study/pauses", "id"),
+    :shared_input("/_calls/buying/buy_hint /_calls/answering/try_answer", "id"),
   ])
 }
 

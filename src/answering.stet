@@ -120,6 +120,7 @@ fn mark(edit work: Work, problem: Problem, attempt: Attempt) -> Outcome {
   if work.pause_left(problem, attempt.at) is some(left) {
     seconds = left.ms().ceil_div(1_000).with_noun("second", "seconds")
     fail calls.invalid("That wasn't checked. Take a moment to think, and try again in {seconds}.")
+      .with_code("paused")
   }
 
   if attempt.is_right {

@@ -216,7 +216,7 @@ test "whatever is tried and corrected, each verdict on the desk is true" (events
         }
       }
 
-      wait(30s)  // so that any pause is over
+      wait(30s)  // so that the page has caught up
       screen = tab.screen()
       for guess in 41..=43 {
         stands = tried_since_correction.has(guess)

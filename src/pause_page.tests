@@ -1,7 +1,7 @@
 // What a student's screen says about pauses.
 import calls { Seen }
 import test_tabs { BrowserTab, css, role }
-import server/scenarios { wait }
+import server/scenarios { TestClient, wait }
 import ./account { joined, signed_in }
 import ./answering { answered }
 import ./authoring { pens, published, revise }
@@ -42,6 +42,41 @@ test "the page warns of a pause, shows it as it begins, and counts it down until
   })
 }
 
+test "an answer that's sent during a pause stays in its field, and its refusal goes with the pause" {
+  play(() => {
+    (id, ann) = (published(signed_in("admin"), pens()), joined("ann"))
+    count_up(ann, id, 7)
+    tab = ann.open_tab("/problems/{id}")
+    wait(15s)
+    try_answer(tab, "42")
+    expect tab.is_visible("42 wasn't checked, since you sent it during the pause.")
+    expect countdown(tab) == "You can answer again in 1 minute 45 seconds."
+
+    // The countdown needs no help from the server.
+    tab.set_network(:offline)
+    wait(105s)
+    expect tab.count(css("form .alert")) == 0 and tab.value("Your answer") == "42"
+    expect tab.is_visible("42 hasn't been checked, so send it again.")
+    expect tab.is_visible("Another wrong answer starts a pause of 4 minutes.")
+  })
+}
+
+test "the countdown doesn't get in the way of buying a hint, or of typing the next answer" {
+  play(() => {
+    (id, ann) = (published(signed_in("admin"), pens()), joined("ann"))
+    count_up(ann, id, 9)
+    tab = ann.open_tab("/problems/{id}")
+    tab.click("Buy hint 1 for 10 points")
+    wait(1m)
+    tab.click("Buy it")
+    expect countdown(tab) == "You can answer again in 4 minutes."
+    tab.type("Your answer", "42")
+    wait(4m)
+    tab.click("Check answer")
+    expect tab.is_visible("42 is right. You banked 90 points.")
+  })
+}
+
 // The time that a text such as "Wait for 2 minutes 5 seconds." gives, or 0 if it gives none.
 fn seconds_in(text: Str) -> Int {
   var total = 0, number = 0
@@ -52,6 +87,13 @@ fn seconds_in(text: Str) -> Int {
   }
 
   total
+}
+
+// For how many more seconds the server refuses answers. This repeats a try, which changes nothing.
+fn refused_for(student: TestClient, id: Str) -> Int {
+  outcome = answered(student, id, 1) catch refusal { return seconds_in(refusal.message) }
+  expect outcome == :already_tried
+  0
 }
 
 type Tries = Int where 1 <= it <= 8
@@ -70,8 +112,8 @@ test "whatever is tried and corrected, the page shows just the pause that the se
     count_up(ann, id, tries)
     tab = ann.open_tab("/problems/{id}")
     for i, event in events {
-      (left, warned) =
-        (seconds_in(countdown(tab)), seconds_in(tab.texts(css(".next-pause")).join("")))
+      left = seconds_in(countdown(tab))
+      warned = seconds_in(tab.texts(css(".next-pause")).join(""))
       match event {
         :try_here => try_answer(tab, "{100 + i}")
         :try_elsewhere => {
@@ -86,13 +128,12 @@ test "whatever is tried and corrected, the page shows just the pause that the se
         }
       }
 
-      // This lets the page catch up, and keeps the clock off the turn of a second.
-      wait(130ms)
-      var refusal = ""
-      _ = answered(ann, id, 1) catch e { refusal = e.message }  // A repeat changes nothing.
-      expect seconds_in(countdown(tab)) == seconds_in(refusal)
-      expect refusal.is_empty() or not tab.has_text(css("main"), "keep going")
-      if left == 0 and event is :try_here | :try_elsewhere { expect seconds_in(refusal) == warned }
+      if left == 0 and event is :try_here | :try_elsewhere { expect refused_for(ann, id) == warned }
+
+      // A page has a second to follow a change. The rest keeps the clock off the turn of a second.
+      wait(1_130ms)
+      expect seconds_in(countdown(tab)) == refused_for(ann, id)
+      expect refused_for(ann, id) == 0 or not tab.has_text(css("main"), "keep going")
     }
   })
 }

@@ -2,18 +2,23 @@
 // changes a secret, asks again, and gets the same reply or the same refusal.
 import calls { CallError }
 import error
-import server/backend { User }
+import server/backend { Now, User }
 import server/private_rows { Private }
 import ./on_record
 import ./problem { Answer, HintText, Problem }
 import ./state { State }
-import ./study { Card, Desk }
+import ./study { Card, Desk, Pauses }
 import ./work { Work }
 
 // The queries in study.stet. Add a case for each new one.
-pub type Query = problem_set | desk(id: Text)
+pub type Query = problem_set | desk(id: Text) | pauses(id: Text, now: Now)
 
-type Reply = cards(List<Card>) | desk(Desk) | refused(CallError) | failed(error.Error)
+type Reply =
+  | cards(List<Card>)
+  | desk(Desk)
+  | pauses(Pauses)
+  | refused(CallError)
+  | failed(error.Error)
 
 fn reply_to(db: State, user: User, query: Query) -> Reply {
   ask(db, user, query) catch failure {
@@ -28,6 +33,7 @@ fn ask(db: State, user: User, query: Query) -> Reply {
   match query {
     :problem_set => :cards(study.problem_set(user, db))
     :desk(id) => :desk(study.desk(user, db, id))
+    :pauses(id, now) => :pauses(study.pauses(user, db, now, id))
   }
 }
 

@@ -1,6 +1,7 @@
 // What a student sees of the problem set. A teacher can look too, and sees what a new student
 // would.
-import server/backend { User }
+import time
+import server/backend { Now, User }
 import ./access
 import ./buying { Offer }
 import ./on_record
@@ -169,4 +170,24 @@ fn steps(db: State, user: User, id: Str, problem: Problem, work: Work) -> List<S
       else rung.price,
     text: access.bought_hint(db, user, id, rung.hint_id),
   })
+}
+
+// What's `left` of a student's pause, and the `next` one that a wrong answer would start. Each is
+// 0s if there's none.
+pub data Pauses { left: time.Milliseconds, next: time.Milliseconds }
+
+// This is apart from the desk, since a query that takes `now` is run again every two seconds.
+export query pauses(user: User, db: State, now: Now, id: Text) -> Pauses {
+  spec saved_work = on_record.work_of(db, id, user.id)
+
+  // A student is told of just the pause that `try_answer` would hold them to.
+  claim if on_record.published(db, id) is some(saved) {
+    succeeds
+      and result.left == (on_record.pause_left(saved, saved_work, now) else 0s)
+      and result.next == on_record.pause_after(on_record.counted_misses(saved, saved_work).size + 1)
+  }
+
+  problem = access.published_problem(db, id)
+  work = access.own_work(db, user, id)
+  Pauses { left: work.pause_left(problem, now) else 0s, next: work.next_pause(problem) }
 }

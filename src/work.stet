@@ -49,7 +49,7 @@ pub fn Work.add_miss(edit self, problem: Problem, answer: Answer, at: Moment) {
 }
 
 // Wrong answers are free, so without a pause that grows, a student could simply count upward.
-table pause_after(standing_misses: Size) -> Duration {
+table pause_after(standing_misses: Int) -> Duration {
   0..=4 => 0s
   5     => 30s
   6     => 1m
@@ -66,4 +66,9 @@ pub fn Work.pause_left(self, problem: Problem, now: Moment) -> Duration? {
   standing = @standing_misses(problem)
   (waited, pause) = (now - (try standing.last()).at, pause_after(standing.size))
   if 0s <= waited < pause { pause - waited } else { none }
+}
+
+// The pause that one more wrong answer would start, which may be no time at all.
+pub fn Work.next_pause(self, problem: Problem) -> Duration {
+  pause_after(@standing_misses(problem).size + 1)
 }

@@ -1,6 +1,6 @@
 // Where a student works on one problem.
 import icons { Icon }
-import ../../src/study { Desk }
+import ../../src/study { Desk, Pauses }
 import ./answer_form { AnswerForm }
 import ./ladder { Ladder }
 import ./layout { BackLink, Shell }
@@ -9,6 +9,7 @@ import ./wording
 
 view DeskScreen(id: Text) at "/problems/{id}" in Shell {
   live desk = await Server.study.desk(id)
+  live pauses = await Server.study.pauses(id)
 
   <title>{@desk.title}</title>
   <BackLink href="/problems" label="Problem set"/>
@@ -18,14 +19,14 @@ view DeskScreen(id: Text) at "/problems/{id}" in Shell {
     <div class="stack work">
       <div class="card stack">
         <p class="question">{@desk.question}</p>
-        <Response id={id} desk={@desk}/>
+        <Response id={id} desk={@desk} pauses={@pauses}/>
       </div>
       <Ladder id={id} desk={@desk}/>
     </div>
   </div>
 }
 
-view Response(id: Text, desk: Desk) {
+view Response(id: Text, desk: Desk, pauses: Pauses) {
   if desk.solve is some(solve) {
     <div class="solved" role="status">
       <Icon name={icons.circle_check}/>
@@ -49,6 +50,6 @@ view Response(id: Text, desk: Desk) {
   } else if desk.refusal is some(reason) {
     <p class="alert">{reason}</p>
   } else {
-    <AnswerForm id={id} desk={desk}/>
+    <AnswerForm id={id} desk={desk} pauses={pauses}/>
   }
 }
