@@ -231,3 +231,17 @@ test "whatever is tried and corrected, each verdict on the desk is true" (events
     }
   })
 }
+
+test "there's a gap between the answer's field and a refusal" with test_tabs {
+  play(() => {
+    teacher = signed_in("admin")
+    id = published(teacher, pens())
+    tab = joined("ann").open_tab("/problems/{id}")
+    tab.type("Your answer", "42")
+    revise(teacher, id, sheet => { sheet.points = 50 })
+    wait(10s)
+    tab.click("Check answer")
+    (field, refusal) = (tab.bounding_box("Your answer"), tab.bounding_box(css(".form-error")))
+    expect refusal.y - (field.y + field.height) >= 8.0
+  })
+}
