@@ -5,6 +5,6 @@ input { width: 100%; font-size: 1.1rem; font-variant-numeric: tabular-nums }
 input, button { height: 2.75rem }
 button { flex: none }
 .verdict:not(:empty) { margin-top: .75rem; font-weight: 500 }
-form .alert, .next-pause { margin-top: .75rem }
+form .alert, form :global(.form-error), .next-pause { margin-top: .75rem }
 time { font-variant-numeric: tabular-nums }
 .tries { display: flex; flex-wrap: wrap; align-items: center; gap: .4rem }
