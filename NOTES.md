@@ -36,6 +36,7 @@ The rules:
 12. A wrong answer is never rewritten. A student's newest 50 on a problem are kept, and all of them are counted.
 13. No answer is checked during a pause, and no pause is longer than 5 minutes.
 14. No invitation lets anyone in with a role that its sender can no longer give. README.md has the one exception, for those from before senders were saved.
+15. One account's flood of calls never uses up another account's allowance.
 
 ## Other rules that a user would notice
 - A wrong answer costs no points. A pause of 30 seconds follows the fifth, 1 minute the sixth, 2 the seventh, 4 the eighth, and 5 minutes each later one.

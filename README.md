@@ -17,6 +17,11 @@ Demoting or disabling someone withdraws the unaccepted invitations that they cou
 
 That command and the tests need Node 22.15 or later. To check a change, run `stet prove --thorough` and `stet test --thorough --scripts`, and `stet accept` if a saved type has changed.
 
+## The limit on calls
+Each account is served **100 calls at once, and 20 more each second,** over all its devices. The rest are refused with 429 before they run, so they buy nothing and count as no try. A press on the page makes at most five calls, and its live updates are counted apart. The count is by account, so a class can share one network address.
+
+Joining, signing in and resetting a password need no account, so only Stet's own limits cover them (`stet doc SERVER-DEFAULTS`). Refusals are logged, up to 256 a second, so rotate the log.
+
 ## What's proved
 **For every mutation,** including any that's added later (`State.rules` in src/state.stet):
 - A change buys at most one hint for a problem, which is the next on its ladder, at its listed price. No purchase is ever altered or undone.
@@ -53,6 +58,7 @@ The proofs take Stet's libraries on trust, including sign-in. They say nothing o
 - That a problem is saved as the teacher wrote it, and that a correction does set earlier wrong answers aside, and is pointed out to those who had tried or solved the problem.
 - The common wrong answers, the scores' CSV, and the order of problems.
 - Accounts, roles, and sending and withdrawing invitations, including that a withdrawn link is refused, and that no more are withdrawn than should be.
+- The limit on calls, and that one account's flood leaves the others served.
 - Double clicks, two devices, presses at the same moment, lost replies, crashes and restarts.
 
 ## What's checked on every change

@@ -16,10 +16,13 @@ import ./scores
 import ./state { database }
 import ./study
 
-// To keep one user from filling the server, add `calls_per_tenant` (`stet doc OVERLOAD`).
 pub fn config() -> http.Config {
   http.Config {
     logged_params: ["id"],  // The log shows each mutation's id, so it mustn't be a secret.
+
+    // So that nobody can fill the server. A tenant is one account, and may use five seconds' worth
+    // at once.
+    calls_per_tenant_per_second: 20,
   }
 }
 

@@ -1,16 +1,28 @@
 import calls { Seen }
 import tasks
-import server/scenarios { now, wait }
+import test_tabs
+import server/scenarios { TestClient, becomes_true, now, served_routes, wait }
 import ./account { joined, signed_in }
 import ./answering { answered }
 import ./authoring { pens, published }
 import ./buying { buy_hints, desk_of, offered }
+import ./desk_page { try_answer }
 import ./main { play }
 
 with scenarios
 
 // README.md's limit is 100 calls at once, and 20 more each second.
 fn allowance(elapsed_ms: Int) -> Int { 100 + elapsed_ms * 20 / 1_000 }
+
+// Uses up an account's allowance, and then the next call that it earns, so that it has none for 50
+// ms.
+fn exhaust(client: TestClient) {
+  for status in [429, 200] {
+    expect any _ in 0..200 {
+      client.post_call(Server.account.profile()).status() == status
+    }
+  }
+}
 
 test "one student's flood is refused, while the rest of the class at that address is served" {
   set_time_limit(2m)
@@ -57,9 +69,51 @@ test "a call that's over the limit buys nothing and counts as no try, even from 
       phone.new_call(Server.answering.try_answer(id, Seen.of(100), 41)),
       phone.new_call(Server.answering.try_answer(id, Seen.of(100), 42)),
     ]
-    for _ in 0..120 { _ = bo.post_call(Server.study.desk(id)) }
+    exhaust(bo)
     for call in calls_to_refuse { expect call.send().status() == 429 }
     wait(1s)
     expect desk_of(bo, id) == before
+  })
+}
+
+test "an account that's over its limit is refused by every route that needs an account" {
+  play(() => {
+    admin = signed_in("admin")
+    unlimited = served_routes().filter(((method, path)) => {
+      exhaust(admin)
+      admin.call(method, path, if method == "GET" { "" } else { `{}` }).status() != 429
+    })
+
+    expect unlimited.map(route => route.1).sorted() == [
+      "/*", "/_calls/account/join", "/_calls/account/sign_in", "/_calls/live",
+      "/_calls/reset/send_link", "/_calls/reset/set_password", "/assets/*", "/healthz",
+    ]
+  })
+}
+
+test "nobody meets the limit by using the page, even in several tabs during another's flood"
+    with test_tabs {
+  set_time_limit(2m)
+  play(() => {
+    (teacher, ann, bo) = (signed_in("admin"), joined("ann"), joined("bo"))
+    id = published(teacher, pens())
+    office = teacher.open_tab("/people")
+    tabs = List.filled_by(4, _ => ann.open_tab("/problems/{id}"))
+    press = Server.buying.buy_hint(id, offered(bo, id))
+    for i in 0..40 {
+      for _ in 0..25 { _ = bo.post_call(press) }
+      office.click(if i % 2 == 0 { "Scores" } else { "People" })
+      wait(200ms)
+    }
+
+    try_answer(tabs[0], "42")
+    expect tabs[0].is_visible("42 is right. You banked 100 points.")
+    expect becomes_true(
+      2s,
+      () => tabs.all(tab => tab.is_visible("42 is right. You banked 100 points.")),
+    )
+    for tab in [office, tabs[0]] { expect not tab.received_text().contains("too quickly") }
+    exhaust(bo)
+    expect bo.post_call(press).body.contains("too quickly")
   })
 }
