@@ -3,14 +3,7 @@
 ## Open questions about the spec
 Each has the answer that the app gives today.
 
-- **When does a hint "seem to help nobody"?** When it was never the last hint before a solve, or before a right answer that was marked wrong by the teacher's mistake, and it has let at least one buyer down: they bought the next hint, answered wrongly after it, or were still stuck a day later. The counts are shown beside the verdict, since one student is thin evidence.
-- **Should that day run while the problem is closed, or its answer is mistaken?** It does, so a hint that's bought a minute before closing is blamed the next day. Counting only open time would instead leave those who gave up in a one-hour lesson "still thinking" for good.
-- **Should a reworded hint or question start a fresh report?** It doesn't, so a hint that's been rewritten stays under "helps nobody" until someone solves the problem after it. Starting afresh would lose the evidence whenever a typo is mended.
-- **May a problem's value change once students have started?** No, so that "its value" means the same for everyone. A price may change, for later buyers only.
-- **What if the teacher's answer was wrong?** They can correct it. Points that were banked stay banked, nothing is refunded, and nobody is marked again: students are told that their earlier tries may be worth sending again, or that the answer which was accepted may not be right. So a student whose right answer was marked wrong gets nothing unless they send it again while the problem is open, and still pays for hints that they bought since. A solve with the mistaken answer still counts for its hint. The alternative is to mark everyone again, which would change banked points.
-- **What stops a student from reading hints on a second account?** Only the teacher, who sees every account and can close joining once the class is in. Joining starts open to anyone who can reach the server, and ann+2@example.com counts as a new address. Disabling such an account leaves its purchases in the reports. The alternative is to start with invitations only.
-- **Do teachers and students share computers?** The app assumes so. A problem that's typed and not saved is erased from the device when its teacher signs out, which asks first, or when someone else signs in. It may also go once their session has expired. Keeping it would let the next person read its hints.
-- **Is there more than one class?** No. A server has one problem set, which all of its teachers share.
+- **Should a class share one allowance for password resets?** It does. Asking for a link needs no account, so it's limited to 60 an hour for each network address, and one student can use those up for everyone at the school. Signing in still works. A higher limit would let a stranger send more mail.
 
 ## Rules that must always hold
 Who may see and do what:
@@ -39,6 +32,12 @@ The rules:
 15. One account's flood of calls never uses up another account's allowance.
 
 ## Other rules that a user would notice
+- A server has one class and one problem set, which all of its teachers share.
+- Joining starts open to anyone who can reach the server, and ann+2@example.com counts as a new address. Closing it is the teacher's guard against second accounts. Disabling one leaves its purchases in the reports.
+- Computers may be shared, so a problem that's typed and not saved is erased from the device when its teacher signs out, which asks first, or when someone else signs in. It may also go once their session has expired.
+- A started problem keeps its value, but a hint's price may change, for later buyers only.
+- A hint "seems to help nobody" when it was never the last before a solve, or before a right answer that was marked wrong by the teacher's mistake, and it has let at least one buyer down: they bought the next hint, answered wrongly after it, or were still stuck a day later. That day runs while the problem is closed, or its answer is mistaken. Rewording a hint or a question keeps the counts.
+- A teacher can correct an answer, which marks nobody again. Banked points stay, nothing is refunded, and a solve with the mistaken answer still counts for its hint. Students are told that their earlier tries may be worth sending again, or that the answer which was accepted may not be right.
 - A wrong answer costs no points. A pause of 30 seconds follows the fifth, 1 minute the sixth, 2 the seventh, 4 the eighth, and 5 minutes each later one.
 - Only that student's wrong answers on that problem count toward a pause, and only those since its answer was last corrected. So a correction ends a pause, though the scores still count every wrong answer.
 - An answer that's sent during a pause is neither checked nor counted, and doesn't lengthen it. A hint can still be bought, and doesn't shorten it.

@@ -18,7 +18,7 @@ Demoting or disabling someone withdraws the unaccepted invitations that they cou
 That command and the tests need Node 22.15 or later. To check a change, run `stet prove --thorough` and `stet test --thorough --scripts`, and `stet accept` if a saved type has changed.
 
 ## The limit on calls
-Each account is served **100 calls at once, and 20 more each second,** over all its devices. The rest are refused with 429 before they run, so they buy nothing and count as no try. A press on the page makes at most five calls, and its live updates are counted apart. The count is by account, so a class can share one network address.
+Each account is served **100 calls at once, and 20 more each second,** over all its devices. The rest are refused with 429 before they run, so they buy nothing and count as no try. A press on the page makes only a few calls, and its live updates are counted apart. The count is by account, so a class can share one network address. Stet also stops an account at 100,000 saved calls in a day.
 
 Joining, signing in and resetting a password need no account, so only Stet's own limits cover them (`stet doc SERVER-DEFAULTS`). Refusals are logged, up to 256 a second, so rotate the log.
 
