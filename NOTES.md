@@ -3,14 +3,14 @@
 ## Open questions about the spec
 Each has the answer that the app gives today.
 
-- **Should a class share one allowance for password resets?** It does. Asking for a link needs no account, so it's limited to 60 an hour for each network address, and one student can use those up for everyone at the school. Signing in still works. A higher limit would let a stranger send more mail.
+- **Should a pause that will outlast the due time say so?** It doesn't. Until the due time, the page counts down to "You can answer again" as usual, since an extension could make that true. The due time is on the same page.
 
 ## Rules that must always hold
 Who may see and do what:
 
 - A **visitor** can sign in, or join as a student while joining is open. They see no problems.
-- A **student** sees published problems, every hint's price, the hints that they've bought, and their own tries and points. They answer and buy hints while a problem is open.
-- A **teacher** writes, publishes and closes problems, and sees every hint, answer and student's work. They invite and disable students. They can't answer or buy.
+- A **student** sees published problems, apart from those in a set that hasn't opened, with every hint's price, the hints that they've bought, and their own tries, points and due times. They answer and buy hints while a problem is open to them.
+- A **teacher** writes, publishes and closes problems, makes sets, gives extensions, and sees every hint, answer, extension and student's work. They invite and disable students. They can't answer or buy.
 - An **admin** is a teacher who also gives out roles.
 
 The rules:
@@ -30,13 +30,18 @@ The rules:
 13. No answer is checked during a pause, and no pause is longer than 5 minutes.
 14. No invitation lets anyone in with a role that its sender can no longer give. README.md has the one exception, for those from before senders were saved.
 15. One account's flood of calls never uses up another account's allowance.
+16. No answer is checked, and no hint is sold, before the problem's set opens, or from that student's due time on. That's the later of the set's due time and their extension, by the server's clock. A pause earns no extra time, and no extension reopens a problem that's closed by hand.
+17. A student learns nothing of a set that hasn't opened, or of another student's extension.
+18. Only a teacher changes sets and extensions, and no such change alters anyone's work or hides a started problem.
+19. A problem is in one set at most, a set is due after it opens, and only an empty set can be deleted.
 
 ## Other rules that a user would notice
-- A server has one class and one problem set, which all of its teachers share.
+- A server has one class, whose problems and sets all of its teachers share.
+- A class shares its allowance of password resets, which is 60 links an hour for each network address.
 - Joining starts open to anyone who can reach the server, and ann+2@example.com counts as a new address. Closing it is the teacher's guard against second accounts. Disabling one leaves its purchases in the reports.
 - Computers may be shared, so a problem that's typed and not saved is erased from the device when its teacher signs out, which asks first, or when someone else signs in. It may also go once their session has expired.
 - A started problem keeps its value, but a hint's price may change, for later buyers only.
-- A hint "seems to help nobody" when it was never the last before a solve, or before a right answer that was marked wrong by the teacher's mistake, and it has let at least one buyer down: they bought the next hint, answered wrongly after it, or were still stuck a day later. That day runs while the problem is closed, or its answer is mistaken. Rewording a hint or a question keeps the counts.
+- A hint "seems to help nobody" when it was never the last before a solve, or before a right answer that was marked wrong by the teacher's mistake, and it has let at least one buyer down: they bought the next hint, answered wrongly after it, or were still stuck a day later. That day runs while the problem is closed or past due, or its answer is mistaken. Rewording a hint or a question keeps the counts.
 - A teacher can correct an answer, which marks nobody again. Banked points stay, nothing is refunded, and a solve with the mistaken answer still counts for its hint. Students are told that their earlier tries may be worth sending again, or that the answer which was accepted may not be right.
 - A wrong answer costs no points. A pause of 30 seconds follows the fifth, 1 minute the sixth, 2 the seventh, 4 the eighth, and 5 minutes each later one.
 - Only that student's wrong answers on that problem count toward a pause, and only those since its answer was last corrected. So a correction ends a pause, though the scores still count every wrong answer.
@@ -54,3 +59,13 @@ The rules:
 - An invitation can be withdrawn until it's accepted, which ends its link and frees the address. Only an admin can withdraw a teacher's or an admin's.
 - An invitation's sender is whoever last sent it or set its role. Asking for its link again, under "Forgot your password?", changes no sender.
 - Disabling someone, or making them a student, withdraws all their unaccepted invitations, including any that have expired. Making an admin a teacher withdraws those for teachers and admins. The page says how many, if there were any, and restoring the sender brings none back.
+- A set has a name of up to 80 characters, which another may share. Its times are whole minutes, may be in the past, and are entered and shown in the reader's time zone, which the page names. Open pages follow a time that passes within five seconds.
+- A problem that's in no set has no times. One that's moved keeps everyone's work and its place in the teacher's order, and follows its new set's times and extensions.
+- Students see a set once it has opened and has a published problem. If the server's clock is set back to before the opening, it's hidden again until then.
+- One press publishes a set's drafts, and leaves its closed problems closed. It's refused if the set, or which drafts it holds, has changed since the page showed it.
+- An extension has to be later than the set's due time when it's given or changed, and may be in the past. If the due time is moved beyond it, it's kept, and counts again if that's moved back.
+- Any student's account can have one extension on each set, even if it's invited or disabled. It goes when the set is deleted, or the invitation is withdrawn.
+- If a problem is both closed by hand and past due, its page says that it's closed, since more time wouldn't help.
+- Lists have the sets that aren't yet due, soonest first, then the problems in no set, then past sets, latest first. Ties go by name, in the reader's alphabetical order. A student's list goes by their own due times, and numbers each group's problems from 1.
+- The teacher's list has every set, and says whether it's waiting, running or past by its own times, whatever its extensions. An open problem there is called "Scheduled" while its set is waiting, and "Past due" once that's past.
+- The scores, and their download, are for everything or for one set. An unopened set's problems have no column and count in no total, even if that set is chosen.
