@@ -4,6 +4,7 @@ import calls
 import error
 import server/backend { Staff, Tx, User }
 import server/private_rows { Private }
+import ./homework { Homework }
 import ./on_record
 import ./problem { Answer, HintText, Problem }
 import ./roles { Role }
@@ -86,6 +87,17 @@ pub fn all_problems(db: State, _staff: Staff) -> List<(Text, Problem)> {
 
 pub fn any_problem(db: State, _staff: Staff, id: Str) -> Problem {
   db.problems.get(id) else fail calls.not_found(no_such_problem)
+}
+
+pub fn all_sets(db: State, _staff: Staff) -> List<(Text, Homework)> { db.sets.all().to_list() }
+
+pub fn any_set(db: State, _staff: Staff, id: Str) -> Homework {
+  db.sets.get(id) else fail calls.not_found("There's no such set. It may have been deleted.")
+}
+
+// A set's problems, including its drafts.
+pub fn problems_in(db: State, _staff: Staff, set_id: Str) -> List<(Text, Problem)> {
+  db.problems.all().to_list().filter(((_, problem)) => problem.set_id == set_id)
 }
 
 pub fn any_hint(db: State, _staff: Staff, id: Str, hint_id: Int) -> HintText {

@@ -10,6 +10,8 @@ import ./buying { buy_hints }
 import ./main { play }
 import ./people { invited, send_invitation }
 import ./study
+import ./term { as_planned, change_set, drafted_in, week_1, week_2 }
+import ./sets
 
 // This fails if a user can see or change what's another's, or use what's only for staff. It finds
 // each export by itself. What the app is meant to share is listed here.
@@ -72,12 +74,13 @@ fn set_up_users(name: Str) -> Customer {
   buy_hints(user, problem_id, 1)
   expect answered(user, problem_id, 41) == :wrong
   try_out_a_draft(admin)
+  try_out_a_set(admin)
   Customer {
     people: [user],
     staff: [copy admin, copy clerk],  // They may see every user's data.
     staff_only: [
       "/_calls/authoring/*", "/_calls/ordering/*", "/_calls/people/*", "/_calls/reports/*",
-      "/_calls/samples/*", "/_calls/scores/*", "/scores.csv",
+      "/_calls/samples/*", "/_calls/scores/*", "/_calls/sets/*", "/scores.csv",
     ],
     refused: [(signed_out, "/_calls/account/profile"), (clerk, only_for_admins)],
     leavers: [(leaver, admin.new_call(Server.people.set_disabled(leaver_id, true)))],
@@ -88,4 +91,13 @@ fn try_out_a_draft(teacher: TestClient) {
   id = teacher.send(Server.authoring.add(pens()))
   revise(teacher, id, sheet => sheet.hints.swap(1, 2))
   teacher.send(Server.authoring.delete(Seen.of(as_written(teacher, id))))
+}
+
+fn try_out_a_set(teacher: TestClient) {
+  id = teacher.send(Server.sets.add(week_1()))
+  change_set(teacher, id, week_2())
+  problem_id = drafted_in(teacher, id, "A")
+  teacher.send(Server.sets.publish_drafts(as_planned(teacher, id)))
+  teacher.send(Server.authoring.delete(Seen.of(as_written(teacher, problem_id))))
+  teacher.send(Server.sets.delete(as_planned(teacher, id)))
 }

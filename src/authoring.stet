@@ -23,7 +23,7 @@ pub data Sheet {
 }
 
 // A problem as a teacher saw it when they chose to publish, close or delete it.
-pub data Written { id: Text, sheet: Sheet, status: Status }
+pub data Written { id: Text, sheet: Sheet, status: Status, set_id: Text? = none }
 
 // What students have done that limits an edit. The ladder has to begin with the `bought` hints.
 pub data Locks { is_started: Bool = false, bought: List<Hint> = [] }
@@ -96,7 +96,8 @@ export mutation delete(staff: Staff, edit db: State, seen: Seen<Written>) {
 }
 
 fn read_written(db: State, staff: Staff, id: Str) -> Written {
-  Problem { title, question, points, ladder, status, .. } = access.any_problem(db, staff, id)
+  Problem { title, question, points, ladder, status, set_id, .. } =
+    access.any_problem(db, staff, id)
   hints = ladder.map(rung => Hint {
     id: rung.hint_id,
     text: access.any_hint(db, staff, id, rung.hint_id),
@@ -104,7 +105,7 @@ fn read_written(db: State, staff: Staff, id: Str) -> Written {
   })
 
   answer = access.answer(db, staff, id)
-  Written { id, sheet: Sheet { title, question, answer, points, hints }, status }
+  Written { id, sheet: Sheet { title, question, answer, points, hints }, status, set_id }
 }
 
 fn most_hints_bought(class: [Work]) -> Int {

@@ -34,4 +34,5 @@ pub data Problem {
   status: Status = :draft,
   position: Int = 0,
   answer_version: Text = "",  // This is new each time that a teacher corrects the answer.
+  set_id: Text? = none,
 }

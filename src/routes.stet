@@ -13,6 +13,7 @@ import ./reports
 import ./reset
 import ./samples
 import ./scores
+import ./sets
 import ./state { database }
 import ./study
 
@@ -38,6 +39,7 @@ pub fn add(edit router: backend.Router) {
   reset.add_routes(edit router)
   samples.add_routes(edit router)
   scores.add_routes(edit router)
+  sets.add_routes(edit router)
   study.add_routes(edit router)
   router.read("GET /scores.csv", scores.download)
   backend.add_sign_out(edit router, database)

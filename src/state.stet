@@ -4,6 +4,7 @@ import server/members
 import server/private_rows { Private }
 import server/saved_state
 import server/store
+import ./homework { Homework }
 import ./problem { Answer, HintText, Problem }
 import ./roles { Role }
 import ./rules
@@ -19,6 +20,7 @@ pub type State {
 
   pub names: store.Table<Text, UserName> = store.Table(),    // by user id
   pub problems: store.Table<Text, Problem> = store.Table(),  // by id
+  pub sets: store.Table<Text, Homework> = store.Table(),     // by id
 
   // By the id of someone who's invited and hasn't accepted, the id of whoever last sent the
   // invitation or set its role. Invitations from before this table have no row.
@@ -60,7 +62,7 @@ pub State is saved_state.Stored {
   // This runs after every change, and nothing is saved if a rule is broken. Each `proved require`
   // has `stet prove` show that no mutation can break that rule.
   fn rules(before: State, after: State, edit tx: saved_state.Tx) {
-    State { is_joining_open, names, problems, invited_by, answers, hints, work } = after
+    State { is_joining_open, names, problems, sets, invited_by, answers, hints, work } = after
     is_teacher = tx.role >= Role.teacher.rank()
 
     same_joining = is_joining_open == before.is_joining_open
@@ -90,6 +92,10 @@ pub State is saved_state.Stored {
     kept_problems =
       tx.keeps_rule("only a teacher can change a problem", is_teacher or same_problems)
     proved require kept_problems
+
+    same_sets = sets.all_changes(before.sets, (_, _, _) => false)
+    kept_sets = tx.keeps_rule("only a teacher can change a set", is_teacher or same_sets)
+    proved require kept_sets
 
     only_own_work = work.all_changes(before.work, (key, _, new_work) => {
       new_work is not none and key.1 == tx.user_id and before.problems.get(key.0)?.status == :open
@@ -167,6 +173,20 @@ pub State is saved_state.Stored {
     )
 
     checks.guard_rule("no hint is on a ladder twice", are_distinct)
+
+    have_sets = after.problems.all_new_values(
+      before.problems,
+      problem => problem.set_id,
+      set_id => set_id is not some(id) or after.sets.has(id),
+    )
+
+    checks.guard_rule("a problem's set exists", have_sets)
+
+    were_empty = after.sets.all_changes(before.sets, (id, _, set) => {
+      set is not none or after.problems.all().values().all(problem => problem.set_id != id)
+    })
+
+    checks.guard_rule("only an empty set is deleted", were_empty)
   }
 }
 

@@ -26,6 +26,11 @@ fn missed(count: Int) -> Work {
   work
 }
 
+// The rules are tried at the epoch, unless a test says otherwise.
+fn week(opens_in: Duration, due_in: Duration) -> Homework {
+  Homework { name: "Week", opens: Moment.epoch() + opens_in, due: Moment.epoch() + due_in }
+}
+
 fn add_problem(edit current: State, id: Str, problem: Problem) {
   current.problems.insert(id, problem)
   current.answers.insert(id, Private(id, 42))
@@ -35,11 +40,14 @@ fn add_problem(edit current: State, id: Str, problem: Problem) {
 }
 
 // On the open problem, Ann has bought one hint, and Bo has bought one and solved it. Nobody has
-// started the closed one.
+// started the closed one, or the one that's in Week 1. Week 2 is empty.
 fn sample_state() -> State {
   var sample = State {}
   add_problem(edit sample, "pens", pens())
   add_problem(edit sample, "closed", Problem { ..pens(), status: :closed })
+  sample.sets.insert("week 1", week(-1h, 1h))
+  sample.sets.insert("week 2", week(5h, 6h))
+  add_problem(edit sample, "homework", Problem { ..pens(), set_id: "week 1" })
   sample.work.insert(("pens", "ann"), paid([10]))
   sample.work.insert(("pens", "bo"), solved([10], 90))
   sample
@@ -135,6 +143,14 @@ test "only a teacher can change a problem" {
   expect is_allowed(who, current => add_problem(edit current, "more", pens())) == may
   expect is_allowed(who, current => current.answers.put("pens", Private("pens", 7))) == may
   expect is_allowed(who, current => current.hints.put(("pens", 1), Private("pens", "Add."))) == may
+}
+
+test "only a teacher can change a set" {
+  who = each("tess", "ann")
+  may = who == "tess"
+  expect is_allowed(who, current => current.sets.put(each("week 1", "new"), week(5h, 6h))) == may
+  expect is_allowed(who, current => current.sets.remove("week 2")) == may
+  expect is_allowed(who, current => current.problems.put("homework", pens())) == may
 }
 
 test "only its student can change work, while the problem is open" {
@@ -273,4 +289,13 @@ test "a problem has its answer, and a hint for each rung" {
 
 test "no hint is on a ladder twice" {
   expect not may_edit("closed", problem => { problem.ladder[2].hint_id = 1 })
+}
+
+test "a problem's set exists" {
+  expect may_edit("closed", problem => { problem.set_id = "week 2" })
+  expect not may_edit("closed", problem => { problem.set_id = "week 3" })
+}
+
+test "only an empty set is deleted" {
+  expect not is_allowed("tess", current => current.sets.remove("week 1"))
 }

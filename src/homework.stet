@@ -1,0 +1,10 @@
+// A homework set. Each problem says which set it's in, so none can be in two.
+
+// A form shows the message that follows each `where`.
+pub type SetName = Text
+  where not it.is_blank() and it.char_count() <= 80, "Enter a name of up to 80 characters."
+
+// Pages show no seconds, so a time that had some would pass later than it's said to.
+pub type Minute = Moment where it.micros() % 60_000_000 == 0, "Enter a time to the minute."
+
+pub data Homework { name: SetName, opens: Minute, due: Minute } where opens < due

@@ -1,0 +1,79 @@
+// Making, changing and filling homework sets. Only a teacher can call these.
+import calls { Edit, Seen }
+import server/backend { Staff, Tx }
+import ./access
+import ./homework { Homework, Minute, SetName }
+import ./problem { Problem }
+import ./state { State }
+
+// What a teacher enters for a set.
+pub data Plan { name: SetName, opens: Minute, due: Minute }
+  where opens < due, "The due time has to be later than the opening time."
+
+// A set as a teacher saw it when they chose to publish its drafts, or to delete it.
+pub data Planned { key id: Text, plan: Plan, draft_ids: List<Text> }
+
+// Where a teacher saw a problem when they chose to move it.
+pub data Placement { problem_id: Text, set_id: Text? }
+
+export query all(staff: Staff, db: State) -> List<Planned> {
+  problems = access.all_problems(db, staff)
+  access.all_sets(db, staff).map(((id, set)) => planned(id, set, problems))
+}
+
+export query one(staff: Staff, db: State, id: Text) -> Planned { read_planned(db, staff, id) }
+
+// Returns the new set's id.
+export mutation add(_staff: Staff, edit db: State, edit tx: Tx, plan: Plan) -> Text {
+  id = tx.new_id()
+  db.sets.insert(id, plan.homework())
+  id
+}
+
+export mutation update(staff: Staff, edit db: State, id: Text, change: Edit<Plan>) -> Plan {
+  saved = access.any_set(db, staff, id)
+  edited = change.over(plan_of(saved))
+  db.sets.put(id, edited.homework())
+  edited
+}
+
+export mutation delete(staff: Staff, edit db: State, seen: Seen<Planned>) {
+  id = seen.value.id
+  seen.check_unchanged(read_planned(db, staff, id))
+  if not access.problems_in(db, staff, id).is_empty() {
+    fail calls.invalid("Only an empty set can be deleted. Move its problems out first.")
+  }
+
+  db.sets.remove(id)
+}
+
+export mutation publish_drafts(staff: Staff, edit db: State, seen: Seen<Planned>) {
+  set = read_planned(db, staff, seen.value.id)
+  seen.check_unchanged(set)
+  for id in set.draft_ids {
+    _ = db.problems.update(id, problem => { problem.status = :open })
+  }
+}
+
+// Moves a problem to a set, or to none.
+export mutation move_problem(staff: Staff, edit db: State, seen: Seen<Placement>, set_id: Text?) {
+  problem_id = seen.value.problem_id
+  saved = access.any_problem(db, staff, problem_id)
+  seen.check_unchanged(Placement { problem_id, set_id: saved.set_id })
+  if set_id is some(id) { _ = access.any_set(db, staff, id) }
+  db.problems.put(problem_id, Problem { ..saved, set_id })
+}
+
+fn read_planned(db: State, staff: Staff, id: Str) -> Planned {
+  planned(id, access.any_set(db, staff, id), access.problems_in(db, staff, id))
+}
+
+// The ids are sorted, so that putting the drafts in another order doesn't count as a change.
+fn planned(id: Str, set: Homework, problems: [(Text, Problem)]) -> Planned {
+  drafts = problems.filter(((_, problem)) => problem.set_id == id and problem.status is :draft)
+  Planned { id, plan: plan_of(set), draft_ids: drafts.map(row => row.0).sorted() }
+}
+
+fn plan_of(set: Homework) -> Plan { Plan { name: set.name, opens: set.opens, due: set.due } }
+
+fn Plan.homework(self) -> Homework { Homework { name: @name, opens: @opens, due: @due } }
