@@ -19,16 +19,22 @@ fn in_order(problems: [(Text, Problem)]) -> List<(Text, Problem)> {
 
 // ## Everyone who is signed in
 
-// The problems that every user may see, each with its id.
-pub fn published_problems(db: State) -> List<(Text, Problem)> {
-  claim identical(result, in_order(on_record.all_published(db)))
-
-  in_order(db.problems.all().to_list().filter(((_, problem)) => problem.status != :draft))
+fn is_visible(db: State, problem: Problem, now: Moment) -> Bool {
+  if problem.status is :draft { return false }
+  set_id = problem.set_id else return true
+  db.sets.get(set_id) is some(set) and set.opens <= now
 }
 
-// A draft gets the same refusal as a problem that doesn't exist.
-pub fn published_problem(db: State, id: Str) -> Problem {
-  if db.problems.get(id) is some(problem) and problem.status != :draft { return problem }
+// The problems that every user may see, each with its id.
+pub fn visible_problems(db: State, now: Moment) -> List<(Text, Problem)> {
+  claim identical(result, in_order(on_record.all_visible(db, now)))
+
+  in_order(db.problems.all().to_list().filter(((_, problem)) => is_visible(db, problem, now)))
+}
+
+// A draft, or a problem whose set hasn't opened, gets the same refusal as one that doesn't exist.
+pub fn visible_problem(db: State, id: Str, now: Moment) -> Problem {
+  if db.problems.get(id) is some(problem) and is_visible(db, problem, now) { return problem }
   fail calls.not_found(no_such_problem)
 }
 
@@ -64,7 +70,7 @@ pub fn work_refusal(rank: Int, problem: Problem) -> Text? {
 }
 
 pub fn problem_to_work_on(db: State, tx: Tx, id: Str) -> Problem {
-  problem = published_problem(db, id)
+  problem = visible_problem(db, id, tx.now)
   if work_refusal(tx.role, problem) is some(reason) { fail calls.forbidden(reason) }
   problem
 }

@@ -6,20 +6,29 @@ import ./roles { Role }
 import ./state { State }
 import ./work { Miss, Work }
 
-// The problem, unless it's a draft.
-pub spec fn published(db: State, id: Str) -> Problem? {
-  problem = try db.problems.row(id)
-  if problem.status is :draft { none } else { problem }
+// Whether it's a draft, or in a set that hasn't opened.
+pub spec fn is_hidden(db: State, problem: Problem, now: Moment) -> Bool {
+  problem.status is :draft or (problem.set_id is some(set_id) and not has_opened(db, set_id, now))
 }
 
-// Every problem but the drafts, each with its id.
-pub spec fn all_published(db: State) -> [(Text, Problem)] {
-  db.problems.entries().filter(((_, problem)) => problem.status != :draft)
+pub spec fn has_opened(db: State, set_id: Str, now: Moment) -> Bool {
+  db.sets.row(set_id) is some(set) and now >= set.opens
+}
+
+// The problem, unless it's hidden.
+pub spec fn visible(db: State, id: Str, now: Moment) -> Problem? {
+  problem = try db.problems.row(id)
+  if is_hidden(db, problem, now) { none } else { problem }
+}
+
+// Every problem that isn't hidden, each with its id.
+pub spec fn all_visible(db: State, now: Moment) -> [(Text, Problem)] {
+  db.problems.entries().filter(((_, problem)) => not is_hidden(db, problem, now))
 }
 
 // The problem, if someone of this rank may work on it now.
-pub spec fn open_to(rank: Int, db: State, id: Str) -> Problem? {
-  problem = try db.problems.row(id)
+pub spec fn open_to(rank: Int, db: State, id: Str, now: Moment) -> Problem? {
+  problem = try visible(db, id, now)
   if rank < Role.teacher.rank() and problem.status is :open { problem } else { none }
 }
 

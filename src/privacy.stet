@@ -11,7 +11,7 @@ import ./study { Card, Desk, Pauses }
 import ./work { Work }
 
 // The queries in study.stet. Add a case for each new one.
-pub type Query = problem_set | desk(id: Text) | pauses(id: Text, now: Now)
+pub type Query = problem_set | desk(id: Text) | pauses(id: Text)
 
 type Reply =
   | cards(List<Card>)
@@ -20,8 +20,8 @@ type Reply =
   | refused(CallError)
   | failed(error.Error)
 
-fn reply_to(db: State, user: User, query: Query) -> Reply {
-  ask(db, user, query) catch failure {
+fn reply_to(db: State, user: User, now: Now, query: Query) -> Reply {
+  ask(db, user, now, query) catch failure {
     match failure {
       CallError(refusal) => Reply.refused(refusal)
       error.Error(fault) => Reply.failed(fault)
@@ -29,17 +29,18 @@ fn reply_to(db: State, user: User, query: Query) -> Reply {
   }
 }
 
-fn ask(db: State, user: User, query: Query) -> Reply {
+fn ask(db: State, user: User, now: Now, query: Query) -> Reply {
   match query {
-    :problem_set => :cards(study.problem_set(user, db))
-    :desk(id) => :desk(study.desk(user, db, id))
-    :pauses(id, now) => :pauses(study.pauses(user, db, now, id))
+    :problem_set => :cards(study.problem_set(user, db, now))
+    :desk(id) => :desk(study.desk(user, db, now, id))
+    :pauses(id) => :pauses(study.pauses(user, db, now, id))
   }
 }
 
 pub fn unbought_hint_changes_no_reply(
   edit db: State,
   user: User,
+  now: Now,
   query: Query,
   id: Str,
   hint_id: Int,
@@ -53,28 +54,30 @@ pub fn unbought_hint_changes_no_reply(
     return proof_only(true)
   }
 
-  before = reply_to(db, user, query)
+  before = reply_to(db, user, now, query)
   db.hints.put((id, hint_id), Private(id, other_text))
-  proof_only(identical(before, reply_to(db, user, query)))
+  proof_only(identical(before, reply_to(db, user, now, query)))
 }
 
 pub fn answer_changes_no_reply(
   edit db: State,
   user: User,
+  now: Now,
   query: Query,
   id: Str,
   other_answer: Answer,
 ) -> ProofOnly<Bool> fails nothing {
   claim result
 
-  before = reply_to(db, user, query)
+  before = reply_to(db, user, now, query)
   db.answers.put(id, Private(id, other_answer))
-  proof_only(identical(before, reply_to(db, user, query)))
+  proof_only(identical(before, reply_to(db, user, now, query)))
 }
 
 pub fn others_work_changes_no_reply(
   edit db: State,
   user: User,
+  now: Now,
   query: Query,
   id: Str,
   student_id: Str,
@@ -83,9 +86,9 @@ pub fn others_work_changes_no_reply(
   claim result
 
   if student_id == user.id { return proof_only(true) }
-  before = reply_to(db, user, query)
+  before = reply_to(db, user, now, query)
   db.save_work(id, student_id, other_work)
-  after = reply_to(db, user, query)
+  after = reply_to(db, user, now, query)
   prove if query is :desk(_) { identical(before, after) }
   prove if query is :problem_set { identical(before, after) }
   proof_only(identical(before, after))
@@ -95,6 +98,7 @@ pub fn others_work_changes_no_reply(
 pub fn draft_changes_no_reply(
   edit db: State,
   user: User,
+  now: Now,
   query: Query,
   id: Str,
   draft: Problem,
@@ -103,10 +107,10 @@ pub fn draft_changes_no_reply(
 
   if draft.status != :draft { return proof_only(true) }
   if db.problems.get(id) is some(saved) and saved.status != :draft { return proof_only(true) }
-  before = reply_to(db, user, query)
+  before = reply_to(db, user, now, query)
   db.problems.put(id, draft)
-  after = reply_to(db, user, query)
-  prove identical(on_record.all_published(db), on_record.all_published(old db))
+  after = reply_to(db, user, now, query)
+  prove identical(on_record.all_visible(db, now), on_record.all_visible(old db, now))
   prove if query is :desk(_) { identical(before, after) }
   prove if query is :problem_set { identical(before, after) }
   proof_only(identical(before, after))

@@ -1,7 +1,7 @@
-// The teacher's mark book, with a row for each student and a column for each published problem.
+// The teacher's mark book, with a row for each student and a column for each visible problem.
 import csv
 import fields
-import server/backend { Staff }
+import server/backend { Now, Staff }
 import server/http
 import server/members { Member }
 import server/sheets
@@ -23,10 +23,10 @@ pub Mark is fields.Fields
 
 pub data MarkBook { headings: List<Heading>, scores: List<Score> }
 
-export query mark_book(staff: Staff) -> MarkBook { read_book(staff) }
+export query mark_book(staff: Staff, now: Now) -> MarkBook { read_book(staff, now) }
 
-pub fn download(staff: Staff) -> http.Response {
-  book = read_book(staff)
+pub fn download(staff: Staff, now: Now) -> http.Response {
+  book = read_book(staff, now)
   var sheet = csv.Writer.for_people(',', [:words, :words])
   sheet.write_row(["Student", "Email", "Total"] + book.headings.map(heading => heading.title))
   for score in book.scores {
@@ -37,16 +37,16 @@ pub fn download(staff: Staff) -> http.Response {
   sheets.download("scores.csv", sheet)
 }
 
-fn read_book(staff: Staff) -> MarkBook {
-  book_for(database.state(), staff, database.members().list().items)
+fn read_book(staff: Staff, now: Moment) -> MarkBook {
+  book_for(database.state(), staff, database.members().list().items, now)
 }
 
-fn book_for(db: State, staff: Staff, everyone: [Member]) -> MarkBook {
-  // There's one column for each published problem, and one row for each student.
+fn book_for(db: State, staff: Staff, everyone: [Member], now: Moment) -> MarkBook {
+  // There's one column for each visible problem, and one row for each student.
   claim succeeds
     and is_permutation(
       result.headings.map(heading => heading.id),
-      on_record.all_published(db).map(row => row.0),
+      on_record.all_visible(db, now).map(row => row.0),
     )
   claim succeeds and every heading in result.headings {
     db.problems.row(heading.id) is some(saved)
@@ -60,11 +60,11 @@ fn book_for(db: State, staff: Staff, everyone: [Member]) -> MarkBook {
 
   claim succeeds and every row in result.scores { row.is_true_to(db, result.headings) }
 
-  problems = access.published_problems(db)
+  problems = access.visible_problems(db, now)
   headings =
     problems.map(((id, problem)) => Heading { id, title: problem.title, points: problem.points })
   prove identical(headings.map(heading => heading.id), problems.map(row => row.0))
-  proof permutation_map(problems, on_record.all_published(db), row => row.0)
+  proof permutation_map(problems, on_record.all_visible(db, now), row => row.0)
 
   students = everyone.filter(member => roles.with_rank(member.role) is :student)
   scores = students.map(student => score_of(db, staff, student, headings))

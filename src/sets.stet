@@ -1,6 +1,6 @@
 // Making, changing and filling homework sets. Only a teacher can call these.
 import calls { Edit, Seen }
-import server/backend { Staff, Tx }
+import server/backend { Now, Staff, Tx }
 import ./access
 import ./homework { Homework, Minute, SetName }
 import ./problem { Problem }
@@ -30,9 +30,25 @@ export mutation add(_staff: Staff, edit db: State, edit tx: Tx, plan: Plan) -> T
   id
 }
 
-export mutation update(staff: Staff, edit db: State, id: Text, change: Edit<Plan>) -> Plan {
+export mutation update(
+  staff: Staff,
+  edit db: State,
+  now: Now,
+  id: Text,
+  change: Edit<Plan>,
+) -> Plan {
   saved = access.any_set(db, staff, id)
   edited = change.over(plan_of(saved))
+  if edited.opens > now and edited.opens > saved.opens {
+    for (problem_id, problem) in access.problems_in(db, staff, id) {
+      if is_started(db, staff, problem_id) {
+        fail calls.invalid(
+          "Students have started “{problem.title}”, and an opening time in the future would hide it."
+        )
+      }
+    }
+  }
+
   db.sets.put(id, edited.homework())
   edited
 }
@@ -56,12 +72,30 @@ export mutation publish_drafts(staff: Staff, edit db: State, seen: Seen<Planned>
 }
 
 // Moves a problem to a set, or to none.
-export mutation move_problem(staff: Staff, edit db: State, seen: Seen<Placement>, set_id: Text?) {
+export mutation move_problem(
+  staff: Staff,
+  edit db: State,
+  now: Now,
+  seen: Seen<Placement>,
+  set_id: Text?,
+) {
   problem_id = seen.value.problem_id
   saved = access.any_problem(db, staff, problem_id)
   seen.check_unchanged(Placement { problem_id, set_id: saved.set_id })
-  if set_id is some(id) { _ = access.any_set(db, staff, id) }
+  if set_id is some(id) {
+    set = access.any_set(db, staff, id)
+    if set.opens > now and is_started(db, staff, problem_id) {
+      fail calls.invalid(
+        "Students have started “{saved.title}”, and “{set.name}” hasn't opened, so that would hide it."
+      )
+    }
+  }
+
   db.problems.put(problem_id, Problem { ..saved, set_id })
+}
+
+fn is_started(db: State, staff: Staff, problem_id: Str) -> Bool {
+  not access.class_work(db, staff, problem_id).is_empty()
 }
 
 fn read_planned(db: State, staff: Staff, id: Str) -> Planned {

@@ -105,6 +105,12 @@ pub State is saved_state.Stored {
       tx.keeps_rule("only its student can change work, while the problem is open", only_own_work)
     proved require kept_own_work
 
+    kept_times = tx.keeps_rule(
+      "work is only done within its set's times",
+      work_is_in_time(before, after, tx.now),
+    )
+    proved require kept_times
+
     same_work = work.all_changes(before.work, (_, _, _) => false)
     kept_students_only = tx.keeps_rule("a teacher can't answer or buy", not is_teacher or same_work)
     proved require kept_students_only
@@ -154,6 +160,12 @@ pub State is saved_state.Stored {
       edits_are_fair(before, after),
     )
     proved require kept_started
+
+    kept_in_view = tx.keeps_rule(
+      "no move or new opening time hides a started problem",
+      (same_problems and same_sets) or sets_hide_no_work(before, after, tx.now),
+    )
+    proved require kept_in_view
   }
 
   // These run after every change too, and a new release tests them on the rows that it starts with.
@@ -193,6 +205,25 @@ pub State is saved_state.Stored {
 fn State.is_complete(self, id: Str) -> Bool {
   problem = @problems.get(id) else return true
   @answers.has(id) and problem.ladder.all(rung => @hints.has((id, rung.hint_id)))
+}
+
+// Whether the problem is in no set, or in one that has opened.
+fn State.is_out(self, id: Str, now: Moment) -> Bool {
+  problem = @problems.get(id) else return false
+  set_id = problem.set_id else return true
+  @sets.get(set_id) is some(set) and set.opens <= now
+}
+
+fn sets_hide_no_work(before: State, after: State, now: Moment) -> Bool {
+  before.problems.all().keys().all(id => {
+    after.is_out(id, now)
+      or not before.is_out(id, now)
+      or after.work.all().under(id).values().is_empty()
+  })
+}
+
+fn work_is_in_time(before: State, after: State, now: Moment) -> Bool {
+  after.work.all_changes(before.work, (key, _, _) => before.is_out(key.0, now))
 }
 
 fn purchases_are_fair(before: State, after: State) -> Bool {

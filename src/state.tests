@@ -162,6 +162,34 @@ test "only its student can change work, while the problem is open" {
   expect not is_allowed("ann", current => current.work.remove(("pens", "ann")))
 }
 
+// Whether the rules let this student buy a hint in Week 1, this long after the epoch.
+fn may_do_homework(student: Str, elapsed: Duration) -> Bool {
+  before = sample_state()
+  var after = copy before
+  var tx = saved_state.fake_tx(student, Moment.epoch() + elapsed, Role.student.rank())
+  after.work.put(("homework", student), paid([10]))
+  saved_state.run_rules(before, after, edit tx)
+  tx.broken_rule is none
+}
+
+test "work is only done within its set's times" {
+  expect may_do_homework("ann", -1h) and not may_do_homework("ann", -1h - 1ms)
+}
+
+test "no move or new opening time hides a started problem" {
+  var before = sample_state()
+  is_started = each(false, true)
+  if is_started { before.work.insert(("homework", "ann"), paid([10])) }
+
+  var after = copy before, tx = saved_state.fake_tx("tess", Moment.epoch(), Role.teacher.rank())
+  (set_id, opens_in, hides) =
+    each(("week 1", 0s, false), ("week 1", 1m, true), ("week 2", -1h, true))
+  after.sets.put("week 1", week(opens_in, 1h))
+  after.problems.put("homework", Problem { ..pens(), set_id })
+  saved_state.run_rules(before, after, edit tx)
+  expect (tx.broken_rule is not none) == (is_started and hides)
+}
+
 test "a teacher can't answer or buy" {
   work = each(paid([10]), solved([], 100))
   expect may_save("cy", work) and not may_save("tess", work)

@@ -41,20 +41,23 @@ pub data Desk {
   refusal: Text?,              // why they can't answer or buy, if they can't
 }
 
-export query problem_set(user: User, db: State) -> List<Card> {
+export query problem_set(user: User, db: State, now: Now) -> List<Card> {
   // Each published problem has one card, so the page's totals miss none and count none twice.
   claim succeeds
-    and is_permutation(result.map(shown => shown.id), on_record.all_published(db).map(row => row.0))
+    and is_permutation(
+      result.map(shown => shown.id),
+      on_record.all_visible(db, now).map(row => row.0),
+    )
 
   claim succeeds and every shown in result {
-    on_record.published(db, shown.id) is some(saved)
+    on_record.visible(db, shown.id, now) is some(saved)
       and shown.is_true_to(saved, on_record.work_of(db, shown.id, user.id))
   }
 
-  problems = access.published_problems(db)
+  problems = access.visible_problems(db, now)
   cards = problems.map(((id, problem)) => card(id, problem, access.own_work(db, user, id)))
   prove identical(cards.map(shown => shown.id), problems.map(row => row.0))
-  proof permutation_map(problems, on_record.all_published(db), row => row.0)
+  proof permutation_map(problems, on_record.all_visible(db, now), row => row.0)
   cards
 }
 
@@ -85,8 +88,8 @@ fn stage(problem: Problem, work: Work) -> Stage {
   if work.purchases.is_empty() and work.misses.is_empty() { :fresh } else { :started }
 }
 
-export query desk(user: User, db: State, id: Text) -> Desk {
-  spec visible = on_record.published(db, id)
+export query desk(user: User, db: State, now: Now, id: Text) -> Desk {
+  spec visible = on_record.visible(db, id, now)
   spec saved_work = on_record.work_of(db, id, user.id)
 
   claim if succeeds {
@@ -104,7 +107,7 @@ export query desk(user: User, db: State, id: Text) -> Desk {
 
   // A student is offered just what `buy_hint` would honor.
   claim if succeeds {
-    if on_record.open_to(user.role, db, id) is some(saved) {
+    if on_record.open_to(user.role, db, id, now) is some(saved) {
       result.offer == buying.offer_for(saved, saved_work)
     } else {
       result.offer is none
@@ -122,7 +125,7 @@ export query desk(user: User, db: State, id: Text) -> Desk {
     succeeds
   }
 
-  problem = access.published_problem(db, id)
+  problem = access.visible_problem(db, id, now)
   work = access.own_work(db, user, id)
   refusal = access.work_refusal(user.role, problem)
   misses = work.standing_misses(problem).map(miss => Int(miss.answer))
@@ -176,18 +179,18 @@ fn steps(db: State, user: User, id: Str, problem: Problem, work: Work) -> List<S
 // 0s if there's none.
 pub data Pauses { left: time.Milliseconds, next: time.Milliseconds }
 
-// This is apart from the desk, since a query that takes `now` is run again every two seconds.
+// This is apart from the desk, which would otherwise be sent again every two seconds of a pause.
 export query pauses(user: User, db: State, now: Now, id: Text) -> Pauses {
   spec saved_work = on_record.work_of(db, id, user.id)
 
   // A student is told of just the pause that `try_answer` would hold them to.
-  claim if on_record.published(db, id) is some(saved) {
+  claim if on_record.visible(db, id, now) is some(saved) {
     succeeds
       and result.left == (on_record.pause_left(saved, saved_work, now) else 0s)
       and result.next == on_record.pause_after(on_record.counted_misses(saved, saved_work).size + 1)
   }
 
-  problem = access.published_problem(db, id)
+  problem = access.visible_problem(db, id, now)
   work = access.own_work(db, user, id)
   Pauses { left: work.pause_left(problem, now) else 0s, next: work.next_pause(problem) }
 }

@@ -6,7 +6,7 @@ import calls { Seen }
 import server/backend { Tx }
 import ./answering
 import ./buying { Offer }
-import ./on_record { published, work_of }
+import ./on_record { visible, work_of }
 import ./problem { Answer }
 import ./state { State }
 
@@ -20,9 +20,9 @@ spec fn is_same_caller(a: Tx, b: Tx) -> Bool {
   a.user_id == b.user_id and a.role == b.role and a.now == b.now
 }
 
-// A draft looks just like a problem that doesn't exist.
-spec fn look_alike(a: State, b: State, id: Str, student_id: Str) -> Bool {
-  identical(published(a, id), published(b, id))
+// A draft, or a problem whose set hasn't opened, looks just like one that doesn't exist.
+spec fn look_alike(a: State, b: State, id: Str, student_id: Str, now: Moment) -> Bool {
+  identical(visible(a, id, now), visible(b, id, now))
     and identical(work_of(a, id, student_id), work_of(b, id, student_id))
 }
 
@@ -34,12 +34,12 @@ pub fn buying_tells_no_secret(
   id: Text,
   shown: Seen<Offer>,
 ) -> ProofOnly<Bool> fails nothing {
-  proved require is_same_caller(tx, other_tx) and look_alike(db, other_db, id, tx.user_id)
+  proved require is_same_caller(tx, other_tx) and look_alike(db, other_db, id, tx.user_id, tx.now)
   claim result
 
   reply = reply_to(() => buying.buy_hint(edit db, edit tx, id, shown))
   other_reply = reply_to(() => buying.buy_hint(edit other_db, edit other_tx, id, shown))
-  proof_only(identical(reply, other_reply) and look_alike(db, other_db, id, tx.user_id))
+  proof_only(identical(reply, other_reply) and look_alike(db, other_db, id, tx.user_id, tx.now))
 }
 
 pub fn answering_only_tells_if_it_is_right(
@@ -51,7 +51,7 @@ pub fn answering_only_tells_if_it_is_right(
   worth: Seen<Int>,
   guess: Answer,
 ) -> ProofOnly<Bool> fails nothing {
-  proved require is_same_caller(tx, other_tx) and look_alike(db, other_db, id, tx.user_id)
+  proved require is_same_caller(tx, other_tx) and look_alike(db, other_db, id, tx.user_id, tx.now)
   claim result
 
   spec is_marked_alike =
@@ -62,7 +62,7 @@ pub fn answering_only_tells_if_it_is_right(
   // A refusal doesn't tell even that.
   proof_only(
     if is_marked_alike or reply is :refused(_) {
-      identical(reply, other_reply) and look_alike(db, other_db, id, tx.user_id)
+      identical(reply, other_reply) and look_alike(db, other_db, id, tx.user_id, tx.now)
     }
   )
 }
