@@ -4,7 +4,7 @@ import calls
 import error
 import server/backend { Staff, Tx, User }
 import server/private_rows { Private }
-import ./homework { Homework }
+import ./homework { Homework, Schedule }
 import ./on_record
 import ./problem { Answer, HintText, Problem }
 import ./roles { Role }
@@ -40,6 +40,12 @@ pub fn visible_problem(db: State, id: Str, now: Moment) -> Problem {
 
 pub fn own_work(db: State, user: User, id: Str) -> Work { db.work.get((id, user.id)) else Work {} }
 
+// The problem's set as it stands for this user, or none if it's in no set.
+pub fn own_schedule(db: State, problem: Problem, now: Moment) -> Schedule? {
+  set_id = try problem.set_id
+  (try db.sets.get(set_id)).schedule(set_id, now)
+}
+
 // Returns the hint's words if this user has bought it.
 pub fn bought_hint(db: State, user: User, id: Str, hint_id: Int) -> Text? {
   spec is_bought = db.work.row((id, user.id)) is some(work)
@@ -57,7 +63,7 @@ pub fn bought_hint(db: State, user: User, id: Str, hint_id: Int) -> Text? {
 
 // Returns why someone of this rank may not answer or buy, or none if they may. The page is told
 // too, so it offers only what the server would allow.
-pub fn work_refusal(rank: Int, problem: Problem) -> Text? {
+pub fn work_refusal(rank: Int, problem: Problem, schedule: Schedule?) -> Text? {
   if rank >= Role.teacher.rank() {
     return "This is how students see the problem. Teachers can't answer it or buy hints."
   }
@@ -66,12 +72,17 @@ pub fn work_refusal(rank: Int, problem: Problem) -> Text? {
     return "This problem is closed, so it takes no more answers and sells no more hints."
   }
 
+  if schedule?.phase == :past {
+    return "The time is up, so this problem takes no more answers and sells no more hints."
+  }
+
   none
 }
 
 pub fn problem_to_work_on(db: State, tx: Tx, id: Str) -> Problem {
   problem = visible_problem(db, id, tx.now)
-  if work_refusal(tx.role, problem) is some(reason) { fail calls.forbidden(reason) }
+  schedule = own_schedule(db, problem, tx.now)
+  if work_refusal(tx.role, problem, schedule) is some(reason) { fail calls.forbidden(reason) }
   problem
 }
 

@@ -8,3 +8,13 @@ pub type SetName = Text
 pub type Minute = Moment where it.micros() % 60_000_000 == 0, "Enter a time to the minute."
 
 pub data Homework { name: SetName, opens: Minute, due: Minute } where opens < due
+
+pub type Phase = waiting | running | past
+
+// A set as it stands now for one reader.
+pub data Schedule { key set_id: Text, name: Text, opens: Moment, due: Moment, phase: Phase }
+
+pub fn Homework.schedule(self, set_id: Str, now: Moment) -> Schedule {
+  phase: Phase = if now < @opens { :waiting } else if now < @due { :running } else { :past }
+  Schedule { set_id, name: @name, opens: @opens, due: @due, phase }
+}

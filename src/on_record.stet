@@ -26,9 +26,14 @@ pub spec fn all_visible(db: State, now: Moment) -> [(Text, Problem)] {
   db.problems.entries().filter(((_, problem)) => not is_hidden(db, problem, now))
 }
 
+pub spec fn is_past_due(db: State, id: Str, now: Moment) -> Bool {
+  db.problems.row(id)?.set_id is some(set_id) and db.sets.row(set_id) is some(set) and now >= set.due
+}
+
 // The problem, if someone of this rank may work on it now.
 pub spec fn open_to(rank: Int, db: State, id: Str, now: Moment) -> Problem? {
   problem = try visible(db, id, now)
+  if is_past_due(db, id, now) { return none }
   if rank < Role.teacher.rank() and problem.status is :open { problem } else { none }
 }
 

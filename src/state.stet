@@ -223,7 +223,12 @@ fn sets_hide_no_work(before: State, after: State, now: Moment) -> Bool {
 }
 
 fn work_is_in_time(before: State, after: State, now: Moment) -> Bool {
-  after.work.all_changes(before.work, (key, _, _) => before.is_out(key.0, now))
+  after.work.all_changes(before.work, (key, _, _) => {
+    problem = before.problems.get(key.0) else return false
+    set_id = problem.set_id else return true
+    set = before.sets.get(set_id) else return false
+    set.opens <= now < set.due
+  })
 }
 
 fn purchases_are_fair(before: State, after: State) -> Bool {

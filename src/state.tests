@@ -174,6 +174,7 @@ fn may_do_homework(student: Str, elapsed: Duration) -> Bool {
 
 test "work is only done within its set's times" {
   expect may_do_homework("ann", -1h) and not may_do_homework("ann", -1h - 1ms)
+  expect may_do_homework("ann", 1h - 1ms) and not may_do_homework("ann", 1h)
 }
 
 test "no move or new opening time hides a started problem" {

@@ -4,12 +4,13 @@ import time
 import server/backend { Now, User }
 import ./access
 import ./buying { Offer }
+import ./homework { Schedule }
 import ./on_record
 import ./problem { Problem, Rung }
 import ./state { State }
 import ./work { Solve, Work }
 
-// A problem that a student has solved stays `solved` when it's closed.
+// A problem that a student has solved stays `solved` when it's closed, by hand or by the clock.
 pub type Stage = fresh | started | solved | closed
 
 pub data Card {
@@ -20,6 +21,7 @@ pub data Card {
   amount: Int,  // what they've banked, or else what it's worth to them
   hints_bought: Int,
   hint_count: Int,
+  schedule: Schedule?,
 }
 
 // One rung of the ladder. If the student has bought it, it has its `text`, and `price` is what they
@@ -39,6 +41,7 @@ pub data Desk {
   misses: List<Int>,
   outdated_misses: List<Int>,  // those from before the answer was corrected
   refusal: Text?,              // why they can't answer or buy, if they can't
+  schedule: Schedule?,
 }
 
 export query problem_set(user: User, db: State, now: Now) -> List<Card> {
@@ -51,40 +54,48 @@ export query problem_set(user: User, db: State, now: Now) -> List<Card> {
 
   claim succeeds and every shown in result {
     on_record.visible(db, shown.id, now) is some(saved)
-      and shown.is_true_to(saved, on_record.work_of(db, shown.id, user.id))
+      and shown.is_true_to(
+        saved,
+        on_record.work_of(db, shown.id, user.id),
+        on_record.is_past_due(db, shown.id, now),
+      )
   }
 
   problems = access.visible_problems(db, now)
-  cards = problems.map(((id, problem)) => card(id, problem, access.own_work(db, user, id)))
+  cards = problems.map(((id, problem)) => {
+    card(id, problem, access.own_work(db, user, id), access.own_schedule(db, problem, now))
+  })
+
   prove identical(cards.map(shown => shown.id), problems.map(row => row.0))
   proof permutation_map(problems, on_record.all_visible(db, now), row => row.0)
   cards
 }
 
-spec fn Card.is_true_to(self, problem: Problem, work: Work) -> Bool {
+spec fn Card.is_true_to(self, problem: Problem, work: Work, is_past_due: Bool) -> Bool {
   @points == problem.points
     and @amount == (work.solve?.earned else on_record.worth(problem.points, work))
     and @hints_bought == work.purchases.size
     and @hint_count == problem.ladder.size
     and (@stage is :solved) == (work.solve is not none)
-    and (@stage is :closed) == (work.solve is none and problem.status is :closed)
+    and (@stage is :closed) == (work.solve is none and (problem.status is :closed or is_past_due))
 }
 
-fn card(id: Str, problem: Problem, work: Work) -> Card {
+fn card(id: Str, problem: Problem, work: Work, schedule: Schedule?) -> Card {
   Card {
     id,
     title: problem.title,
-    stage: stage(problem, work),
+    stage: stage(problem, work, schedule),
     points: problem.points,
     amount: work.solve?.earned else work.worth(problem.points),
     hints_bought: work.purchases.size,
     hint_count: problem.ladder.size,
+    schedule,
   }
 }
 
-fn stage(problem: Problem, work: Work) -> Stage {
+fn stage(problem: Problem, work: Work, schedule: Schedule?) -> Stage {
   if work.solve is not none { return :solved }
-  if problem.status is :closed { return :closed }
+  if problem.status is :closed or schedule?.phase == :past { return :closed }
   if work.purchases.is_empty() and work.misses.is_empty() { :fresh } else { :started }
 }
 
@@ -127,7 +138,8 @@ export query desk(user: User, db: State, now: Now, id: Text) -> Desk {
 
   problem = access.visible_problem(db, id, now)
   work = access.own_work(db, user, id)
-  refusal = access.work_refusal(user.role, problem)
+  schedule = access.own_schedule(db, problem, now)
+  refusal = access.work_refusal(user.role, problem, schedule)
   misses = work.standing_misses(problem).map(miss => Int(miss.answer))
   Desk {
     title: problem.title,
@@ -142,6 +154,7 @@ export query desk(user: User, db: State, now: Now, id: Text) -> Desk {
     misses,
     outdated_misses: other_misses(work, misses),
     refusal,
+    schedule,
   }
 }
 

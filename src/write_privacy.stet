@@ -6,7 +6,7 @@ import calls { Seen }
 import server/backend { Tx }
 import ./answering
 import ./buying { Offer }
-import ./on_record { visible, work_of }
+import ./on_record { is_past_due, visible, work_of }
 import ./problem { Answer }
 import ./state { State }
 
@@ -23,6 +23,7 @@ spec fn is_same_caller(a: Tx, b: Tx) -> Bool {
 // A draft, or a problem whose set hasn't opened, looks just like one that doesn't exist.
 spec fn look_alike(a: State, b: State, id: Str, student_id: Str, now: Moment) -> Bool {
   identical(visible(a, id, now), visible(b, id, now))
+    and is_past_due(a, id, now) == is_past_due(b, id, now)
     and identical(work_of(a, id, student_id), work_of(b, id, student_id))
 }
 
