@@ -4,7 +4,7 @@ import calls
 import error
 import server/backend { Staff, Tx, User }
 import server/private_rows { Private }
-import ./homework { Homework, Schedule }
+import ./homework { Homework, Minute, Schedule }
 import ./on_record
 import ./problem { Answer, HintText, Problem }
 import ./roles { Role }
@@ -41,9 +41,13 @@ pub fn visible_problem(db: State, id: Str, now: Moment) -> Problem {
 pub fn own_work(db: State, user: User, id: Str) -> Work { db.work.get((id, user.id)) else Work {} }
 
 // The problem's set as it stands for this user, or none if it's in no set.
-pub fn own_schedule(db: State, problem: Problem, now: Moment) -> Schedule? {
+pub fn own_schedule(db: State, user: User, problem: Problem, now: Moment) -> Schedule? {
+  schedule_for(db, user.id, problem, now)
+}
+
+fn schedule_for(db: State, user_id: Str, problem: Problem, now: Moment) -> Schedule? {
   set_id = try problem.set_id
-  (try db.sets.get(set_id)).schedule(set_id, now)
+  (try db.sets.get(set_id)).schedule(set_id, db.extensions.get((set_id, user_id)), now)
 }
 
 // Returns the hint's words if this user has bought it.
@@ -81,7 +85,7 @@ pub fn work_refusal(rank: Int, problem: Problem, schedule: Schedule?) -> Text? {
 
 pub fn problem_to_work_on(db: State, tx: Tx, id: Str) -> Problem {
   problem = visible_problem(db, id, tx.now)
-  schedule = own_schedule(db, problem, tx.now)
+  schedule = schedule_for(db, tx.user_id, problem, tx.now)
   if work_refusal(tx.role, problem, schedule) is some(reason) { fail calls.forbidden(reason) }
   problem
 }
@@ -115,6 +119,15 @@ pub fn any_set(db: State, _staff: Staff, id: Str) -> Homework {
 // A set's problems, including its drafts.
 pub fn problems_in(db: State, _staff: Staff, set_id: Str) -> List<(Text, Problem)> {
   db.problems.all().to_list().filter(((_, problem)) => problem.set_id == set_id)
+}
+
+// A set's extensions, each with its student's id.
+pub fn extensions(db: State, _staff: Staff, set_id: Str) -> List<(Text, Minute)> {
+  db.extensions.all().under(set_id).to_list().map(((key, until)) => (key.1, until))
+}
+
+pub fn extension(db: State, _staff: Staff, set_id: Str, student_id: Str) -> Minute? {
+  db.extensions.get((set_id, student_id))
 }
 
 pub fn any_hint(db: State, _staff: Staff, id: Str, hint_id: Int) -> HintText {

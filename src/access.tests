@@ -7,6 +7,7 @@ import ./account { joined, signed_in }
 import ./answering { answered }
 import ./authoring { as_written, pens, published, revise }
 import ./buying { buy_hints }
+import ./extensions { as_given, change_extension, extend, remove_extension }
 import ./main { play }
 import ./people { invited, send_invitation }
 import ./study
@@ -74,13 +75,13 @@ fn set_up_users(name: Str) -> Customer {
   buy_hints(user, problem_id, 1)
   expect answered(user, problem_id, 41) == :wrong
   try_out_a_draft(admin)
-  try_out_a_set(admin)
+  try_out_a_set(admin, name)
   Customer {
     people: [user],
     staff: [copy admin, copy clerk],  // They may see every user's data.
     staff_only: [
-      "/_calls/authoring/*", "/_calls/ordering/*", "/_calls/people/*", "/_calls/reports/*",
-      "/_calls/samples/*", "/_calls/scores/*", "/_calls/sets/*", "/scores.csv",
+      "/_calls/authoring/*", "/_calls/extensions/*", "/_calls/ordering/*", "/_calls/people/*",
+      "/_calls/reports/*", "/_calls/samples/*", "/_calls/scores/*", "/_calls/sets/*", "/scores.csv",
     ],
     refused: [(signed_out, "/_calls/account/profile"), (clerk, only_for_admins)],
     leavers: [(leaver, admin.new_call(Server.people.set_disabled(leaver_id, true)))],
@@ -93,9 +94,12 @@ fn try_out_a_draft(teacher: TestClient) {
   teacher.send(Server.authoring.delete(Seen.of(as_written(teacher, id))))
 }
 
-fn try_out_a_set(teacher: TestClient) {
+fn try_out_a_set(teacher: TestClient, student: Str) {
   id = teacher.send(Server.sets.add(week_1()))
   change_set(teacher, id, week_2())
+  extend(teacher, id, student, week_2().due + 1h)
+  change_extension(teacher, as_given(teacher, id, student), week_2().due + 2h)
+  remove_extension(teacher, as_given(teacher, id, student))
   problem_id = drafted_in(teacher, id, "A")
   teacher.send(Server.sets.publish_drafts(as_planned(teacher, id)))
   teacher.send(Server.authoring.delete(Seen.of(as_written(teacher, problem_id))))

@@ -52,14 +52,14 @@ export mutation try_answer(
   // Nothing else gets an answer turned away, so a refusal is no clue to whether it's right.
   claim if before.solve is none {
     succeeds
-      == (on_record.open_to((old tx).role, old db, id, tx.now) is some(saved)
+      == (on_record.open_to(student_id, (old tx).role, old db, id, tx.now) is some(saved)
         and shown_worth.value == on_record.worth(saved.points, before)
         and on_record.pause_left(saved, before, tx.now) is none)
   }
 
   // Nobody is shut out by a wrong answer that's five minutes old, or from before a correction.
   claim if before.solve is none
-      and on_record.open_to((old tx).role, old db, id, tx.now) is some(saved)
+      and on_record.open_to(student_id, (old tx).role, old db, id, tx.now) is some(saved)
       and shown_worth.value == on_record.worth(saved.points, before)
       and every miss in before.misses {
         tx.now - miss.at >= 5m or miss.answer_version != saved.answer_version

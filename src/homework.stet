@@ -11,10 +11,14 @@ pub data Homework { name: SetName, opens: Minute, due: Minute } where opens < du
 
 pub type Phase = waiting | running | past
 
-// A set as it stands now for one reader.
+// A set as it stands now for one reader, with their own due time.
 pub data Schedule { key set_id: Text, name: Text, opens: Moment, due: Moment, phase: Phase }
 
-pub fn Homework.schedule(self, set_id: Str, now: Moment) -> Schedule {
-  phase: Phase = if now < @opens { :waiting } else if now < @due { :running } else { :past }
-  Schedule { set_id, name: @name, opens: @opens, due: @due, phase }
+pub fn Homework.schedule(self, set_id: Str, extension: Minute?, now: Moment) -> Schedule {
+  // An extension never costs a student time, wherever the due time has been moved since.
+  claim if @opens <= now < @due { result.phase is :running }
+
+  due = max(@due, extension else @due)
+  phase: Phase = if now < @opens { :waiting } else if now < due { :running } else { :past }
+  Schedule { set_id, name: @name, opens: @opens, due, phase }
 }

@@ -15,6 +15,7 @@ pub fn withdraw(edit db: State, edit tx: Tx, staff: Staff, id: Str) {
   members.withdraw_invitation(edit tx, id, members.as_staff(staff), database)
   db.names.remove(id)
   db.invited_by.remove(id)
+  for set_id in db.sets.all().keys() { db.extensions.remove((set_id, id)) }
 }
 
 // Withdraws the invitations that this sender can no longer send, and returns how many there were.

@@ -26,14 +26,22 @@ pub spec fn all_visible(db: State, now: Moment) -> [(Text, Problem)] {
   db.problems.entries().filter(((_, problem)) => not is_hidden(db, problem, now))
 }
 
-pub spec fn is_past_due(db: State, id: Str, now: Moment) -> Bool {
-  db.problems.row(id)?.set_id is some(set_id) and db.sets.row(set_id) is some(set) and now >= set.due
+// The later of the set's due time and the student's extension. A problem in no set has none.
+pub spec fn due_time(db: State, id: Str, student_id: Str) -> Moment? {
+  set_id = try (try db.problems.row(id)).set_id
+  set = try db.sets.row(set_id)
+  if db.extensions.row((set_id, student_id)) is some(until) and until > set.due { return until }
+  set.due
 }
 
-// The problem, if someone of this rank may work on it now.
-pub spec fn open_to(rank: Int, db: State, id: Str, now: Moment) -> Problem? {
+pub spec fn is_past_due(db: State, id: Str, student_id: Str, now: Moment) -> Bool {
+  due_time(db, id, student_id) is some(due) and now >= due
+}
+
+// The problem, if this user may work on it now.
+pub spec fn open_to(user_id: Str, rank: Int, db: State, id: Str, now: Moment) -> Problem? {
   problem = try visible(db, id, now)
-  if is_past_due(db, id, now) { return none }
+  if is_past_due(db, id, user_id, now) { return none }
   if rank < Role.teacher.rank() and problem.status is :open { problem } else { none }
 }
 

@@ -28,7 +28,7 @@ pub fn names_listed(staff: TestClient) -> List<Text> {
   staff.send(Server.people.list()).map(person => person.name)
 }
 
-fn id_of(staff: TestClient, name: Str) -> Text {
+pub fn id_of(staff: TestClient, name: Str) -> Text {
   everyone = staff.send(Server.people.list())
   copy (everyone.first_where(it => it.email == "{name}@example.com") else panic("not listed")).id
 }

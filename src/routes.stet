@@ -7,6 +7,7 @@ import ./account_mail
 import ./answering
 import ./authoring
 import ./buying
+import ./extensions
 import ./ordering
 import ./people
 import ./reports
@@ -33,6 +34,7 @@ pub fn add(edit router: backend.Router) {
   answering.add_routes(edit router)
   authoring.add_routes(edit router)
   buying.add_routes(edit router)
+  extensions.add_routes(edit router)
   ordering.add_routes(edit router)
   people.add_routes(edit router)
   reports.add_routes(edit router)

@@ -61,6 +61,7 @@ export mutation delete(staff: Staff, edit db: State, seen: Seen<Planned>) {
   }
 
   db.sets.remove(id)
+  _ = db.extensions.remove_range(:under(id))
 }
 
 export mutation publish_drafts(staff: Staff, edit db: State, seen: Seen<Planned>) {

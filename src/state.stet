@@ -4,7 +4,7 @@ import server/members
 import server/private_rows { Private }
 import server/saved_state
 import server/store
-import ./homework { Homework }
+import ./homework { Homework, Minute }
 import ./problem { Answer, HintText, Problem }
 import ./roles { Role }
 import ./rules
@@ -21,6 +21,9 @@ pub type State {
   pub names: store.Table<Text, UserName> = store.Table(),    // by user id
   pub problems: store.Table<Text, Problem> = store.Table(),  // by id
   pub sets: store.Table<Text, Homework> = store.Table(),     // by id
+
+  // By set and student, the time that the student has been given until.
+  pub extensions: store.Table<(Text, Text), Minute> = store.Table(),
 
   // By the id of someone who's invited and hasn't accepted, the id of whoever last sent the
   // invitation or set its role. Invitations from before this table have no row.
@@ -62,7 +65,8 @@ pub State is saved_state.Stored {
   // This runs after every change, and nothing is saved if a rule is broken. Each `proved require`
   // has `stet prove` show that no mutation can break that rule.
   fn rules(before: State, after: State, edit tx: saved_state.Tx) {
-    State { is_joining_open, names, problems, sets, invited_by, answers, hints, work } = after
+    State { is_joining_open, names, problems, sets, extensions, invited_by, answers, hints, work } =
+      after
     is_teacher = tx.role >= Role.teacher.rank()
 
     same_joining = is_joining_open == before.is_joining_open
@@ -97,6 +101,19 @@ pub State is saved_state.Stored {
     kept_sets = tx.keeps_rule("only a teacher can change a set", is_teacher or same_sets)
     proved require kept_sets
 
+    same_extensions = extensions.all_changes(before.extensions, (_, _, _) => false)
+    kept_extensions =
+      tx.keeps_rule("only a teacher can change an extension", is_teacher or same_extensions)
+    proved require kept_extensions
+
+    are_later = extensions.all_changes(before.extensions, (key, _, given) => {
+      until = given else return true
+      sets.get(key.0) is some(set) and until > set.due
+    })
+
+    kept_later = tx.keeps_rule("an extension is given for after the set's due time", are_later)
+    proved require kept_later
+
     only_own_work = work.all_changes(before.work, (key, _, new_work) => {
       new_work is not none and key.1 == tx.user_id and before.problems.get(key.0)?.status == :open
     })
@@ -106,7 +123,7 @@ pub State is saved_state.Stored {
     proved require kept_own_work
 
     kept_times = tx.keeps_rule(
-      "work is only done within its set's times",
+      "work is only done within its set's times, or an extension",
       work_is_in_time(before, after, tx.now),
     )
     proved require kept_times
@@ -227,7 +244,8 @@ fn work_is_in_time(before: State, after: State, now: Moment) -> Bool {
     problem = before.problems.get(key.0) else return false
     set_id = problem.set_id else return true
     set = before.sets.get(set_id) else return false
-    set.opens <= now < set.due
+    is_extended = before.extensions.get((set_id, key.1)) is some(until) and now < until
+    set.opens <= now and (now < set.due or is_extended)
   })
 }
 

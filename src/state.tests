@@ -41,6 +41,7 @@ fn add_problem(edit current: State, id: Str, problem: Problem) {
 
 // On the open problem, Ann has bought one hint, and Bo has bought one and solved it. Nobody has
 // started the closed one, or the one that's in Week 1. Week 2 is empty.
+// On Week 1, Cy has an extension, and Di has one that the due time has been moved beyond.
 fn sample_state() -> State {
   var sample = State {}
   add_problem(edit sample, "pens", pens())
@@ -48,6 +49,8 @@ fn sample_state() -> State {
   sample.sets.insert("week 1", week(-1h, 1h))
   sample.sets.insert("week 2", week(5h, 6h))
   add_problem(edit sample, "homework", Problem { ..pens(), set_id: "week 1" })
+  sample.extensions.insert(("week 1", "cy"), Moment.epoch() + 2h)
+  sample.extensions.insert(("week 1", "di"), Moment.epoch())
   sample.work.insert(("pens", "ann"), paid([10]))
   sample.work.insert(("pens", "bo"), solved([10], 90))
   sample
@@ -153,6 +156,19 @@ test "only a teacher can change a set" {
   expect is_allowed(who, current => current.problems.put("homework", pens())) == may
 }
 
+test "only a teacher can change an extension" {
+  (who, until) = (each("tess", "cy"), Moment.epoch() + 3h)
+  may = who == "tess"
+  expect is_allowed(who, current => current.extensions.put(("week 1", "cy"), until)) == may
+  expect is_allowed(who, current => current.extensions.remove(("week 1", "di"))) == may
+}
+
+test "an extension is given for after the set's due time" {
+  (set_id, later, may) = each(("week 1", 61m, true), ("week 1", 60m, false), ("week 3", 61m, false))
+  until = Moment.epoch() + later
+  expect is_allowed("tess", current => current.extensions.put((set_id, "ann"), until)) == may
+}
+
 test "only its student can change work, while the problem is open" {
   expect may_save("cy", paid([10]))
   expect not is_allowed(each("ann", "tess"), current => current.work.put(("pens", "cy"), paid([
@@ -172,9 +188,11 @@ fn may_do_homework(student: Str, elapsed: Duration) -> Bool {
   tx.broken_rule is none
 }
 
-test "work is only done within its set's times" {
+test "work is only done within its set's times, or an extension" {
   expect may_do_homework("ann", -1h) and not may_do_homework("ann", -1h - 1ms)
   expect may_do_homework("ann", 1h - 1ms) and not may_do_homework("ann", 1h)
+  expect may_do_homework("cy", 2h - 1ms) and not may_do_homework("cy", each(2h, -1h - 1ms))
+  expect may_do_homework("di", 1h - 1ms) and not may_do_homework("di", 1h)
 }
 
 test "no move or new opening time hides a started problem" {

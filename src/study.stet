@@ -57,13 +57,13 @@ export query problem_set(user: User, db: State, now: Now) -> List<Card> {
       and shown.is_true_to(
         saved,
         on_record.work_of(db, shown.id, user.id),
-        on_record.is_past_due(db, shown.id, now),
+        on_record.is_past_due(db, shown.id, user.id, now),
       )
   }
 
   problems = access.visible_problems(db, now)
   cards = problems.map(((id, problem)) => {
-    card(id, problem, access.own_work(db, user, id), access.own_schedule(db, problem, now))
+    card(id, problem, access.own_work(db, user, id), access.own_schedule(db, user, problem, now))
   })
 
   prove identical(cards.map(shown => shown.id), problems.map(row => row.0))
@@ -118,7 +118,7 @@ export query desk(user: User, db: State, now: Now, id: Text) -> Desk {
 
   // A student is offered just what `buy_hint` would honor.
   claim if succeeds {
-    if on_record.open_to(user.role, db, id, now) is some(saved) {
+    if on_record.open_to(user.id, user.role, db, id, now) is some(saved) {
       result.offer == buying.offer_for(saved, saved_work)
     } else {
       result.offer is none
@@ -138,7 +138,7 @@ export query desk(user: User, db: State, now: Now, id: Text) -> Desk {
 
   problem = access.visible_problem(db, id, now)
   work = access.own_work(db, user, id)
-  schedule = access.own_schedule(db, problem, now)
+  schedule = access.own_schedule(db, user, problem, now)
   refusal = access.work_refusal(user.role, problem, schedule)
   misses = work.standing_misses(problem).map(miss => Int(miss.answer))
   Desk {

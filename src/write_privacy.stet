@@ -23,7 +23,7 @@ spec fn is_same_caller(a: Tx, b: Tx) -> Bool {
 // A draft, or a problem whose set hasn't opened, looks just like one that doesn't exist.
 spec fn look_alike(a: State, b: State, id: Str, student_id: Str, now: Moment) -> Bool {
   identical(visible(a, id, now), visible(b, id, now))
-    and is_past_due(a, id, now) == is_past_due(b, id, now)
+    and is_past_due(a, id, student_id, now) == is_past_due(b, id, student_id, now)
     and identical(work_of(a, id, student_id), work_of(b, id, student_id))
 }
 
