@@ -40,7 +40,7 @@ test "until its set opens, a problem is just like one that doesn't exist" {
 
     set_clock(january(11, "09:00") - 1s)
     expect titles_shown_to(ann) == ["L"] and replies_about(ann, a) == unknown
-    expect teacher.send(Server.scores.mark_book()).headings.map(it => it.title) == ["L"]
+    expect teacher.send(Server.scores.mark_book(none)).headings.map(it => it.title) == ["L"]
 
     set_clock(january(11, "09:00"))
     expect titles_shown_to(ann) == ["A", "B", "L"]

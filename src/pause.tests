@@ -55,7 +55,7 @@ test "a hint doesn't shorten a pause, and a correction ends it and starts the co
     count_up(ann, id, 5)
     sit_out(ann, id, 48, 30s)
     expect answered(ann, id, 48) == :right(90)
-    expect teacher.send(Server.scores.mark_book()).scores[0].marks[0].misses == 14
+    expect teacher.send(Server.scores.mark_book(none)).scores[0].marks[0].misses == 14
   })
 }
 

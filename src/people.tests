@@ -92,7 +92,7 @@ test "withdrawing an invitation ends its link, and frees the address" with scena
 
     kill()
     start([])
-    expect admin.send(Server.scores.mark_book()).scores.map(score => score.name) == ["bo"]
+    expect admin.send(Server.scores.mark_book(none)).scores.map(score => score.name) == ["bo"]
     expect anonymous().send(Server.reset.set_password(link.code, "a-password")) fails e
       and e.kind is :invalid
     anonymous().send(Server.reset.set_password(kept.code, "a-password"))

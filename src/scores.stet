@@ -1,5 +1,6 @@
 // The teacher's mark book, with a row for each student and a column for each visible problem.
 import csv
+import error
 import fields
 import server/backend { Now, Staff }
 import server/http
@@ -23,10 +24,15 @@ pub Mark is fields.Fields
 
 pub data MarkBook { headings: List<Heading>, scores: List<Score> }
 
-export query mark_book(staff: Staff, now: Now) -> MarkBook { read_book(staff, now) }
+// With no set, it's the book of everything.
+export query mark_book(staff: Staff, now: Now, set_id: Text?) -> MarkBook {
+  read_book(staff, set_id, now)
+}
 
-pub fn download(staff: Staff, now: Now) -> http.Response {
-  book = read_book(staff, now)
+pub data Choice is http.Query { set: Text? }
+
+pub fn download(staff: Staff, now: Now, choice: Choice) -> http.Response {
+  book = read_book(staff, choice.set, now) catch _ { fail error.not_found("There's no such set.") }
   var sheet = csv.Writer.for_people(',', [:words, :words])
   sheet.write_row(["Student", "Email", "Total"] + book.headings.map(heading => heading.title))
   for score in book.scores {
@@ -37,17 +43,19 @@ pub fn download(staff: Staff, now: Now) -> http.Response {
   sheets.download("scores.csv", sheet)
 }
 
-fn read_book(staff: Staff, now: Moment) -> MarkBook {
-  book_for(database.state(), staff, database.members().list().items, now)
+fn read_book(staff: Staff, set_id: Text?, now: Moment) -> MarkBook {
+  db = database.state()
+  if set_id is some(id) { _ = access.any_set(db, staff, id) }
+  book_for(db, staff, database.members().list().items, set_id, now)
 }
 
-fn book_for(db: State, staff: Staff, everyone: [Member], now: Moment) -> MarkBook {
-  // There's one column for each visible problem, and one row for each student.
+fn book_for(db: State, staff: Staff, everyone: [Member], set_id: Text?, now: Moment) -> MarkBook {
+  spec chosen =
+    on_record.all_visible(db, now).filter(row => set_id is none or row.1.set_id == set_id)
+
+  // There's one column for each chosen problem, and one row for each student.
   claim succeeds
-    and is_permutation(
-      result.headings.map(heading => heading.id),
-      on_record.all_visible(db, now).map(row => row.0),
-    )
+    and is_permutation(result.headings.map(heading => heading.id), chosen.map(row => row.0))
   claim succeeds and every heading in result.headings {
     db.problems.row(heading.id) is some(saved)
       and heading.title == saved.title
@@ -60,11 +68,12 @@ fn book_for(db: State, staff: Staff, everyone: [Member], now: Moment) -> MarkBoo
 
   claim succeeds and every row in result.scores { row.is_true_to(db, result.headings) }
 
-  problems = access.visible_problems(db, now)
+  problems =
+    access.visible_problems(db, now).filter(row => set_id is none or row.1.set_id == set_id)
   headings =
     problems.map(((id, problem)) => Heading { id, title: problem.title, points: problem.points })
   prove identical(headings.map(heading => heading.id), problems.map(row => row.0))
-  proof permutation_map(problems, on_record.all_visible(db, now), row => row.0)
+  proof permutation_map(problems, chosen, row => row.0)
 
   students = everyone.filter(member => roles.with_rank(member.role) is :student)
   scores = students.map(student => score_of(db, staff, student, headings))

@@ -1,10 +1,13 @@
-import test_tabs { css }
+import test_tabs { BrowserTab, css }
 import server/scenarios { TestClient, anonymous }
 import ./account { joined, signed_in }
 import ./answering { answered }
 import ./authoring { Sheet, pens, published }
+import ./buying { buy_hints }
+import ./extensions { extend }
 import ./main { play }
 import ./reports { worked_on }
+import ./term { Term, january, planned_term, set_clock }
 
 with scenarios
 
@@ -45,5 +48,52 @@ test "only a teacher can download the scores" {
     expect rows.has("ed,ed@example.com,0,0,") and rows.has("di,di@example.com,0,,")
     expect signed_in("ann").get("/scores.csv").status() == 403
     expect anonymous().get("/scores.csv").status() == 401
+  })
+}
+
+fn downloaded(teacher: TestClient, tab: BrowserTab) -> List<Text> {
+  address = tab.attribute("Download CSV", "href") else panic("there's no link")
+  teacher.get(address).body
+    .replace("\"", "")
+    .replace("\u{feff}", "")
+    .lines()
+    .map(line => Text(line))
+}
+
+test "the scores and their download are for one set or for all, but never an unopened one"
+    with test_tabs {
+  play(() => {
+    Term { teacher, week_1, a, b, l, .. } = planned_term()
+    ann = joined("ann")
+    set_clock(january(15, "16:00"))
+    for id in [a, b] { buy_hints(ann, id, 1) }
+    expect answered(ann, a, 42) == :right(90)
+    set_clock(january(16, "10:00"))
+    extend(teacher, week_1, "ann", january(18, "17:00"))
+    buy_hints(ann, b, 1)
+    expect answered(ann, b, 42) == :right(65) and answered(ann, l, 42) == :right(100)
+    expect teacher.send(Server.reports.one(b)).hints.map(hint => hint.tally.solved) == [0, 1]
+
+    tab = teacher.open_tab("/scores")
+    tab.type("Set", "Week 1")
+    expect tab.has_text(css("hgroup"), "worth 200 points in all")
+    expect tab.texts(css("tr"))
+      == ["Student Total A B", "ann ann@example.com 155 90 1 hint 65 2 hints"]
+    expect downloaded(teacher, tab) == ["Student,Email,Total,A,B", "ann,ann@example.com,155,90,65"]
+
+    tab.type("Set", "Week 2")
+    expect tab.texts(css("tr")) == ["Student Total", "ann ann@example.com 0"]
+    expect downloaded(teacher, tab) == ["Student,Email,Total", "ann,ann@example.com,0"]
+
+    tab.type("Set", "Everything")
+    expect tab.has_text(css("hgroup"), "worth 300 points in all")
+    expect tab.texts(css("tr"))
+      == ["Student Total A B L", "ann ann@example.com 255 90 1 hint 65 2 hints 100"]
+    expect downloaded(teacher, tab)
+      == ["Student,Email,Total,A,B,L", "ann,ann@example.com,255,90,65,100"]
+
+    set_clock(january(25, "09:00"))
+    expect scenarios.becomes_true(5s, () => tab.texts(css("thead tr")) == ["Student Total A B D L"])
+    expect teacher.get("/scores.csv?set=gone").status() == 404
   })
 }

@@ -1,12 +1,15 @@
 // The teacher's mark book.
 import icons { Icon }
+import router
 import extra/data_table
 import ../../src/scores { Heading, Mark, Score }
+import ../../src/sets { Planned }
 import ./layout { Shell }
 import ./wording
 
-view ScoresScreen() at "/scores" in Shell {
-  live book = await Server.scores.mark_book()
+view ScoresScreen(set: Text?) at "/scores" in Shell {
+  live book = await Server.scores.mark_book(set)
+  live sets = await Server.sets.all()
   live columns = columns_for(@book.headings)
   live table = data_table.table(@book.scores, score => score.id, @columns, default_sort: "name")
 
@@ -16,11 +19,15 @@ view ScoresScreen() at "/scores" in Shell {
       <h1>"Scores"</h1>
       <p>
         "The published problems are worth {wording.points(@book.headings.sum(it => it.points))} in all."
+        if not @sets.is_empty() { " A set's problems count once it has opened." }
       </p>
     </hgroup>
-    <a class="button" href="/scores.csv" download="scores.csv">
-      <Icon name={icons.download}/>"Download CSV"
-    </a>
+    <div class="row">
+      if not @sets.is_empty() { <SetChoice sets={@sets} chosen={set}/> }
+      <a class="button" href="/scores.csv?set={set else ""}" download="scores.csv">
+        <Icon name={icons.download}/>"Download CSV"
+      </a>
+    </div>
   </header>
   <div class="stack">
     <data_table.Search table={@table}/>
@@ -36,6 +43,17 @@ view ScoresScreen() at "/scores" in Shell {
     </data_table.Table>
     <data_table.Footer table={@table}/>
   </div>
+}
+
+view SetChoice(sets: List<Planned>, chosen: Text?) {
+  <select
+    aria-label="Set"
+    value={chosen else ""}
+    on.change={if value.is_empty() { router.push("/scores") } else { router.push("/scores?set={value}") }}
+  >
+    <option value="">"Everything"</option>
+    for set in sets.sorted_by(it => it.plan.due) { <option value={set.id}>{set.plan.name}</option> }
+  </select>
 }
 
 // A problem's column goes by the problem's id.
