@@ -1,4 +1,5 @@
 .desk { display: grid; grid-template-columns: minmax(0, 1fr) 19rem; gap: 2rem; align-items: start }
+.due { overflow-wrap: anywhere }
 .work { --gap: 2rem; grid-area: 1 / 1 }
 
 .solved { display: flex; flex-wrap: wrap; align-items: center; gap: .75rem; padding: .9rem 1rem; border-radius: var(--radius); background: var(--banked-soft) }

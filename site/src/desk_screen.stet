@@ -5,6 +5,7 @@ import ./answer_form { AnswerForm }
 import ./ladder { Ladder }
 import ./layout { BackLink, Shell }
 import ./receipt { Receipt }
+import ./schedules { DueTime, ZoneNote }
 import ./wording
 
 view DeskScreen(id: Text) at "/problems/{id}" in Shell {
@@ -13,7 +14,13 @@ view DeskScreen(id: Text) at "/problems/{id}" in Shell {
 
   <title>{@desk.title}</title>
   <BackLink href="/problems" label="Problem set"/>
-  <h1>{@desk.title}</h1>
+  <hgroup>
+    <h1>{@desk.title}</h1>
+    if @desk.schedule is some(set) {
+      <p class="due">"{set.name} · "<DueTime schedule={set}/></p>
+      <p><ZoneNote/></p>
+    }
+  </hgroup>
   <div class="desk">
     <Receipt desk={@desk}/>
     <div class="stack work">

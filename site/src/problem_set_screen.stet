@@ -1,11 +1,14 @@
 // A student's first screen, with their score and a card for each problem.
 import icons { Icon }
+import ../../src/homework { Schedule }
 import ../../src/study { Card }
 import ./layout { Shell }
 import ./receipt { WorthBar }
+import ./schedules { DueTime, ZoneNote }
 
 view ProblemSetScreen() at "/problems" in Shell {
   live cards = await Server.study.problem_set()
+  live sets = Map.of(@cards.filter_map(card => copy card.schedule), it => (it.set_id, it)).values()
 
   <title>"Problem set"</title>
   <header>
@@ -13,6 +16,7 @@ view ProblemSetScreen() at "/problems" in Shell {
       <h1>"Problem set"</h1>
       <p>"Wrong answers are free. If you're stuck, trade some of a problem's points for a hint."</p>
     </hgroup>
+    if not @sets.is_empty() { <ZoneNote/> }
   </header>
   if @cards.is_empty() {
     <div class="empty">
@@ -21,10 +25,37 @@ view ProblemSetScreen() at "/problems" in Shell {
     </div>
   } else {
     <Score cards={@cards}/>
-    <ul class="problems">
-      for i, card in @cards { <ProblemCard number={i + 1} card={card}/> }
-    </ul>
+    for schedule in schedules.groups(@sets) key schedule?.set_id else "" {
+      members = @cards.filter(card => card.schedule?.set_id == schedule?.set_id)
+      if members.is_empty() { continue }
+      <div class="stack group">
+        if schedule is some(set) {
+          <SetHeader set={set} cards={members}/>
+        } else {
+          <h2 class.sr-only={@sets.is_empty()}>if @sets.is_empty() { "Problems" } else { "Other problems" }</h2>
+        }
+        <ul class="problems">
+          for i, card in members { <ProblemCard number={i + 1} card={card}/> }
+        </ul>
+      </div>
+    }
   }
+}
+
+view SetHeader(set: Schedule, cards: List<Card>) {
+  live banked = cards.filter(card => card.stage is :solved).sum(card => card.amount)
+
+  <header class="row">
+    <hgroup>
+      <h2>{set.name}</h2>
+      <p><DueTime schedule={set}/></p>
+    </hgroup>
+    <p class="amount end">
+      "Banked "
+      <strong>{@banked.with_commas()}</strong>
+      " of {cards.sum(card => card.points).with_commas()}"
+    </p>
+  </header>
 }
 
 view Score(cards: List<Card>) {
@@ -51,7 +82,7 @@ view ProblemCard(number: Int, card: Card) {
           :closed => <span class="badge end">"Closed"</span>
         }
       </div>
-      <h2>{card.title}</h2>
+      <h3>{card.title}</h3>
       <div class="row">
         <p class="amount">
           match card.stage {
