@@ -116,6 +116,12 @@ pub fn any_set(db: State, _staff: Staff, id: Str) -> Homework {
   db.sets.get(id) else fail calls.not_found("There's no such set. It may have been deleted.")
 }
 
+// The problem's set as it stands for a student who has no extension.
+pub fn class_schedule(db: State, _staff: Staff, problem: Problem, now: Moment) -> Schedule? {
+  set_id = try problem.set_id
+  (try db.sets.get(set_id)).schedule(set_id, none, now)
+}
+
 // A set's problems, including its drafts.
 pub fn problems_in(db: State, _staff: Staff, set_id: Str) -> List<(Text, Problem)> {
   db.problems.all().to_list().filter(((_, problem)) => problem.set_id == set_id)

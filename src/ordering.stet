@@ -1,20 +1,24 @@
-// The order of the problems in the set.
+// The order of the problems. There's one for all of them, which each set's follow.
 import calls
 import server/backend { Staff }
 import ./access
 import ./problem { Problem }
 import ./state { State }
 
-// Puts a problem just ahead of another, or last if there's no other.
+// Puts a problem just ahead of another, or else last among those that are listed with it.
 export mutation move(staff: Staff, edit db: State, id: Text, ahead_of: Text?) {
-  _ = access.any_problem(db, staff, id)
-  var ids = access.all_problems(db, staff).map(row => row.0).filter(other => other != id)
+  set_id = access.any_problem(db, staff, id).set_id
+  problems = access.all_problems(db, staff)
+  var ids = problems.map(row => row.0).filter(other => other != id)
   if ahead_of is some(next) {
     place = ids.find(next)
       else fail calls.invalid("The list has changed, so nothing was moved. Try again.")
     ids.insert(place, id)
   } else {
-    ids.push(id)
+    // The very end would part it from the rest of its set in the scores.
+    place =
+      problems.find_last_where(row => row.1.set_id == set_id) else panic("it's in its own set")
+    ids.insert(place, id)
   }
 
   renumber(edit db, ids)

@@ -1,6 +1,7 @@
 // What a teacher learns about each problem from the class's work.
 import server/backend { Now, Staff }
 import ./access
+import ./homework { Schedule }
 import ./insight { Tally, Verdict }
 import ./on_record { is_stuck_after, solved_after, was_marked_wrong_after }
 import ./problem { Answer, Problem, Status }
@@ -23,6 +24,7 @@ pub data Report {
   key id: Text,
   title: Text,
   status: Status,
+  schedule: Schedule?,
   points: Int,
   started: Int,
   solved: Int,
@@ -150,6 +152,7 @@ fn report(db: State, staff: Staff, id: Str, problem: Problem, now: Moment) -> Re
     id,
     title: problem.title,
     status: problem.status,
+    schedule: access.class_schedule(db, staff, problem, now),
     points: problem.points,
     started: class.size,
     solved: class.count(work => work.solve is not none),

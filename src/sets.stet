@@ -2,7 +2,7 @@
 import calls { Edit, Seen }
 import server/backend { Now, Staff, Tx }
 import ./access
-import ./homework { Homework, Minute, SetName }
+import ./homework { Homework, Minute, Phase, SetName }
 import ./problem { Problem }
 import ./state { State }
 
@@ -11,17 +11,19 @@ pub data Plan { name: SetName, opens: Minute, due: Minute }
   where opens < due, "The due time has to be later than the opening time."
 
 // A set as a teacher saw it when they chose to publish its drafts, or to delete it.
-pub data Planned { key id: Text, plan: Plan, draft_ids: List<Text> }
+pub data Planned { key id: Text, plan: Plan, phase: Phase, draft_ids: List<Text> }
 
 // Where a teacher saw a problem when they chose to move it.
 pub data Placement { problem_id: Text, set_id: Text? }
 
-export query all(staff: Staff, db: State) -> List<Planned> {
+export query all(staff: Staff, db: State, now: Now) -> List<Planned> {
   problems = access.all_problems(db, staff)
-  access.all_sets(db, staff).map(((id, set)) => planned(id, set, problems))
+  access.all_sets(db, staff).map(((id, set)) => planned(id, set, problems, now))
 }
 
-export query one(staff: Staff, db: State, id: Text) -> Planned { read_planned(db, staff, id) }
+export query one(staff: Staff, db: State, now: Now, id: Text) -> Planned {
+  read_planned(db, staff, id, now)
+}
 
 // Returns the new set's id.
 export mutation add(_staff: Staff, edit db: State, edit tx: Tx, plan: Plan) -> Text {
@@ -53,9 +55,9 @@ export mutation update(
   edited
 }
 
-export mutation delete(staff: Staff, edit db: State, seen: Seen<Planned>) {
+export mutation delete(staff: Staff, edit db: State, now: Now, seen: Seen<Planned>) {
   id = seen.value.id
-  seen.check_unchanged(read_planned(db, staff, id))
+  seen.check_unchanged(read_planned(db, staff, id, now))
   if not access.problems_in(db, staff, id).is_empty() {
     fail calls.invalid("Only an empty set can be deleted. Move its problems out first.")
   }
@@ -64,8 +66,8 @@ export mutation delete(staff: Staff, edit db: State, seen: Seen<Planned>) {
   _ = db.extensions.remove_range(:under(id))
 }
 
-export mutation publish_drafts(staff: Staff, edit db: State, seen: Seen<Planned>) {
-  set = read_planned(db, staff, seen.value.id)
+export mutation publish_drafts(staff: Staff, edit db: State, now: Now, seen: Seen<Planned>) {
+  set = read_planned(db, staff, seen.value.id, now)
   seen.check_unchanged(set)
   for id in set.draft_ids {
     _ = db.problems.update(id, problem => { problem.status = :open })
@@ -99,14 +101,19 @@ fn is_started(db: State, staff: Staff, problem_id: Str) -> Bool {
   not access.class_work(db, staff, problem_id).is_empty()
 }
 
-fn read_planned(db: State, staff: Staff, id: Str) -> Planned {
-  planned(id, access.any_set(db, staff, id), access.problems_in(db, staff, id))
+fn read_planned(db: State, staff: Staff, id: Str, now: Moment) -> Planned {
+  planned(id, access.any_set(db, staff, id), access.problems_in(db, staff, id), now)
 }
 
 // The ids are sorted, so that putting the drafts in another order doesn't count as a change.
-fn planned(id: Str, set: Homework, problems: [(Text, Problem)]) -> Planned {
+fn planned(id: Str, set: Homework, problems: [(Text, Problem)], now: Moment) -> Planned {
   drafts = problems.filter(((_, problem)) => problem.set_id == id and problem.status is :draft)
-  Planned { id, plan: plan_of(set), draft_ids: drafts.map(row => row.0).sorted() }
+  Planned {
+    id,
+    plan: plan_of(set),
+    phase: set.schedule(id, none, now).phase,
+    draft_ids: drafts.map(row => row.0).sorted(),
+  }
 }
 
 fn plan_of(set: Homework) -> Plan { Plan { name: set.name, opens: set.opens, due: set.due } }

@@ -1,21 +1,30 @@
 // A teacher's first screen, with every problem and the hints that need another look.
 import icons { Icon }
 import extra/sortable { Sortable }
+import ../../src/homework { Schedule }
 import ../../src/ordering
 import ../../src/reports { Report }
 import ../../src/samples
+import ../../src/sets { Plan, Planned }
 import ./layout { Shell }
 import ./problem_actions { StatusBadge }
+import ./schedules { PhaseBadge, ZoneNote }
+import ./set_actions { MoveMenu, PublishDrafts }
 import ./wording
 
 view OverviewScreen() at "/teach" in Shell {
   live problems = await Server.reports.all()
+  live sets = await Server.sets.all()
 
   <title>"Problems"</title>
   <header>
     <hgroup>
       <h1>"Problems"</h1>
-      <p>"Students see the published ones, in this order."</p>
+      <p>
+        "Students see the published ones, in this order."
+        if not @sets.is_empty() { " They see a set once it opens." }
+      </p>
+      if not @sets.is_empty() { <p><ZoneNote/></p> }
     </hgroup>
     <a class="button primary" href="/teach/new"><Icon name={icons.plus}/>"New problem"</a>
   </header>
@@ -25,15 +34,54 @@ view OverviewScreen() at "/teach" in Shell {
       <p>"Give it a whole-number answer, and a ladder of hints with a price for each."</p>
       <button on.click={await Server.samples.add()}>"Start with four sample problems"</button>
     </div>
-  } else {
+  }
+  if not @problems.is_empty() or not @sets.is_empty() {
     <div class="overview">
-      <ProblemList problems={@problems}/>
+      <Groups problems={@problems} sets={@sets}/>
       <WeakHints problems={@problems}/>
     </div>
   }
 }
 
-view ProblemList(problems: List<Report>) {
+view Groups(problems: List<Report>, sets: List<Planned>) {
+  <div class="stack groups">
+    for schedule in schedules.groups(sets.map(schedule_of)) key schedule?.set_id else "" {
+      members = problems.filter(report => report.schedule?.set_id == schedule?.set_id)
+      if schedule is none and members.is_empty() { continue }
+      <div class="stack group">
+        if sets.first_where(it => it.id == schedule?.set_id) is some(set) {
+          <SetHeader set={set}/>
+        } else if not sets.is_empty() {
+          <h2>"In no set"</h2>
+        }
+        if members.is_empty() {
+          <p class="muted">"This set is empty. To add a problem, press its Set button."</p>
+        } else {
+          <ProblemList label={schedule?.name else "Problems"} problems={members} sets={sets}/>
+        }
+      </div>
+    }
+  </div>
+}
+
+fn schedule_of(set: Planned) -> Schedule {
+  Plan { name, opens, due } = set.plan
+  Schedule { set_id: set.id, name, opens, due, phase: set.phase }
+}
+
+view SetHeader(set: Planned) {
+  <header class="row">
+    <div>
+      <div class="row"><h2>{set.plan.name}</h2><PhaseBadge phase={set.phase}/></div>
+      <small class="muted">{schedules.span(schedule_of(set))}</small>
+    </div>
+    <div class="row end">
+      <PublishDrafts set={set}/>
+    </div>
+  </header>
+}
+
+view ProblemList(label: Text, problems: List<Report>, sets: List<Planned>) {
   // A row stays where it was dropped while the move is being saved.
   var unsaved: sortable.Move<Text>? = none
   live shown = moved(problems, @unsaved)
@@ -55,11 +103,11 @@ view ProblemList(problems: List<Report>) {
     items={@shown}
     id={report => report.id}
     name={report => report.title}
-    label="Problems"
+    label={label}
     by_handle_only={true}
     on.move={save(value)}
   >
-    view row(report) { <ProblemRow report={report}/> }
+    view row(report) { <ProblemRow report={report} sets={sets}/> }
   </Sortable>
 }
 
@@ -68,12 +116,12 @@ fn moved(take problems: List<Report>, move: sortable.Move<Text>?) -> List<Report
   problems
 }
 
-view ProblemRow(report: Report) {
+view ProblemRow(report: Report, sets: List<Planned>) {
   <div class="problem-row">
     <div class="about">
       <p class="row">
         <a href="/teach/{report.id}">{report.title}</a>
-        <StatusBadge status={report.status}/>
+        <StatusBadge report={report}/>
       </p>
       <small class="muted">
         "{wording.points(report.points)}, {report.hints.size.with_noun("hint", "hints")}"
@@ -84,6 +132,7 @@ view ProblemRow(report: Report) {
     </div>
     if report.solved > 0 { <LastHints report={report}/> }
   </div>
+  if not sets.is_empty() { <div><MoveMenu class="ghost small" report={report} sets={sets}/></div> }
 }
 
 // How many students solved the problem after each hint.

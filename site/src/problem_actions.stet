@@ -6,6 +6,7 @@ import widgets/dialog
 import widgets/menus
 import ../../src/authoring { Written }
 import ../../src/problem { Status }
+import ../../src/reports { Report }
 
 pub view ProblemActions(written: Written, is_started: Bool) {
   live decision = calls.deciding_on(written)
@@ -41,10 +42,14 @@ pub view ProblemActions(written: Written, is_started: Bool) {
   </div>
 }
 
-pub view StatusBadge(status: Status) {
-  match status {
+pub view StatusBadge(report: Report) {
+  match report.status {
     :draft => <span class="badge">"Draft"</span>
-    :open => <span class="badge primary">"Open"</span>
+    :open => match report.schedule?.phase {
+      some(:waiting) => <span class="badge"><Icon name={icons.clock}/>"Scheduled"</span>
+      some(:running) | none => <span class="badge primary">"Open"</span>
+      some(:past) => <span class="badge"><Icon name={icons.clock}/>"Past due"</span>
+    }
     :closed => <span class="badge"><Icon name={icons.lock}/>"Closed"</span>
   }
 }

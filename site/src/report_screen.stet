@@ -1,28 +1,41 @@
 // A teacher's screen for one problem, with how the class has fared on it.
 import ../../src/authoring { Sheet }
 import ../../src/reports { CommonMiss, Report }
+import ../../src/sets
 import ./hint_reports { HintReports }
 import ./layout { BackLink, Shell }
 import ./problem_actions { ProblemActions, StatusBadge }
+import ./schedules { ZoneNote }
+import ./set_actions { MoveMenu }
 import ./solves_chart { SolvesChart }
 import ./wording
 
 view ReportScreen(id: Text) at "/teach/{id}" in Shell {
   live written = await Server.authoring.written(id)
   live report = await Server.reports.one(id)
+  live all_sets = await Server.sets.all()
 
   <title>{@report.title}</title>
   <BackLink href="/teach" label="All problems"/>
   <header>
     <hgroup>
       <h1>{@report.title}</h1>
-      <p class="row"><StatusBadge status={@report.status}/>{wording.points(@report.points)}</p>
+      <p class="row"><StatusBadge report={@report}/>{wording.points(@report.points)}</p>
+      if @report.schedule is some(set) {
+        <p class="times">"{set.name} · {schedules.span(set)}"</p>
+        <p><ZoneNote/></p>
+      }
     </hgroup>
-    <ProblemActions written={@written} is_started={@report.started > 0}/>
+    <div class="row">
+      if not @all_sets.is_empty() { <MoveMenu report={@report} sets={@all_sets}/> }
+      <ProblemActions written={@written} is_started={@report.started > 0}/>
+    </div>
   </header>
   <QuestionCard sheet={@written.sheet}/>
   if @report.status is :draft {
     <p class="alert">"Students can't see this problem until you publish it."</p>
+  } else if @report.schedule?.phase == :waiting {
+    <p class="alert">"Students can't see this problem until its set opens."</p>
   } else if @report.started == 0 {
     <p class="alert">"Nobody has started this problem yet. Their results will appear here."</p>
   } else {

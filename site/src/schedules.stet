@@ -1,6 +1,6 @@
 // How the screens put sets in order, and show their times.
 import locale
-import ../../src/homework { Schedule }
+import ../../src/homework { Phase, Schedule }
 
 // The groups of a list, in which none stands for the problems that are in no set.
 pub fn groups(schedules: [Schedule]) -> List<Schedule?> {
@@ -16,6 +16,8 @@ pub fn when(moment: Moment) -> Text {
   "{locale.moment_date(moment, :short_weekday)}, {locale.date_time(moment)}"
 }
 
+pub fn span(set: Schedule) -> Text { "{when(set.opens)} to {when(set.due)}" }
+
 pub view ZoneNote() {
   <small class="muted zone">
     if locale.zone_name() is some(zone) {
@@ -30,4 +32,12 @@ pub view ZoneNote() {
 pub view DueTime(schedule: Schedule) {
   if schedule.phase is :past { "Was due " } else { "Due " }
   <time>{when(schedule.due)}</time>
+}
+
+pub view PhaseBadge(phase: Phase) {
+  match phase {
+    :waiting => <span class="badge">"Waiting"</span>
+    :running => <span class="badge primary">"Running"</span>
+    :past => <span class="badge">"Past"</span>
+  }
 }
