@@ -52,8 +52,8 @@ test "a teacher publishes a set's drafts, and its problems are only called open 
     (tab, report) = (teacher.open_tab("/teach"), teacher.open_tab("/teach/{a}"))
     tab.click("Publish 2 drafts")
     expect tab.texts(css(".group header")) == [
-      "Week 1 Waiting Mon, Jan 11, 2027, 9:00 AM to Fri, Jan 15, 2027, 5:00 PM",
-      "Week 2 Waiting Mon, Jan 25, 2027, 9:00 AM to Fri, Jan 29, 2027, 5:00 PM",
+      "Week 1 Waiting Mon, Jan 11, 2027, 9:00 AM to Fri, Jan 15, 2027, 5:00 PM Edit or extend",
+      "Week 2 Waiting Mon, Jan 25, 2027, 9:00 AM to Fri, Jan 29, 2027, 5:00 PM Edit or extend",
     ]
     expect tab.is_visible("Times are in your time zone, UTC.")
     expect tab.texts(css(".about p")) == ["A Scheduled", "B Scheduled", "D Scheduled", "L Open"]

@@ -13,6 +13,7 @@ import ./problem_set_screen
 import ./report_screen
 import ./reset_screens
 import ./scores_screen
+import ./set_screens
 import ./welcome { Welcome }
 
 // A teacher's unsaved problem has hints and an answer, and a student may use the computer next.

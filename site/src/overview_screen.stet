@@ -26,7 +26,10 @@ view OverviewScreen() at "/teach" in Shell {
       </p>
       if not @sets.is_empty() { <p><ZoneNote/></p> }
     </hgroup>
-    <a class="button primary" href="/teach/new"><Icon name={icons.plus}/>"New problem"</a>
+    <div class="row">
+      <a class="button" href="/teach/sets/new"><Icon name={icons.calendar_plus}/>"New set"</a>
+      <a class="button primary" href="/teach/new"><Icon name={icons.plus}/>"New problem"</a>
+    </div>
   </header>
   if @problems.is_empty() {
     <div class="empty">
@@ -77,6 +80,7 @@ view SetHeader(set: Planned) {
     </div>
     <div class="row end">
       <PublishDrafts set={set}/>
+      <a class="button" href="/teach/sets/{set.id}" aria-label="Edit or extend {set.plan.name}">"Edit or extend"</a>
     </div>
   </header>
 }

@@ -1,0 +1,1 @@
+.columns { --gap: 1rem; --column-width: 14rem }
