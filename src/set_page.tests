@@ -1,9 +1,11 @@
 // A teacher's screens for one set.
 import test_tabs { css }
 import time
-import server/scenarios
+import server/scenarios { becomes_true }
 import ./account { joined, signed_in }
 import ./buying { buy_hints }
+import ./due { time_is_up }
+import ./extensions { as_given }
 import ./homework_page { tab_in }
 import ./main { play }
 import ./sets { Plan }
@@ -66,5 +68,42 @@ test "renaming a set keeps a due time that's in the hour which the clocks repeat
     tab.type("Name", "Late")
     tab.click("Save")
     expect as_planned(teacher, id).value.plan == Plan { ..week_1(), name: "Late", due }
+  })
+}
+
+test "a teacher gives, changes and removes an extension, and the student's open page follows" {
+  play(() => {
+    Term { teacher, week_1: id, b, .. } = planned_term()
+    _ = (joined("bo"), joined("ann"))
+    set_clock(january(16, "10:00"))
+    desk = tab_in("Europe/London", "ann", "/problems/{b}")
+    tab = tab_in("America/New_York", "admin", "/teach/sets/{id}")
+    expect tab.is_visible("Nobody has an extension.")
+    expect tab.texts(css("[name=student_id] option"))
+      == ["Choose a student", "ann (ann@example.com)", "bo (bo@example.com)"]
+
+    tab.type("Who", "ann (ann@example.com)")
+    tab.type("Until when", "2027-01-15T12:00")
+    tab.click("Give extension")
+    expect tab.is_visible("An extension has to be later than the set's due time.")
+    tab.type("Until when", "2027-01-18T12:00")
+    tab.click("Give extension")
+    expect tab.texts(css("tbody .lines")) == ["ann ann@example.com", "Mon, Jan 18, 2027, 12:00 PM"]
+    expect becomes_true(5s, () => desk.is_visible("Week 1 · Due Mon, Jan 18, 2027, 5:00 PM"))
+    expect desk.is_visible("Check answer")
+
+    for button in ["Extension for ann@example.com", "Change"] { tab.click(button) }
+    tab.type("New time", "2027-01-17T08:30")
+    tab.click("Change it")
+    expect as_given(teacher, id, "ann").until == january(17, "13:30")
+    for (due, is_overtaken) in [("2027-01-19T12:00", true), ("2027-01-15T12:00", false)] {
+      tab.type("Due", due)
+      tab.click("Save")
+      expect tab.has_text(css("tbody"), "No effect") == is_overtaken
+    }
+
+    for button in ["Extension for ann@example.com", "Remove", "Remove it"] { tab.click(button) }
+    expect tab.is_visible("Nobody has an extension.")
+    expect becomes_true(5s, () => desk.is_visible(time_is_up))
   })
 }

@@ -1,1 +1,2 @@
-.columns { --gap: 1rem; --column-width: 14rem }
+.columns { --gap: 1rem }
+.times { --column-width: 14rem }

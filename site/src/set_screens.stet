@@ -4,7 +4,10 @@ import editing { Draft }
 import router
 import widgets/dialog
 import widgets/toasts
+import ../../src/extensions
+import ../../src/people
 import ../../src/sets { Plan }
+import ./extension_list { ExtensionList, NewExtensionForm }
 import ./layout { BackLink, Field, Shell }
 import ./schedules { PhaseBadge, ZoneNote }
 
@@ -31,6 +34,8 @@ view NewSetScreen() at "/teach/sets/new" in Shell {
 
 view SetScreen(id: Text) at "/teach/sets/{id}" in Shell {
   live set = await Server.sets.one(id)
+  live given = await Server.extensions.of_set(id)
+  live everyone = await Server.people.list()
   live decision = calls.deciding_on(@set)
   var draft = Draft.of(@set.plan)
 
@@ -54,23 +59,31 @@ view SetScreen(id: Text) at "/teach/sets/{id}" in Shell {
       <button on.click={await delete()}>"Delete set"</button>
     </div>
   </header>
-  <form
-    class="card"
-    edits={edit @draft}
-    key={id}
-    on.submit={
-      await Server.sets.update(id, form)
-      toasts.show("The set is saved.", kind: :success)
-    }
-  >
-    <PlanFields plan={edit @draft}/>
-    <footer><button class="primary">"Save"</button></footer>
-  </form>
+  <div class="columns">
+    <form
+      class="card"
+      edits={edit @draft}
+      key={id}
+      on.submit={
+        await Server.sets.update(id, form)
+        toasts.show("The set is saved.", kind: :success)
+      }
+    >
+      <h2>"Name and times"</h2>
+      <PlanFields plan={edit @draft}/>
+      <footer><button class="primary">"Save"</button></footer>
+    </form>
+    <NewExtensionForm set_id={id} everyone={@everyone}/>
+  </div>
+  <div class="stack">
+    <h2>"Extensions"</h2>
+    <ExtensionList set={@set} given={@given} everyone={@everyone}/>
+  </div>
 }
 
 view PlanFields(edit plan: Draft<Plan>) {
   <Field label="Name" value={edit @plan.name} required/>
-  <div class="columns">
+  <div class="columns times">
     <Field label="Opens" type="datetime-local" value={edit @plan.opens} required/>
     <Field label="Due" type="datetime-local" value={edit @plan.due} required/>
   </div>
