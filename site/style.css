@@ -52,5 +52,4 @@ main > a.back:hover { color: var(--primary-text) }
 .sign-in-again::backdrop { background: var(--background) }
 fieldset[name=code] { display: contents }
 
-.set-menu { max-width: min(24rem, 90vw) }
-.set-menu button { height: auto; white-space: normal; overflow-wrap: anywhere }
+.set-menu button { max-width: 24rem; height: auto; white-space: normal; overflow-wrap: anywhere }

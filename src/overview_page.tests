@@ -85,7 +85,7 @@ test "a teacher moves problems between sets, and is told why a started one can't
     buy_hints(joined("ann"), a, 1)
     tab = teacher.open_tab("/teach")
     for (title, set) in [("L", "Week 1"), ("D", "No set"), ("A", "Week 2")] {
-      tab.click("Set for {title}")
+      tab.click("Move {title} to a set")
       tab.click(role(:menuitemradio, set))
     }
 

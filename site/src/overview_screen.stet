@@ -58,7 +58,7 @@ view Groups(problems: List<Report>, sets: List<Planned>) {
           <h2>"In no set"</h2>
         }
         if members.is_empty() {
-          <p class="muted">"This set is empty. To add a problem, press its Set button."</p>
+          <p class="muted">"This set is empty. To add a problem, press its Move button."</p>
         } else {
           <ProblemList label={schedule?.name else "Problems"} problems={members} sets={sets}/>
         }

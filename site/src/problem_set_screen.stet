@@ -50,11 +50,11 @@ view SetHeader(set: Schedule, cards: List<Card>) {
       <h2>{set.name}</h2>
       <p><DueTime schedule={set}/></p>
     </hgroup>
-    <p class="amount end">
+    <span class="amount end">
       "Banked "
       <strong>{@banked.with_commas()}</strong>
       " of {cards.sum(card => card.points).with_commas()}"
-    </p>
+    </span>
   </header>
 }
 

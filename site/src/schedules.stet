@@ -19,7 +19,7 @@ pub fn when(moment: Moment) -> Text {
 pub fn span(set: Schedule) -> Text { "{when(set.opens)} to {when(set.due)}" }
 
 pub view ZoneNote() {
-  <small class="muted zone">
+  <small class="muted">
     if locale.zone_name() is some(zone) {
       "Times are in your time zone, {zone.replace("_", " ")}."
     } else {

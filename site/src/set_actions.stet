@@ -11,8 +11,8 @@ pub view MoveMenu(report: Report, sets: List<Planned>, ...menus.Menu) {
 
   fn move_to(id: Text?) { await Server.sets.move_problem(@decision.seen, id) }
 
-  <menus.Menu aria-label="Set for {report.title}" popup_class="set-menu" ...>
-    view label() { <Icon name={icons.folder_input}/>"Set" }
+  <menus.Menu aria-label="Move {report.title} to a set" popup_class="set-menu" ...>
+    view label() { <Icon name={icons.folder_input}/>"Move" }
     <menus.RadioItem checked={@set_id is none} on.click={await move_to(none)}>"No set"</menus.RadioItem>
     for set in sets.sorted_by(it => it.plan.due) {
       <menus.RadioItem checked={@set_id == set.id} on.click={await move_to(set.id)}>
