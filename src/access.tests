@@ -74,8 +74,8 @@ fn set_up_users(name: Str) -> Customer {
   problem_id = user.send(Server.study.problem_set())[0].id
   buy_hints(user, problem_id, 1)
   expect answered(user, problem_id, 41) == :wrong
-  try_out_a_draft(admin)
   try_out_a_set(admin, name)
+  try_out_a_draft(admin)
   Customer {
     people: [user],
     staff: [copy admin, copy clerk],  // They may see every user's data.

@@ -12,7 +12,7 @@ pub data Homework { name: SetName, opens: Minute, due: Minute } where opens < du
 pub type Phase = waiting | running | past
 
 // A set as it stands now for one reader, with their own due time.
-pub data Schedule { key set_id: Text, name: Text, opens: Moment, due: Moment, phase: Phase }
+pub data Schedule { key set_id: Text, name: Text, opens: Minute, due: Minute, phase: Phase }
 
 pub fn Homework.schedule(self, set_id: Str, extension: Minute?, now: Moment) -> Schedule {
   // An extension never costs a student time, wherever the due time has been moved since.

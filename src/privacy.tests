@@ -7,7 +7,11 @@ import ./account { joined, signed_in }
 import ./answering { answered }
 import ./authoring { Sheet, as_written, change_status, pens, published }
 import ./buying { buy_hints }
+import ./extensions
 import ./main { play }
+import ./people { id_of }
+import ./sets
+import ./term { january, planned_term, published_in, set_clock, week_2 }
 
 with scenarios
 
@@ -84,5 +88,31 @@ test "a student can't tell what another has bought or solved" {
     })
 
     buy_hints(bo, id, 1)
+  })
+}
+
+test "a student can't tell that there's a set which hasn't opened, even with an extension on it" {
+  set_time_limit(5m)
+  two_worlds.run(play, worlds => {
+    set_clock(january(12, "10:00"))
+    (teacher, ann) = (signed_in("admin"), joined("ann"))
+    (_, ann_id) = (published(teacher, pens()), id_of(teacher, "ann"))
+    _ = worlds.secretly(owner: teacher, outsiders: [ann], () => {
+      id = teacher.send(Server.sets.add(week_2()))
+      _ = published_in(teacher, id, "D")
+      teacher.post_call(Server.extensions.give(id, ann_id, january(30, "17:00")))
+    })
+  })
+}
+
+test "a student can't tell that another has an extension" {
+  set_time_limit(5m)
+  two_worlds.run(play, worlds => {
+    (planned, ann, bo) = (planned_term(), joined("ann"), joined("bo"))
+    set_clock(january(16, "10:00"))
+    giving =
+      Server.extensions.give(planned.week_1, id_of(planned.teacher, "ann"), january(18, "17:00"))
+    _ = worlds.secretly(owner: ann, outsiders: [bo], () => planned.teacher.post_call(giving))
+    expect answered(bo, planned.b, 42) fails e and e.kind is :forbidden
   })
 }
