@@ -33,9 +33,15 @@ pub view ExtensionList(set: Planned, given: List<Extension>, everyone: List<Pers
         "name" => <div class="lines">{row.name}<small>{row.email}</small></div>
         "until" => <div class="lines">
           {schedules.when(row.until)}
-          if row.until <= set.plan.due { <small>"No effect, since it isn't after the due time"</small> }
+          if row.until <= set.plan.due {
+            <small>"No effect, since it isn't after the due time"</small>
+          }
         </div>
-        else => <Actions row={row} extension={extension_in(set, row)} on.change={@changing = row.student_id}/>
+        else => <Actions
+          row={row}
+          extension={extension_in(set, row)}
+          on.change={@changing = row.student_id}
+        />
       }
     }
   </data_table.Table>
@@ -48,7 +54,12 @@ pub view ExtensionList(set: Planned, given: List<Extension>, everyone: List<Pers
 fn rows_for(given: [Extension], everyone: [Person]) -> List<Row> {
   times = Map.of(given, it => (it.student_id, it.until))
   everyone.filter_map(person => {
-    Row { name: person.name, email: person.email, until: try times.get(person.id), student_id: person.id }
+    Row {
+      name: person.name,
+      email: person.email,
+      until: try times.get(person.id),
+      student_id: person.id,
+    }
   })
 }
 

@@ -80,7 +80,9 @@ view SetHeader(set: Planned) {
     </div>
     <div class="row end">
       <PublishDrafts set={set}/>
-      <a class="button" href="/teach/sets/{set.id}" aria-label="Edit or extend {set.plan.name}">"Edit or extend"</a>
+      <a class="button" href="/teach/sets/{set.id}" aria-label="Edit or extend {set.plan.name}">
+        "Edit or extend"
+      </a>
     </div>
   </header>
 }
@@ -136,7 +138,9 @@ view ProblemRow(report: Report, sets: List<Planned>) {
     </div>
     if report.solved > 0 { <LastHints report={report}/> }
   </div>
-  if not sets.is_empty() { <div><MoveMenu class="ghost small" report={report} sets={sets}/></div> }
+  if not sets.is_empty() {
+    <div><MoveMenu class="ghost small" report={report} sets={sets}/></div>
+  }
 }
 
 // How many students solved the problem after each hint.

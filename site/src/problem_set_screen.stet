@@ -32,7 +32,9 @@ view ProblemSetScreen() at "/problems" in Shell {
         if schedule is some(set) {
           <SetHeader set={set} cards={members}/>
         } else {
-          <h2 class.sr-only={@sets.is_empty()}>if @sets.is_empty() { "Problems" } else { "Other problems" }</h2>
+          <h2 class.sr-only={@sets.is_empty()}>
+            if @sets.is_empty() { "Problems" } else { "Other problems" }
+          </h2>
         }
         <ul class="problems">
           for i, card in members { <ProblemCard number={i + 1} card={card}/> }

@@ -49,7 +49,9 @@ view SetChoice(sets: List<Planned>, chosen: Text?) {
   <select
     aria-label="Set"
     value={chosen else ""}
-    on.change={if value.is_empty() { router.push("/scores") } else { router.push("/scores?set={value}") }}
+    on.change={
+      if value.is_empty() { router.push("/scores") } else { router.push("/scores?set={value}") }
+    }
   >
     <option value="">"Everything"</option>
     for set in sets.sorted_by(it => it.plan.due) { <option value={set.id}>{set.plan.name}</option> }

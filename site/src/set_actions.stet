@@ -13,7 +13,9 @@ pub view MoveMenu(report: Report, sets: List<Planned>, ...menus.Menu) {
 
   <menus.Menu aria-label="Move {report.title} to a set" popup_class="set-menu" ...>
     view label() { <Icon name={icons.folder_input}/>"Move" }
-    <menus.RadioItem checked={@set_id is none} on.click={await move_to(none)}>"No set"</menus.RadioItem>
+    <menus.RadioItem checked={@set_id is none} on.click={await move_to(none)}>
+      "No set"
+    </menus.RadioItem>
     for set in sets.sorted_by(it => it.plan.due) {
       <menus.RadioItem checked={@set_id == set.id} on.click={await move_to(set.id)}>
         {set.plan.name}
