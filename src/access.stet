@@ -124,6 +124,12 @@ pub fn class_schedule(db: State, _staff: Staff, problem: Problem, now: Moment) -
 
 // A set's problems, including its drafts.
 pub fn problems_in(db: State, _staff: Staff, set_id: Str) -> List<(Text, Problem)> {
+  claim every id: Text {
+    if db.problems.row(id)?.set_id == set_id {
+      any row in result { row.0 == id }
+    }
+  }
+
   db.problems.all().to_list().filter(((_, problem)) => problem.set_id == set_id)
 }
 

@@ -48,6 +48,9 @@ export mutation buy_hint(edit db: State, edit tx: Tx, id: Text, shown: Seen<Offe
 
   claim db.work.differs_only_at((old db).work, (id, student_id))
 
+  // Nothing is sold early, late or while the problem is closed by hand.
+  claim if on_record.open_to(student_id, (old tx).role, old db, id, tx.now) is none { fails }
+
   // An offer that still stands is honored.
   claim if on_record.open_to(student_id, (old tx).role, old db, id, tx.now) is some(saved)
       and offer_for(saved, before) == shown.value {

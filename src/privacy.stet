@@ -4,6 +4,7 @@ import calls { CallError }
 import error
 import server/backend { Now, User }
 import server/private_rows { Private }
+import ./homework { Homework, Minute }
 import ./on_record
 import ./problem { Answer, HintText, Problem }
 import ./state { State }
@@ -94,23 +95,65 @@ pub fn others_work_changes_no_reply(
   proof_only(identical(before, after))
 }
 
-// This adds a draft, or rewrites one. Read backward, it deletes one.
-pub fn draft_changes_no_reply(
+// This adds or rewrites a draft, or a problem in a set that hasn't opened. Read backward, it
+// deletes one.
+pub fn hidden_problem_changes_no_reply(
   edit db: State,
   user: User,
   now: Now,
   query: Query,
   id: Str,
-  draft: Problem,
+  hidden: Problem,
 ) -> ProofOnly<Bool> fails nothing {
+  proved require on_record.is_hidden(db, hidden, now) and on_record.visible(db, id, now) is none
   claim result
 
-  if draft.status != :draft { return proof_only(true) }
-  if db.problems.get(id) is some(saved) and saved.status != :draft { return proof_only(true) }
   before = reply_to(db, user, now, query)
-  db.problems.put(id, draft)
+  db.problems.put(id, hidden)
   after = reply_to(db, user, now, query)
   prove identical(on_record.all_visible(db, now), on_record.all_visible(old db, now))
+  prove if query is :desk(_) { identical(before, after) }
+  prove if query is :problem_set { identical(before, after) }
+  proof_only(identical(before, after))
+}
+
+// This adds, changes or deletes a set that hasn't opened, in the same way.
+pub fn unopened_set_changes_no_reply(
+  edit db: State,
+  user: User,
+  now: Now,
+  query: Query,
+  set_id: Str,
+  unopened: Homework,
+) -> ProofOnly<Bool> fails nothing {
+  proved require now < unopened.opens and not on_record.has_opened(db, set_id, now)
+  claim result
+
+  before = reply_to(db, user, now, query)
+  db.sets.put(set_id, unopened)
+  after = reply_to(db, user, now, query)
+  prove identical(on_record.all_visible(db, now), on_record.all_visible(old db, now))
+  prove if query is :desk(_) { identical(before, after) }
+  prove if query is :problem_set { identical(before, after) }
+  proof_only(identical(before, after))
+}
+
+// The same for another student's extension, or their own on a set that hasn't opened.
+pub fn secret_extension_changes_no_reply(
+  edit db: State,
+  user: User,
+  now: Now,
+  query: Query,
+  set_id: Str,
+  student_id: Str,
+  until: Minute,
+) -> ProofOnly<Bool> fails nothing {
+  proved require student_id != user.id or not on_record.has_opened(db, set_id, now)
+  claim result
+
+  before = reply_to(db, user, now, query)
+  db.extensions.put((set_id, student_id), until)
+  after = reply_to(db, user, now, query)
   prove if query is :desk(_) { identical(before, after) }
   prove if query is :problem_set { identical(before, after) }
   proof_only(identical(before, after))

@@ -77,6 +77,8 @@ fn book_for(db: State, staff: Staff, everyone: [Member], set_id: Text?, now: Mom
 
   students = everyone.filter(member => roles.with_rank(member.role) is :student)
   scores = students.map(student => score_of(db, staff, student, headings))
+  prove identical(students, everyone.filter(member => member.role < Role.teacher.rank()))
+  prove identical(scores.map(row => row.id), students.map(member => member.id))
   MarkBook { headings, scores }
 }
 

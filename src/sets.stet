@@ -41,16 +41,7 @@ export mutation update(
 ) -> Plan {
   saved = access.any_set(db, staff, id)
   edited = change.over(plan_of(saved))
-  if edited.opens > now and edited.opens > saved.opens {
-    for (problem_id, problem) in access.problems_in(db, staff, id) {
-      if is_started(db, staff, problem_id) {
-        fail calls.invalid(
-          "Students have started “{problem.title}”, and an opening time in the future would hide it."
-        )
-      }
-    }
-  }
-
+  if edited.opens > now and edited.opens > saved.opens { check_unstarted(db, staff, id) }
   db.sets.put(id, edited.homework())
   edited
 }
@@ -69,7 +60,19 @@ export mutation delete(staff: Staff, edit db: State, now: Now, seen: Seen<Planne
 export mutation publish_drafts(staff: Staff, edit db: State, now: Now, seen: Seen<Planned>) {
   set = read_planned(db, staff, seen.value.id, now)
   seen.check_unchanged(set)
-  for id in set.draft_ids {
+  publish(edit db, set.draft_ids)
+}
+
+fn publish(edit db: State, ids: [Text]) {
+  for id in ids {
+    // Nothing changes, except that some problems become open.
+    invariant every other: Text {
+      if (old db).problems.row(other) is some(was) {
+        db.problems.row(other) is some(now)
+          and (identical(now, was) or identical(now, Problem { ..was, status: :open }))
+      }
+    }
+
     _ = db.problems.update(id, problem => { problem.status = :open })
   }
 }
@@ -95,6 +98,22 @@ export mutation move_problem(
   }
 
   db.problems.put(problem_id, Problem { ..saved, set_id })
+}
+
+fn check_unstarted(db: State, staff: Staff, set_id: Str) {
+  claim if succeeds {
+    every id: Text {
+      if db.problems.row(id)?.set_id == set_id { db.work.all().under(id).values().is_empty() }
+    }
+  }
+
+  for (id, problem) in access.problems_in(db, staff, set_id) {
+    if is_started(db, staff, id) {
+      fail calls.invalid(
+        "Students have started “{problem.title}”, and an opening time in the future would hide it."
+      )
+    }
+  }
 }
 
 fn is_started(db: State, staff: Staff, problem_id: Str) -> Bool {

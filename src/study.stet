@@ -61,6 +61,9 @@ export query problem_set(user: User, db: State, now: Now) -> List<Card> {
       )
   }
 
+  claim succeeds
+    and every shown in result { is_own_schedule(shown.schedule, db, shown.id, user.id, now) }
+
   problems = access.visible_problems(db, now)
   cards = problems.map(((id, problem)) => {
     card(id, problem, access.own_work(db, user, id), access.own_schedule(db, user, problem, now))
@@ -69,6 +72,13 @@ export query problem_set(user: User, db: State, now: Now) -> List<Card> {
   prove identical(cards.map(shown => shown.id), problems.map(row => row.0))
   proof permutation_map(problems, on_record.all_visible(db, now), row => row.0)
   cards
+}
+
+// Whether this is the problem's set, with the due time that `buy_hint` and `try_answer` go by.
+spec fn is_own_schedule(shown: Schedule?, db: State, id: Str, user_id: Str, now: Moment) -> Bool {
+  shown?.set_id == db.problems.row(id)?.set_id
+    and shown?.due == on_record.due_time(db, id, user_id)
+    and (shown?.phase == :past) == on_record.is_past_due(db, id, user_id, now)
 }
 
 spec fn Card.is_true_to(self, problem: Problem, work: Work, is_past_due: Bool) -> Bool {
@@ -114,6 +124,13 @@ export query desk(user: User, db: State, now: Now, id: Text) -> Desk {
     result.steps.size == saved.ladder.size and every i in 0..saved.ladder.size {
       result.steps[i].is_true_to(db, id, saved.ladder[i], saved_work)
     }
+  }
+
+  claim if succeeds { is_own_schedule(result.schedule, db, id, user.id, now) }
+
+  // They're given a reason just when they can't work on it.
+  claim if succeeds {
+    (result.refusal is none) == (on_record.open_to(user.id, user.role, db, id, now) is not none)
   }
 
   // A student is offered just what `buy_hint` would honor.

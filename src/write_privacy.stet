@@ -1,7 +1,7 @@
 // Proves that a student's mutations give away no secret. Nothing calls this code. Each proof sends
-// one request to two servers, which may differ in everything but the problem as it's published and
-// the student's own work on it. Both reply or refuse alike, and leave that work alike, so no secret
-// is copied into it either.
+// one request to two servers, which may differ in everything but the problem as students see it,
+// whether it's past due for this one, and their own work on it. Both reply or refuse alike, and
+// leave that work alike, so no secret is copied into it either.
 import calls { Seen }
 import server/backend { Tx }
 import ./answering
