@@ -133,7 +133,6 @@ pub fn unopened_set_changes_no_reply(
   db.sets.put(set_id, unopened)
   after = reply_to(db, user, now, query)
   prove identical(on_record.all_visible(db, now), on_record.all_visible(old db, now))
-  prove if query is :desk(_) { identical(before, after) }
   prove if query is :problem_set { identical(before, after) }
   proof_only(identical(before, after))
 }
@@ -154,7 +153,6 @@ pub fn secret_extension_changes_no_reply(
   before = reply_to(db, user, now, query)
   db.extensions.put((set_id, student_id), until)
   after = reply_to(db, user, now, query)
-  prove if query is :desk(_) { identical(before, after) }
   prove if query is :problem_set { identical(before, after) }
   proof_only(identical(before, after))
 }
