@@ -107,3 +107,23 @@ test "a teacher gives, changes and removes an extension, and the student's open 
     expect becomes_true(5s, () => desk.is_visible(time_is_up))
   })
 }
+
+test "a set whose years were mistyped is still shown, and can be mended" {
+  play(() => {
+    teacher = signed_in("admin")
+    far = 24h * 365 * 2_000
+    id = teacher.send(Server.sets.add(Plan {
+      ..week_1(),
+      opens: week_1().opens - far,
+      due: week_1().due + far * 8,
+    }))
+
+    tab = tab_in("America/New_York", "admin", "/teach")
+    expect tab.texts(css(".group header .badge")) == ["Running"]
+    tab.click("Edit or extend Week 1")
+    tab.type("Opens", "2027-01-11T04:00")
+    tab.type("Due", "2027-01-15T12:00")
+    tab.click("Save")
+    expect as_planned(teacher, id).value.plan == week_1()
+  })
+}
