@@ -1,4 +1,5 @@
 // The teacher's mark book, with a row for each student and a column for each visible problem.
+import calls
 import csv
 import error
 import fields
@@ -32,7 +33,10 @@ export query mark_book(staff: Staff, now: Now, set_id: Text?) -> MarkBook {
 pub data Choice is http.Query { set: Text? }
 
 pub fn download(staff: Staff, now: Now, choice: Choice) -> http.Response {
-  book = read_book(staff, choice.set, now) catch _ { fail error.not_found("There's no such set.") }
+  book = read_book(staff, choice.set, now) catch calls.CallError(_) {
+    fail error.not_found("There's no such set.")
+  }
+
   var sheet = csv.Writer.for_people(',', [:words, :words])
   sheet.write_row(["Student", "Email", "Total"] + book.headings.map(heading => heading.title))
   for score in book.scores {
