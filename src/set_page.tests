@@ -1,15 +1,15 @@
 // A teacher's screens for one set.
 import test_tabs { css }
 import time
-import server/scenarios { becomes_true }
+import server/scenarios { becomes_true, wait }
 import ./account { joined, signed_in }
 import ./buying { buy_hints }
 import ./due { time_is_up }
-import ./extensions { as_given }
+import ./extensions { as_given, extend, remove_extension }
 import ./homework_page { tab_in }
 import ./main { play }
 import ./sets { Plan }
-import ./term { Term, as_planned, january, move_to, planned_term, set_clock, week_1 }
+import ./term { Term, as_planned, change_set, january, move_to, planned_term, set_clock, week_1 }
 
 with scenarios, test_tabs
 
@@ -125,5 +125,32 @@ test "a set whose years were mistyped is still shown, and can be mended" {
     tab.type("Due", "2027-01-15T12:00")
     tab.click("Save")
     expect as_planned(teacher, id).value.plan == week_1()
+  })
+}
+
+test "another teacher's changes can't cross a set's times, or bring back a dialog" {
+  play(() => {
+    Term { teacher, week_1: id, .. } = planned_term()
+    _ = joined("ann")
+    extend(teacher, id, "ann", january(18, "17:00"))
+    tab = teacher.open_tab("/teach/sets/{id}")
+    for button in ["Extension for ann@example.com", "Change"] { tab.click(button) }
+    expect tab.is_visible("Change it")
+    remove_extension(teacher, as_given(teacher, id, "ann"))
+    expect becomes_true(5s, () => not tab.is_visible("Change it"))
+    extend(teacher, id, "ann", january(19, "17:00"))
+    expect becomes_true(5s, () => tab.has_text(css("tbody"), "Jan 19"))
+    expect not tab.is_visible("Change it")
+
+    tab.type("Due", "2027-01-12T17:00")
+    theirs = Plan { ..week_1(), opens: january(14, "09:00") }
+    change_set(teacher, id, theirs)
+    for _ in 0..2 {
+      wait(5s)
+      tab.click("Save")
+    }
+
+    expect tab.has_text(css("main"), "The due time has to be later than the opening time.")
+    expect as_planned(teacher, id).value.plan == theirs
   })
 }

@@ -27,6 +27,13 @@ pub view ExtensionList(set: Planned, given: List<Extension>, everyone: List<Pers
   ]
   live table = data_table.table(@rows, row => row.student_id, @columns, default_sort: "name")
 
+  // Otherwise the dialog would come back if that student were given another extension.
+  task forget_removed {
+    restart on given
+
+    if not given.any(it => it.student_id == @changing) { @changing = none }
+  }
+
   <data_table.Table table={@table} label="Extensions" empty="Nobody has an extension.">
     view cell(row, field) {
       match field {
