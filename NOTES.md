@@ -3,7 +3,7 @@
 ## Open questions about the spec
 Each has the answer that the app gives today.
 
-- **Should a pause that will outlast the due time say so?** It doesn't. Until the due time, the page counts down to "You can answer again" as usual, since an extension could make that true. The due time is on the same page.
+- **Should "Check them again" get past a pause?** It doesn't. The ticket has one press check the whole list, but doesn't mention pauses, and rule 13 lets no answer be checked during one. So a press is refused during a pause, and stops at the wrong try that starts one, which is the fifth since the correction or any later one. The rest stay listed. A student whose sixth try was right presses twice, 30 seconds apart, and one whose tenth was right presses six times over 12½ minutes. Near the due time, that can leave a right try unchecked.
 
 ## Rules that must always hold
 Who may see and do what:
@@ -34,6 +34,8 @@ The rules:
 17. A student learns nothing of a set that hasn't opened, or of another student's extension.
 18. Only a teacher changes sets and extensions, and no such change alters anyone's work or hides a started problem.
 19. A problem is in one set at most, a set is due after it opens, and only an empty set can be deleted.
+20. A press of "Check them again" costs no points, and banks only the amount that the student was looking at.
+21. Pressing it twice counts no try twice. Only another correction lists a checked try again.
 
 ## Other rules that a user would notice
 - A server has one class, whose problems and sets all of its teachers share.
@@ -43,14 +45,19 @@ The rules:
 - A started problem keeps its value, but a hint's price may change, for later buyers only.
 - A hint "seems to help nobody" when it was never the last before a solve, or before a right answer that was marked wrong by the teacher's mistake, and it has let at least one buyer down: they bought the next hint, answered wrongly after it, or were still stuck a day later. That day runs while the problem is closed or past due, or its answer is mistaken. Rewording a hint or a question keeps the counts.
 - A teacher can correct an answer, which marks nobody again. Banked points stay, nothing is refunded, and a solve with the mistaken answer still counts for its hint. Students are told that their earlier tries may be worth sending again, or that the answer which was accepted may not be right.
+- "Check them again" is beside that notice while the student can work on the problem and has an earlier try left, even during a pause. A press checks the listed tries, oldest first, and stops at the first that's right, which banks what the problem is worth to them now. If none was right, the page says how many were checked.
+- An earlier try is listed once, in the place where it was first sent, until it's checked against the present answer or is no longer among the newest 50.
+- A try that's still wrong is a new wrong answer, made at the press with the hints that the student has then. It joins "Not right", and counts in the scores, in the reports and toward a pause.
 - A wrong answer costs no points. A pause of 30 seconds follows the fifth, 1 minute the sixth, 2 the seventh, 4 the eighth, and 5 minutes each later one.
 - Only that student's wrong answers on that problem count toward a pause, and only those since its answer was last corrected. So a correction ends a pause, though the scores still count every wrong answer.
+- A pause that will outlast the due time doesn't say so. The page counts down to "You can answer again" as usual, since an extension could make that true.
 - An answer that's sent during a pause is neither checked nor counted, and doesn't lengthen it. A hint can still be bought, and doesn't shorten it.
 - The page counts a pause down, on each of the student's devices. Whenever another wrong answer would start one, which is from the fourth on, it says so and for how long.
 - Sending a recent wrong answer again doesn't count as another try.
 - A hint may be free, or cost more than the problem is still worth. It can still be bought, and the problem is then worth 0.
 - A problem is worth 1 to 1,000 points and has up to 10 hints. Its answer has up to 15 digits, and may be negative.
 - A new problem is a draft. A closed problem can still be read, and can be opened again.
+- The page of an unsolved problem that's past due or closed by hand says "Was worth", as its card does, and promises nothing. It lists the student's wrong answers, with those from before a correction apart, and doesn't invite sending them again.
 - A teacher can reword a hint that has been bought, and its buyers see the new wording.
 - A student has started a problem once they've tried an answer or bought a hint.
 - Wrong answers from before a correction aren't held against a hint, or listed as common.
