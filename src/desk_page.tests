@@ -9,7 +9,7 @@ import ./main { play }
 
 with scenarios
 
-fn worth(tab: BrowserTab) -> Text { tab.texts(css(".worth")).join("") }
+pub fn worth(tab: BrowserTab) -> Text { tab.texts(css(".worth")).join("") }
 
 pub fn try_answer(tab: BrowserTab, answer: Str) {
   tab.type("Your answer", answer)

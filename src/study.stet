@@ -32,6 +32,7 @@ pub data Step { key hint_id: Int, price: Int, text: Text? }
 pub data Desk {
   title: Text,
   question: Text,
+  stage: Stage,
   points: Int,
   worth: Int,
   steps: List<Step>,
@@ -86,8 +87,12 @@ spec fn Card.is_true_to(self, problem: Problem, work: Work, is_past_due: Bool) -
     and @amount == (work.solve?.earned else on_record.worth(problem.points, work))
     and @hints_bought == work.purchases.size
     and @hint_count == problem.ladder.size
-    and (@stage is :solved) == (work.solve is not none)
-    and (@stage is :closed) == (work.solve is none and (problem.status is :closed or is_past_due))
+    and @stage.is_true_to(problem, work, is_past_due)
+}
+
+spec fn Stage.is_true_to(self, problem: Problem, work: Work, is_past_due: Bool) -> Bool {
+  (self is :solved) == (work.solve is not none)
+    and (self is :closed) == (work.solve is none and (problem.status is :closed or is_past_due))
 }
 
 fn card(id: Str, problem: Problem, work: Work, schedule: Schedule?) -> Card {
@@ -118,6 +123,7 @@ export query desk(user: User, db: State, now: Now, id: Text) -> Desk {
       and result.points == saved.points
       and result.worth == on_record.worth(saved.points, saved_work)
       and result.solve == saved_work.solve
+      and result.stage.is_true_to(saved, saved_work, on_record.is_past_due(db, id, user.id, now))
   }
 
   claim if succeeds and visible is some(saved) {
@@ -161,6 +167,7 @@ export query desk(user: User, db: State, now: Now, id: Text) -> Desk {
   Desk {
     title: problem.title,
     question: problem.question,
+    stage: stage(problem, work, schedule),
     points: problem.points,
     worth: work.worth(problem.points),
     steps: steps(db, user, id, problem, work),

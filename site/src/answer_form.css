@@ -7,4 +7,3 @@ button { flex: none }
 .verdict:not(:empty) { margin-top: .75rem; font-weight: 500 }
 form .alert, form :global(.form-error), .next-pause { margin-top: .75rem }
 time { font-variant-numeric: tabular-nums }
-.tries { display: flex; flex-wrap: wrap; align-items: center; gap: .4rem }

@@ -3,6 +3,7 @@ import calls
 import ../../src/answering { Outcome }
 import ../../src/problem { Answer }
 import ../../src/study { Desk, Pauses }
+import ./tries { Tries }
 import ./wording
 
 // `outcome` is none if the answer was sent during a pause, and so wasn't checked.
@@ -89,12 +90,7 @@ pub view AnswerForm(id: Text, desk: Desk, pauses: Pauses) {
       }
     </div>
   </form>
-  if not desk.misses.is_empty() {
-    <p class="tries">
-      <span class="muted">"Not right: "</span>
-      for i, miss in desk.misses key i { <span class="badge">"{miss}"</span> }
-    </p>
-  }
+  <Tries label="Not right" answers={desk.misses}/>
   if not desk.outdated_misses.is_empty() {
     earlier = desk.outdated_misses.map(miss => "{miss}").join(", ")
     <p class="alert warning">

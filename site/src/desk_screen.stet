@@ -6,6 +6,7 @@ import ./ladder { Ladder }
 import ./layout { BackLink, Shell }
 import ./receipt { Receipt }
 import ./schedules { DueTime, ZoneNote }
+import ./tries { Tries }
 import ./wording
 
 view DeskScreen(id: Text) at "/problems/{id}" in Shell {
@@ -56,6 +57,10 @@ view Response(id: Text, desk: Desk, pauses: Pauses) {
     }
   } else if desk.refusal is some(reason) {
     <p class="alert">{reason}</p>
+    if desk.stage is :closed {
+      <Tries label="Not right" answers={desk.misses}/>
+      <Tries label="From before the answer was corrected" answers={desk.outdated_misses}/>
+    }
   } else {
     <AnswerForm id={id} desk={desk} pauses={pauses}/>
   }

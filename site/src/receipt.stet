@@ -9,7 +9,11 @@ pub view Receipt(desk: Desk) {
   <aside class="card" aria-label="Points">
     <p class="worth">
       <span class="muted">
-        if @is_solved { "Banked " } else { "Worth to you " }
+        match desk.stage {
+          :fresh | :started => "Worth to you "
+          :solved => "Banked "
+          :closed => "Was worth "
+        }
       </span>
       <span><strong class.banked={@is_solved}>"{@amount}"</strong>" of {desk.points}"</span>
     </p>
@@ -26,7 +30,11 @@ pub view Receipt(desk: Desk) {
       }
       <div class="total">
         <dt>
-          if @is_solved { "You earned" } else { "A right answer banks" }
+          match desk.stage {
+            :fresh | :started => "A right answer banks"
+            :solved => "You earned"
+            :closed => "Was worth"
+          }
         </dt>
         <dd>"{@amount}"</dd>
       </div>

@@ -1,0 +1,1 @@
+.tries { display: flex; flex-wrap: wrap; align-items: center; gap: .4rem }
