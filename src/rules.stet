@@ -3,7 +3,7 @@
 import server/members { Member }
 import ./problem { Problem }
 import ./roles { Role }
-import ./work { Work }
+import ./work { Miss, Work }
 
 // A teacher may invite students, and an admin anyone.
 pub fn could_still_invite(sender: Member?, invitee: Member?) -> Bool {
@@ -30,29 +30,46 @@ pub fn earns_value_minus_prices(problem: Problem, work: Work) -> Bool {
   if paid > problem.points { solve.earned == 0 } else { solve.earned == problem.points - paid }
 }
 
-// Either the wrong answers and their count are as they were, or a new one was added and counted.
-// That may push out the oldest of 50.
-pub fn records_at_most_one_miss(problem: Problem, before: Work, after: Work, now: Moment) -> Bool {
-  if after.miss_count == before.miss_count { return after.misses == before.misses }
-  newest = after.misses.last() else return false
-  pushed_out = if before.misses.size < 50 { 0 } else { 1 }
-  is_repeat = before.misses.any(miss => {
-    miss.answer == newest.answer and miss.answer_version == newest.answer_version
+// The wrong answers that a change has added to the count, or none if the count can't be true.
+pub fn added_misses(before: Work, after: Work) -> List<Miss>? {
+  added = try after.miss_count.checked_sub(before.miss_count)
+  if not (0 <= added <= after.misses.size) { return none }
+  after.misses[after.misses.size - added..]
+}
+
+// The wrong answers are as they were, apart from new ones at the end, which may push out the oldest
+// beyond 50. A change only adds several if the student had tried each of them before.
+pub fn records_only_new_misses(problem: Problem, before: Work, after: Work, now: Moment) -> Bool {
+  added = added_misses(before, after) else return false
+  pushed_out = max(0, before.misses.size + added.size - max(50, before.misses.size))
+  are_true = added.all(miss => {
+    miss.answer_version == problem.answer_version
+      and miss.hints == before.purchases.size
+      and miss.at == now
   })
 
-  before.miss_count.checked_add(1) == after.miss_count
-    and after.misses[..after.misses.size - 1] == before.misses[pushed_out..]
-    and newest.answer_version == problem.answer_version
-    and newest.hints == before.purchases.size
-    and newest.at == now
-    and not is_repeat
+  has_repeat = any i in 0..added.size {
+    added[..i].any(other => other.answer == added[i].answer) or before.misses.any(other => {
+      other.answer == added[i].answer and other.answer_version == added[i].answer_version
+    })
+  }
+
+  were_tried = added.all(miss => before.misses.any(other => other.answer == miss.answer))
+  pushed_out <= before.misses.size
+    and after.misses[..after.misses.size - added.size] == before.misses[pushed_out..]
+    and are_true
+    and not has_repeat
+    and (added.size <= 1 or were_tried)
 }
 
 // No answer is checked in the pause that follows the fifth wrong one since the last correction, or
-// any later one.
+// any later one. So if a change checks several, only the last of them may start a pause.
 pub fn respects_the_pause(problem: Problem, before: Work, after: Work, now: Moment) -> Bool {
-  if after.miss_count == before.miss_count and after.solve == before.solve { return true }
+  added = added_misses(before, after) else return false
+  checked = added.size + if after.solve == before.solve { 0 } else { 1 }
+  if checked == 0 { return true }
   counted = before.misses.filter(miss => miss.answer_version == problem.answer_version)
+  if checked > 1 { return counted.size + checked <= 5 }
   latest = counted.last() else return true
   counted.size < 5 or not (0s <= now - latest.at < [30s, 1m, 2m, 4m, 5m][min(counted.size, 9) - 5])
 }

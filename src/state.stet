@@ -270,10 +270,9 @@ fn misses_are_true(before: State, after: State, now: Moment) -> Bool {
   after.work.all_changes(before.work, (key, old_work, new_work) => {
     problem = before.problems.get(key.0) else return false
     (previous, work) = (old_work else Work {}, new_work else Work {})
-    is_right_answer = work.miss_count != previous.miss_count
-      and work.misses.last() is some(miss)
-      and before.answers.get(key.0) == Private(key.0, miss.answer)
-    rules.records_at_most_one_miss(problem, previous, work, now) and not is_right_answer
+    added = rules.added_misses(previous, work) else return false
+    are_wrong = added.all(miss => before.answers.get(key.0) != Private(key.0, miss.answer))
+    rules.records_only_new_misses(problem, previous, work, now) and are_wrong
   })
 }
 

@@ -26,6 +26,21 @@ fn missed(count: Int) -> Work {
   work
 }
 
+// Work with one hint, and these wrong answers from before a correction.
+fn tried_earlier(answers: [Answer]) -> Work {
+  var work = paid([10])
+  for answer in answers {
+    work.add_miss(Problem { ..pens(), answer_version: "mistaken" }, answer, Moment.epoch())
+  }
+
+  work
+}
+
+fn with_misses(take work: Work, answers: [Answer]) -> Work {
+  for answer in answers { work.add_miss(pens(), answer, Moment.epoch()) }
+  work
+}
+
 // The rules are tried at the epoch, unless a test says otherwise.
 fn week(opens_in: Duration, due_in: Duration) -> Homework {
   Homework { name: "Week", opens: Moment.epoch() + opens_in, due: Moment.epoch() + due_in }
@@ -277,6 +292,53 @@ test "a wrong answer is only forgotten to make room for the fifty-first" {
   trimmed = altered(added, work => { _ = work.misses.remove(0) })
   expect may_go(missed(count), added, elapsed: 5m) == (count == 49)
   expect may_go(missed(count), trimmed, elapsed: 5m) == (count == 50)
+}
+
+test "several wrong answers are only saved at once if each was tried before, and is wrong and new" {
+  before = with_misses(tried_earlier([7, 8, 9, 42]), [9])
+  after = with_misses(before, [7, 8])
+  expect may_go(before, after)
+  expect not may_go(
+    before,
+    each(
+      with_misses(before, [6, 8]),
+      with_misses(before, [7, 7]),
+      with_misses(before, [9, 8]),
+      with_misses(before, [42, 8]),
+      altered(after, work => { work.miss_count -= 1 }),
+      altered(after, work => { work.miss_count += 1 }),
+      altered(after, work => { _ = work.misses.remove(0) }),
+      altered(after, work => { work.misses[5].hints = 0 }),
+      altered(after, work => { work.misses[5].answer_version = "other" }),
+      altered(after, work => { work.misses[5].at = Moment.epoch() - 1m }),
+    ),
+  )
+}
+
+test "several wrong answers at once push out just those beyond the newest fifty" {
+  before = tried_earlier(List.filled_by(each(47, 48, 50), i => 100 + i))
+  after = with_misses(before, [100, 101, 102])
+  expect after.misses.size == 50 and may_go(before, after)
+  expect not may_go(before, altered(after, work => { _ = work.misses.remove(0) }))
+  expect not may_go(before, altered(after, work => work.misses.insert(0, before.misses[0])))
+}
+
+test "of several answers that are checked at once, only the last may start a pause" {
+  tries: List<Answer> = [1, 2, 3, 4, 5, 6]
+  (standing, wrong, is_solved, may) = each(
+    (0, 5, false, true),
+    (0, 6, false, false),
+    (0, 4, true, true),
+    (0, 5, true, false),
+    (3, 2, false, true),
+    (3, 2, true, false),
+    (4, 2, false, false),
+    (4, 1, true, false),
+  )
+  before = with_misses(tried_earlier(tries + [42]), tries[..standing])
+  var after = with_misses(before, tries[standing..standing + wrong])
+  if is_solved { after.solve = solved([10], 90).solve }
+  expect may_go(before, after) == may
 }
 
 test "only a correction sets wrong answers aside" {
