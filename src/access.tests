@@ -25,6 +25,7 @@ test "each route keeps users apart" with scenarios {
     // Every student works on the same problems.
     :shared_input("/_calls/study/desk /_calls/study/pauses", "id"),
     :shared_input("/_calls/buying/buy_hint /_calls/answering/try_answer", "id"),
+    :shared_input("/_calls/rechecking/check_again", "id"),
   ])
 }
 
@@ -74,6 +75,7 @@ fn set_up_users(name: Str) -> Customer {
   problem_id = user.send(Server.study.problem_set())[0].id
   buy_hints(user, problem_id, 1)
   expect answered(user, problem_id, 41) == :wrong
+  revise(admin, problem_id, sheet => { sheet.answer += 1 })  // so that there's a try to check again
   try_out_a_set(admin, name)
   try_out_a_draft(admin)
   Customer {

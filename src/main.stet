@@ -19,6 +19,7 @@ import ./authoring
 import ./buying
 import ./people
 import ./privacy  // so that its claims are proved
+import ./rechecking
 import ./routes
 import ./state { database }
 import ./write_privacy  // so that its claims are proved
@@ -26,8 +27,8 @@ import ./write_privacy  // so that its claims are proved
 // Only these functions can look inside a saved hint or answer.
 claim never uses private_rows.read_as except [access.bought_hint, access.any_hint, access.answer]
 
-// Comparing a secret with a guess gives it away too, so only `try_answer` may, which has the pause.
-claim never uses access.is_answer except [answering.try_answer]
+// Comparing a secret with a guess gives it away too, so only these may, which have the pause.
+claim never uses access.is_answer except [answering.try_answer, rechecking.check_again]
 
 claim never uses private_rows.Private.new except [
   access.is_answer,
@@ -36,9 +37,9 @@ claim never uses private_rows.Private.new except [
   state.State.rules,
 ]
 
-// State.rules can't see what a student was shown, so the claims about that are on these two
+// State.rules can't see what a student was shown, so the claims about that are on these three
 // mutations. No other may sell a hint or bank points, or call them with an offer of its own making.
-claim never uses state.State.save_work except [buying.buy_hint, answering.try_answer]
+claim never uses state.State.save_work except [buying.buy_hint, answering.try_answer, rechecking.check_again]
 claim never uses calls.Seen.of
 
 fn main() {

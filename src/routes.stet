@@ -10,6 +10,7 @@ import ./buying
 import ./extensions
 import ./ordering
 import ./people
+import ./rechecking
 import ./reports
 import ./reset
 import ./samples
@@ -37,6 +38,7 @@ pub fn add(edit router: backend.Router) {
   extensions.add_routes(edit router)
   ordering.add_routes(edit router)
   people.add_routes(edit router)
+  rechecking.add_routes(edit router)
   reports.add_routes(edit router)
   reset.add_routes(edit router)
   samples.add_routes(edit router)

@@ -163,7 +163,6 @@ export query desk(user: User, db: State, now: Now, id: Text) -> Desk {
   work = access.own_work(db, user, id)
   schedule = access.own_schedule(db, user, problem, now)
   refusal = access.work_refusal(user.role, problem, schedule)
-  misses = work.standing_misses(problem).map(miss => Int(miss.answer))
   Desk {
     title: problem.title,
     question: problem.question,
@@ -175,21 +174,11 @@ export query desk(user: User, db: State, now: Now, id: Text) -> Desk {
     solve: work.solve,
     is_solve_outdated: work.solve?.answer_version is some(version)
       and version != problem.answer_version,
-    misses,
-    outdated_misses: other_misses(work, misses),
+    misses: work.standing_misses(problem).map(miss => Int(miss.answer)),
+    outdated_misses: work.earlier_tries(problem).map(answer => Int(answer)),
     refusal,
     schedule,
   }
-}
-
-// An answer that was tried again after a correction is on record twice, and is listed once.
-fn other_misses(work: Work, standing: [Int]) -> List<Int> {
-  var others = List<Int>()
-  for miss in work.misses {
-    if not standing.has(miss.answer) and not others.has(miss.answer) { others.push(miss.answer) }
-  }
-
-  others
 }
 
 spec fn Step.is_true_to(self, db: State, id: Str, rung: Rung, work: Work) -> Bool {

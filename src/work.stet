@@ -42,6 +42,18 @@ pub fn Work.standing_misses(self, problem: Problem) -> List<Miss> {
   @misses.filter(miss => miss.answer_version == problem.answer_version)
 }
 
+// The wrong answers that have yet to be checked against the present answer, oldest first. One that
+// was tried again between two corrections is on record twice, and is listed once.
+pub fn Work.earlier_tries(self, problem: Problem) -> List<Answer> {
+  standing = @standing_misses(problem).map(miss => miss.answer)
+  var tries = List<Answer>()
+  for miss in @misses {
+    if not standing.has(miss.answer) and not tries.has(miss.answer) { tries.push(miss.answer) }
+  }
+
+  tries
+}
+
 pub fn Work.add_miss(edit self, problem: Problem, answer: Answer, at: Moment) {
   if @misses.size >= misses_kept { _ = @misses.remove(0) }
   @misses.push(Miss { answer, answer_version: problem.answer_version, hints: @purchases.size, at })
@@ -56,6 +68,12 @@ table pause_after(standing_misses: Int) -> Duration {
   7     => 2m
   8     => 4m
   else  => 5m
+}
+
+// How many answers can be checked one straight after another, if there's no pause now. The last of
+// them starts one if it's wrong.
+pub fn Work.checks_in_a_row(self, problem: Problem) -> Int {
+  max(1, 5 - @standing_misses(problem).size)
 }
 
 // How long until another answer will be checked, or none if one would be now.
