@@ -7,3 +7,5 @@ button { flex: none }
 .verdict:not(:empty) { margin-top: .75rem; font-weight: 500 }
 form .alert, form :global(.form-error), .next-pause { margin-top: .75rem }
 time { font-variant-numeric: tabular-nums }
+.earlier { display: flex; flex-wrap: wrap; align-items: center; gap: .75rem }
+.earlier p { flex: 1 1 16rem }

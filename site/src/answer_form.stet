@@ -1,24 +1,42 @@
 // The form for trying an answer, with the student's earlier tries.
-import calls
+import calls { Seen }
 import ../../src/answering { Outcome }
 import ../../src/problem { Answer }
+import ../../src/rechecking
 import ../../src/study { Desk, Pauses }
 import ./tries { Tries }
 import ./wording
 
-// `outcome` is none if the answer was sent during a pause, and so wasn't checked.
-data Verdict { answer: Int, outcome: Outcome? }
+// What came of the last press. `outcome` and `wrong` are none if that was during a pause, and so
+// checked nothing.
+type Verdict = typed(answer: Int, outcome: Outcome?) | rechecked(wrong: List<Answer>?)
 
 // A verdict on a wrong answer no longer stands once the problem's answer has been corrected.
 fn Verdict.text(self, desk: Desk, pauses: Pauses, is_paused: Bool) -> Text? {
-  is_miss = desk.misses.has(@answer)
   ending = if pauses.next == 0s { ", so keep going" } else { "" }
-  match @outcome {
-    some(:wrong) if is_miss => "{@answer} isn't it. That cost you nothing{ending}."
-    some(:already_tried) if is_miss => "You've already tried {@answer}."
-    none if not is_miss and not is_paused => "{@answer} hasn't been checked, so send it again."
+  match self {
+    :typed(answer, some(:wrong)) if desk.misses.has(answer) =>
+      "{answer} isn't it. That cost you nothing{ending}."
+    :typed(answer, some(:already_tried)) if desk.misses.has(answer) =>
+      "You've already tried {answer}."
+    :typed(answer, none) if not desk.misses.has(answer) and not is_paused =>
+      "{answer} hasn't been checked, so send it again."
+    :rechecked(some(wrong)) if wrong.all(answer => desk.misses.has(answer)) =>
+      none_was_right(wrong.size, desk, is_paused)
     else => none
   }
+}
+
+fn none_was_right(count: Int, desk: Desk, is_paused: Bool) -> Text {
+  checked = if count == 1 {
+    "1 earlier try was checked, and it wasn't right."
+  } else {
+    "{count} earlier tries were checked, and none was right."
+  }
+
+  if desk.outdated_misses.is_empty() { return checked }
+  if is_paused { return "{checked} The rest have to wait for the pause to end." }
+  "{checked} Press again to check more."
 }
 
 pub view AnswerForm(id: Text, desk: Desk, pauses: Pauses) {
@@ -43,12 +61,26 @@ pub view AnswerForm(id: Text, desk: Desk, pauses: Pauses) {
     @verdict = none
     outcome = await Server.answering.try_answer(id, @decision.seen, answer) catch refusal {
       if refusal.code != "paused" { fail refusal }
-      @verdict = Verdict { answer, outcome: none }
+      @verdict = :typed(answer, none)
       return false
     }
 
-    @verdict = Verdict { answer, outcome }
+    @verdict = :typed(answer, outcome)
     true
+  }
+
+  fn check_again() {
+    @verdict = none
+
+    // allow(unchecked-edit): a started problem's worth only changes by the student's own purchases.
+    shown_worth = Seen.of(desk.worth)
+    recheck = await Server.rechecking.check_again(id, shown_worth) catch refusal {
+      if refusal.code != "paused" { fail refusal }
+      @verdict = :rechecked(none)
+      return
+    }
+
+    if recheck is :all_wrong(wrong) { @verdict = :rechecked(wrong) }
   }
 
   <form on.submit={if await check(form) { form.reset() }}>
@@ -80,8 +112,10 @@ pub view AnswerForm(id: Text, desk: Desk, pauses: Pauses) {
             </span>
           </span>
         </p>
-        if @verdict is some(Verdict { answer, outcome: none }) {
+        if @verdict is some(:typed(answer, none)) {
           <p class="alert danger">"{answer} wasn't checked, since you sent it during the pause."</p>
+        } else if @verdict is some(:rechecked(none)) {
+          <p class="alert danger">"Nothing was checked, since you pressed during the pause."</p>
         }
       } else if pauses.next > 0s {
         <p class="next-pause warning">
@@ -93,8 +127,11 @@ pub view AnswerForm(id: Text, desk: Desk, pauses: Pauses) {
   <Tries label="Not right" answers={desk.misses}/>
   if not desk.outdated_misses.is_empty() {
     earlier = desk.outdated_misses.map(miss => "{miss}").join(", ")
-    <p class="alert warning">
-      "Your teacher has corrected the answer, so your earlier tries may be worth sending again: {earlier}."
-    </p>
+    <div class="alert warning earlier">
+      <p>
+        "Your teacher has corrected the answer, so your earlier tries may be worth sending again: {earlier}."
+      </p>
+      <button on.click={await check_again()}>"Check them again"</button>
+    </div>
   }
 }
