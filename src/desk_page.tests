@@ -183,7 +183,7 @@ test "after two corrections, an earlier try is listed once" {
 }
 
 type Guess = Int where 41 <= it <= 43
-type Event = try_here(Guess) | try_elsewhere(Guess) | correct_to(Guess)
+type Event = try_here(Guess) | try_elsewhere(Guess) | correct_to(Guess) | check_again
 type Events = List<Event> where it.size <= 8
 
 test "whatever is tried and corrected, each verdict on the desk is true" (events: Events)
@@ -201,6 +201,17 @@ test "whatever is tried and corrected, each verdict on the desk is true" (events
           revise(teacher, id, sheet => { sheet.answer = other })
           if other != answer { tried_since_correction.clear() }
           answer = other
+        }
+        :check_again => {
+          listed = tried.filter(guess => not tried_since_correction.has(guess))
+          expect tab.is_visible("Check them again") == (accepted is none and not listed.is_empty())
+          if not tab.is_visible("Check them again") { continue }
+          tab.click("Check them again")
+          for guess in listed {
+            if accepted is not none { break }
+            tried_since_correction.add(guess)
+            if guess == answer { accepted = guess }
+          }
         }
         :try_here(guess) | :try_elsewhere(guess) => {
           if accepted is not none { continue }

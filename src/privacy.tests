@@ -1,7 +1,7 @@
 // Each test plays a scene twice, changing only a secret, and fails if any route then sends an
 // outsider something different. Unlike the proofs, these cover mutations and any route that's new.
-import calls { Seen }
-import server/scenarios { TestClient, anonymous }
+import calls { Edit, Seen }
+import server/scenarios { TestClient, anonymous, wait }
 import server/two_worlds
 import ./account { joined, signed_in }
 import ./answering { answered }
@@ -10,6 +10,7 @@ import ./buying { buy_hints }
 import ./extensions
 import ./main { play }
 import ./people { id_of }
+import ./rechecking { miss, rechecked }
 import ./sets
 import ./term { january, planned_term, published_in, set_clock, week_2 }
 
@@ -62,6 +63,27 @@ test "a student can't tell what the answer is, or whether a guess was close" {
     id = ann.send(Server.study.problem_set())[0].id
     buy_hints(ann, id, 3)
     expect answered(ann, id, 7_918) == :wrong
+  })
+}
+
+test "a student can't tell whether a try that a pause has held back is right" {
+  set_time_limit(5m)
+  two_worlds.run(play, worlds => {
+    (teacher, ann) = (signed_in("admin"), joined("ann"))
+    id = published(teacher, pens())
+    miss(ann, id, [1_001, 1_002, 1_003, 1_004, 1_005])
+    wait(30s)
+    miss(ann, id, [7_919])
+    correct_to = Server.authoring.update(id, Edit.of(pens(), Sheet { ..pens(), answer: 7_919 }))
+    or_to = Server.authoring.update(id, Edit.of(pens(), Sheet { ..pens(), answer: -604_321 }))
+    _ = worlds.secretly_either(
+      owner: teacher,
+      outsiders: [ann],
+      () => teacher.post_call(correct_to),
+      () => teacher.post_call(or_to),
+    )
+
+    expect rechecked(ann, id) == :all_wrong([1_001, 1_002, 1_003, 1_004, 1_005])
   })
 }
 
