@@ -39,7 +39,12 @@ claim never uses private_rows.Private.new except [
 
 // State.rules can't see what a student was shown, so the claims about that are on these three
 // mutations. No other may sell a hint or bank points, or call them with an offer of its own making.
-claim never uses state.State.save_work except [buying.buy_hint, answering.try_answer, rechecking.check_again]
+claim never uses state.State.save_work except [
+  buying.buy_hint,
+  answering.try_answer,
+  rechecking.check_again,
+]
+
 claim never uses calls.Seen.of
 
 fn main() {

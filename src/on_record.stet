@@ -103,6 +103,30 @@ pub spec fn has_tried(problem: Problem, work: Work, answer: Int) -> Bool {
   }
 }
 
+// The wrong answers from before a correction that haven't been checked since, each in the place
+// where it was first sent.
+pub spec fn earlier_tries(problem: Problem, work: Work) -> [Answer] {
+  first_sent(work.misses).filter(answer => not has_tried(problem, work, answer))
+}
+
+pub spec fn first_sent(misses: [Miss]) -> [Answer] {
+  claim every i in 0..result.size { not result[..i].has(result[i]) }
+  claim every answer in result {
+    any miss in misses { miss.answer == answer }
+  }
+
+  latest = misses.last() else return []
+  earlier = first_sent(misses[..misses.size - 1])
+  if earlier.has(latest.answer) { earlier } else { earlier + [latest.answer] }
+}
+
+// The wrong answers that have been counted between these two states of a student's work.
+pub spec fn counted_between(before: Work, after: Work) -> [Answer] {
+  count = after.miss_count - before.miss_count
+  if not (0 <= count <= after.misses.size) { return [] }
+  after.misses[after.misses.size - count..].map(miss => miss.answer)
+}
+
 pub spec fn solved_after(work: Work, hints: Int) -> Bool {
   work.solve is not none and work.purchases.size == hints
 }

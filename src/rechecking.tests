@@ -8,7 +8,6 @@ import ./main { play }
 import ./pause { count_up }
 import ./reports { CommonMiss }
 import ./scores { Mark }
-import ./study
 import ./term { titled }
 
 with scenarios

@@ -154,6 +154,11 @@ export query desk(user: User, db: State, now: Now, id: Text) -> Desk {
     }
   }
 
+  // The earlier tries that they're shown are those that `check_again` would check, in its order.
+  claim if succeeds and visible is some(saved) {
+    result.outdated_misses == on_record.earlier_tries(saved, saved_work).map(answer => Int(answer))
+  }
+
   claim if visible is some(saved)
       and every rung in saved.ladder { db.hints.row((id, rung.hint_id))?.owner == id } {
     succeeds

@@ -1,4 +1,5 @@
 // One student's work on one problem, and what that leaves the problem worth.
+import ./on_record
 import ./problem { Answer, Points, Price, Problem }
 
 // Only the newest wrong answers are saved, so that guessing can't fill the server.
@@ -45,9 +46,14 @@ pub fn Work.standing_misses(self, problem: Problem) -> List<Miss> {
 // The wrong answers that have yet to be checked against the present answer, oldest first. One that
 // was tried again between two corrections is on record twice, and is listed once.
 pub fn Work.earlier_tries(self, problem: Problem) -> List<Answer> {
+  claim result == on_record.earlier_tries(problem, self)
+
   standing = @standing_misses(problem).map(miss => miss.answer)
   var tries = List<Answer>()
-  for miss in @misses {
+  for i, miss in @misses {
+    invariant tries == on_record.first_sent(@misses[..i])
+      .filter(answer => not on_record.has_tried(problem, self, answer))
+
     if not standing.has(miss.answer) and not tries.has(miss.answer) { tries.push(miss.answer) }
   }
 

@@ -6,8 +6,9 @@ import calls { Seen }
 import server/backend { Tx }
 import ./answering
 import ./buying { Offer }
-import ./on_record { is_past_due, visible, work_of }
+import ./on_record { earlier_tries, is_past_due, visible, work_of }
 import ./problem { Answer }
+import ./rechecking
 import ./state { State }
 
 type Reply<T, E> = replied(T) | refused(E)
@@ -63,6 +64,37 @@ pub fn answering_only_tells_if_it_is_right(
   // A refusal doesn't tell even that.
   proof_only(
     if is_marked_alike or reply is :refused(_) {
+      identical(reply, other_reply) and look_alike(db, other_db, id, tx.user_id, tx.now)
+    }
+  )
+}
+
+pub fn checking_again_only_tells_if_a_try_is_right(
+  edit db: State,
+  edit tx: Tx,
+  edit other_db: State,
+  edit other_tx: Tx,
+  id: Text,
+  worth: Seen<Int>,
+) -> ProofOnly<Bool> fails nothing {
+  proved require is_same_caller(tx, other_tx) and look_alike(db, other_db, id, tx.user_id, tx.now)
+  claim result
+
+  // It tells nothing of a try that would come after a pause.
+  spec before = work_of(db, id, tx.user_id)
+  spec are_marked_alike = if visible(db, id, tx.now) is some(problem) {
+    tries = earlier_tries(problem, before)
+    every i in 0..tries.size {
+      if i == 0 or on_record.counted_misses(problem, before).size + i < 5 {
+        on_record.is_right(db, id, tries[i]) == on_record.is_right(other_db, id, tries[i])
+      }
+    }
+  }
+
+  reply = reply_to(() => rechecking.check_again(edit db, edit tx, id, worth))
+  other_reply = reply_to(() => rechecking.check_again(edit other_db, edit other_tx, id, worth))
+  proof_only(
+    if are_marked_alike or reply is :refused(_) {
       identical(reply, other_reply) and look_alike(db, other_db, id, tx.user_id, tx.now)
     }
   )

@@ -35,7 +35,10 @@ fn none_was_right(count: Int, desk: Desk, is_paused: Bool) -> Text {
   }
 
   if desk.outdated_misses.is_empty() { return checked }
-  if is_paused { return "{checked} The rest have to wait for the pause to end." }
+  if is_paused {
+    return "{checked} The rest have to wait for the pause to end."
+  }
+
   "{checked} Press again to check more."
 }
 
