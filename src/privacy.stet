@@ -57,7 +57,10 @@ pub fn unbought_hint_changes_no_reply(
 
   before = reply_to(db, user, now, query)
   db.hints.put((id, hint_id), Private(id, other_text))
-  proof_only(identical(before, reply_to(db, user, now, query)))
+  after = reply_to(db, user, now, query)
+  prove if query is :desk(_) { identical(before, after) }
+  prove if query is :problem_set { identical(before, after) }
+  proof_only(identical(before, after))
 }
 
 pub fn answer_changes_no_reply(
