@@ -25,41 +25,50 @@ Each account is served **100 calls at once, and 20 more each second,** over all 
 Joining, signing in and resetting a password need no account, so only Stet's own limits cover them (`stet doc SERVER-DEFAULTS`). Refusals are logged, up to 256 a second, so rotate the log.
 
 ## What's proved
-**For every mutation,** including any that's added later (`State.rules` in src/state.stet):
-- A change buys at most one hint for a problem, which is the next on its ladder, at its listed price. No purchase is ever altered or undone.
-- Only the right answer solves a problem. It earns the value minus the prices paid, never less than zero, and solved work never changes again.
-- Wrong answers and their count only change by adding ones that are wrong and not on record since the last correction, each with its true time and number of hints. A change only adds several if they all differ, and each was tried before. None is rewritten, and only the oldest beyond 50 are ever dropped. Only a correction of the answer sets them aside.
-- No answer is saved, right or wrong, during a pause. That's 30 seconds after a student's fifth wrong answer since the problem's last correction, then 1, 2 and 4 minutes, and 5 after each later one. If a change checks several answers, only the last can start a pause.
-- Nobody can change someone else's work, or their own unless the problem is open. A teacher can't answer or buy.
-- No answer or purchase is saved before the problem's set opens, or from that student's due time on. That's the later of the set's and their extension.
+The proofs are about the server. They take Stet's libraries on trust, including sign-in, and say nothing of how long a call takes, or of one that panics or is over the limit on calls. These words are used below:
+- A problem is **visible** if it's published, and isn't in a set that has yet to open.
+- A student's **due time** is the later of the set's and their extension.
+- A problem is **open** to a student if it's visible, isn't closed by hand, and their due time hasn't come.
+- Its **worth** to them is its value minus the prices that they've paid, and never less than zero.
+- What was **shown** is the offer or the worth that the request carries. That the page sends what it showed is only tested.
+- A wrong answer is **on record** while it's among that student's newest 50 on the problem. Older ones are still counted in the scores, but no other rule below looks at them.
+- **Earlier tries** are the wrong answers on record from before a correction that haven't been checked since.
+
+**For every change that's saved,** including by a route that's added later (`State.rules` in src/state.stet):
+- A change buys at most one hint for a problem, which is the next on its ladder, at its listed price. No purchase is ever altered or undone, though a teacher can reword the hint.
+- Only the right answer solves a problem. It earns the problem's worth, and solved work never changes again.
+- An answer is only saved as wrong if it is wrong, and isn't already on record since the last correction. It's counted, has its true time and number of hints, and is never rewritten. Only a correction sets it aside.
+- No answer is saved, right or wrong, during a pause. That's 30 seconds after a student's fifth wrong answer since the problem's last correction, then 1, 2 and 4 minutes, and 5 after each later one.
+- A change only saves several wrong answers if they all differ, and each was tried before. Only the last answer that it checks can start a pause.
+- Nobody can change someone else's work, or their own unless the problem is open to them. A teacher can't answer or buy.
 - Only a teacher can change a set or an extension, and no such change alters anyone's work or hides a started problem. An extension is later than the set's due time when it's given or changed.
 - Only a teacher can change a problem, or open or close joining. Once a problem is started, it keeps its value and the places of its bought hints, and can't be hidden or deleted.
 
-**For `buy_hint`, `try_answer` and `check_again`** (src/buying.stet, src/answering.stet, src/rechecking.stet). "Shown" means the offer or the worth that the request carries. The compiler checks that no other route saves work, and that the server never calls `Seen.of` to make up what was shown (src/main.stet). A problem is open to a student if it's published, isn't closed by hand, and is within any set's times for them.
+**For buying, answering and "Check them again"** (src/buying.stet, src/answering.stet, src/rechecking.stet). The compiler checks that nothing else saves work, and that the server never makes up what was shown (src/main.stet).
 - Sending an offer twice never buys two hints, whatever happens in between.
-- A purchase is the hint shown, at the price shown, and leaves the worth shown. An offer that still stands is honored just when the problem is open to them, and a refusal buys nothing.
-- A right answer banks the worth shown, and the reply gives that amount. A wrong one costs nothing, and is saved unless it's already on record.
-- A student's answer to an unsolved problem is turned away just when the problem isn't open to them, when the worth shown is out of date, or during a pause. No pause lasts over 5 minutes by the server's clock, and wrong answers that a correction has set aside cause none.
+- A purchase is the hint shown, at the price shown, and leaves the worth shown. An offer that still stands is honored if the problem is open to them. A refusal buys nothing.
+- A right answer banks the worth shown, and the reply gives that amount. A wrong one costs nothing, and is saved unless it's already on record since the last correction.
+- An answer to an unsolved problem is refused for three reasons and no others: the problem isn't open to them, the worth shown is out of date, or they're in a pause. No pause lasts over 5 minutes by the server's clock, and wrong answers that a correction has set aside cause none.
 - A press of "Check them again" costs no points, and banks only the worth shown. It checks the earlier tries in order, and counts each wrong one, until one is right, one starts a pause or none is left. The reply gives the right try and what it banked, or else those that were checked.
 - Two presses in a row count no try twice.
-- A press is turned away just when an answer would be, or the problem is solved, or no earlier try is left. It then changes no work.
+- A press is refused for the same three reasons as an answer, and also if the problem is solved or no earlier try is left. Nothing else refuses it, and a refusal changes no work.
 
-**For the figures that the server sends.** A problem is visible if it's published, and isn't in a set that has yet to open.
-- A student's desk has the problem's value minus what they've paid, never less than zero, and what they've banked. Each hint that they've bought has its saved words and the price that they paid, and each other has its listed price and no words. Its offer is the one that `buy_hint` would honor (src/study.stet).
-- Its earlier tries are those that a press would go through, in that order. They're the kept wrong answers from before a correction that haven't been checked since, each listed once, oldest first.
-- The time that's left of their pause is the same that `try_answer` goes by, and the pause that they're warned of is the one that follows one more wrong answer.
-- Their problem set has one card for each visible problem, with that same worth or banked amount, and how many hints they've bought.
-- Each card and desk has the student's own due time, which is the one that buying and answering go by. An unsolved card or desk is closed just when that has come or it's closed by hand, and a desk gives a reason just when they can't work on it.
-- A report counts exactly how many students solved the problem after each hint or none, how many bought the next, and how many are stuck or still thinking. Its totals of who started, who solved and what they banked are exact too, and its value and prices are the listed ones (src/reports.stet).
-- A hint is said to help nobody just when no one solved the problem right after it, or sent what a correction has since made the answer, and someone bought the next or is stuck.
-- The mark book has one column for each visible problem, or each in the chosen set, and one row for each student among the accounts that it's given. Each mark is that student's saved work, and each total is what they've banked in those columns (`book_for` in src/scores.stet). Fetching the accounts and the store for it is only tested.
+**For the figures that a student is sent** (src/study.stet):
+- A problem's page gets its worth to them, and what they've banked. Each hint that they've bought comes with its saved words and the price that they paid. Each other hint has its listed price and no words. The hint on offer is one that the server would sell them.
+- Their earlier tries are listed once each, oldest first, which is the order that a press checks them in.
+- The time that's left of their pause is what the server holds them to, and the pause that they're warned of is the one that follows one more wrong answer.
+- Their list has one card for each visible problem, with that same worth or banked amount, and how many hints they've bought.
+- Each card and page has their own due time. An unsolved problem is marked closed if that has come or it's closed by hand, and not otherwise. The page gets a reason whenever the problem isn't open to them, and only then.
 
-**For secrets,** in both replies and refusals:
-- `desk`, `pauses` and `problem_set` don't depend on the words of a hint that the user hasn't bought, on a saved answer, or on another student's work or extension. Nor do they depend on whether there's a draft or an unopened set, or on what it holds, including that set's problems and extensions (src/privacy.stet).
-- `buy_hint`, `try_answer` and `check_again` depend on nothing that's saved but the visible problem, whether it's past due for the caller, their own work on it and, for an answer that's checked, whether it's right. For a press, that's whether each earlier try is right, leaving out those that a pause would hold back. That goes for the work that they save too. To all three, a problem that isn't visible is one that doesn't exist (src/write_privacy.stet).
-- The compiler checks that no student's route but `try_answer` and `check_again` compares a guess with a saved answer, so none gets round the pause (src/main.stet).
+**For the figures that a teacher is sent** (src/reports.stet, src/scores.stet):
+- A report counts exactly how many students solved the problem after each hint or none, how many bought the next, and how many are stuck or still thinking. Its totals of who started, who solved and what they banked are exact too, and its value and prices are the listed ones.
+- A hint is said to help nobody if it has let someone down and has never worked, and not otherwise. It has let someone down if they bought the next hint, or are stuck. It has worked if it was the last one bought before a solve, or before a try that a correction has since made right. Such a try only counts while it's on record.
+- The scores have one column for each visible problem, or each in the chosen set, and one row for each student. Each mark is that student's saved work, and each total is what they've banked in those columns. Fetching the accounts and the saved work, and putting the right name and email on each row, are only tested.
 
-The proofs take Stet's libraries on trust, including sign-in. They say nothing of timing, or of a call that panics.
+**For secrets,** in both replies and refusals (src/privacy.stet, src/write_privacy.stet):
+- A student's list of problems, a problem's page and their pause give away nothing of an answer that they haven't found, the words of a hint that they haven't bought, or another student's work or extension. Nor do they show that a draft or an unopened set exists, or what's in it.
+- Buying, answering and checking again use only the visible problem, whether it's past due for the student, their own work on it, and whether each answer that's checked is right. That goes for the work that they save too. A press tells nothing of a try that a pause holds back. To all three, a problem that isn't visible is one that doesn't exist.
+- The compiler checks that only answering and checking again compare a student's guess with a saved answer, and both keep to the pause (src/main.stet).
 
 ## What's only tested
 - Everything on the page, including that it sends the price and the worth that it showed, the totals that it adds up from a student's cards, how it groups and orders sets, time zones, following the clock within five seconds, its countdown of a pause, when it shows "Check them again", what it says of a closed problem, and that signing out erases an unsaved problem from the device.
