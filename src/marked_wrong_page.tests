@@ -1,0 +1,117 @@
+// The report's list of the students whose right answer was marked wrong.
+import test_tabs { BrowserTab, css }
+import server/scenarios { TestClient, becomes_true, wait }
+import ./account { joined, signed_in }
+import ./answering { answered }
+import ./authoring { change_status }
+import ./buying { buy_hints }
+import ./extensions { extend }
+import ./main { play }
+import ./pause { count_up }
+import ./people { id_of }
+import ./rechecking { correct, mark_of, miss, mistaken, rechecked }
+import ./term { Term, january, move_to, planned_term, set_clock }
+
+with scenarios, test_tabs
+
+pub fn named_in(tab: BrowserTab) -> List<Text> {
+  named = tab.texts(css(".marked-wrong li"))
+  expect tab.is_visible("Right answers that were marked wrong") == not named.is_empty()
+  named
+}
+
+fn named(teacher: TestClient, id: Str) -> List<Text> {
+  tab = teacher.open_tab("/teach/{id}")
+  found = named_in(tab)
+  tab.close()
+  found
+}
+
+pub fn entries(names: [Str]) -> List<Text> { names.map(name => "{name} {name}@example.com") }
+
+test "a report names those who were marked wrong by mistake, until they solve the problem" {
+  play(() => {
+    teacher = signed_in("admin")
+    (di, cy, bo, ann) = (joined("di"), joined("cy"), joined("bo"), joined("ann"))
+    id = mistaken(teacher)
+    miss(ann, id, [42])
+    miss(bo, id, [7])
+    buy_hints(cy, id, 1)
+    miss(cy, id, [42])
+    miss(di, id, [42])
+    expect answered(di, id, 24) == :right(100)
+    expect named(teacher, id).is_empty()
+
+    change_status(teacher, id, :closed)
+    correct(teacher, id)
+    tab = teacher.open_tab("/teach/{id}")
+    expect named_in(tab) == entries(["ann", "cy"])
+    expect mark_of(teacher, "ann").earned is none and mark_of(teacher, "cy").earned is none
+
+    change_status(teacher, id, :open)
+    expect rechecked(ann, id) == :right(42, 100)
+    expect becomes_true(15s, () => named_in(tab) == entries(["cy"]))
+  })
+}
+
+test "the list follows each correction, and names a student once" {
+  play(() => {
+    (teacher, ann, bo) = (signed_in("admin"), joined("ann"), joined("bo"))
+    id = mistaken(teacher)
+    miss(ann, id, [42])
+    miss(bo, id, [7])
+    correct(teacher, id, answer: 25)
+    expect named(teacher, id).is_empty()
+    miss(ann, id, [42])
+    correct(teacher, id)
+    expect named(teacher, id) == entries(["ann"])
+    correct(teacher, id, answer: 7)
+    expect named(teacher, id) == entries(["bo"])
+
+    // Bo's try is now right and Ann's isn't, but nothing else tells their pages apart.
+    (anns, bos) = (ann.open_tab("/problems/{id}").screen(), bo.open_tab("/problems/{id}").screen())
+    expect anns.cut_text("Problem set").1 is some(hers)
+      and hers.contains("worth sending again: 42.")
+      and bos.cut_text("Problem set").1 == hers.replace("42", "7")[..]
+  })
+}
+
+test "a right try that pauses held back past the due time is named, so its student can get longer" {
+  play(() => {
+    Term { teacher, week_1, .. } = planned_term()
+    (id, ann) = (mistaken(teacher), joined("ann"))
+    move_to(teacher, id, week_1)
+    set_clock(january(15, "12:00"))
+    count_up(ann, id, 9)
+    wait(5m)
+    miss(ann, id, [42])
+
+    set_clock(january(15, "16:50"))
+    correct(teacher, id)
+    expect rechecked(ann, id) == :all_wrong([1, 2, 3, 4, 5])
+    for i, pause in [30s, 1m, 2m, 4m] {
+      wait(pause)
+      expect rechecked(ann, id) == :all_wrong([6 + i])
+    }
+
+    wait(5m)
+    expect rechecked(ann, id) fails e and e.message.starts_with("The time is up")
+    expect named(teacher, id) == entries(["ann"])
+
+    extend(teacher, week_1, "ann", january(18, "17:00"))
+    set_clock(january(16, "10:00"))
+    expect rechecked(ann, id) == :right(42, 100) and named(teacher, id).is_empty()
+  })
+}
+
+test "the list has just those who are on the scores, in alphabetical order" {
+  play(() => {
+    teacher = signed_in("admin")
+    id = mistaken(teacher)
+    for name in ["Di", "cy", "Bo", "ann"] { miss(joined(name), id, [42]) }
+    correct(teacher, id)
+    _ = teacher.send(Server.people.set_disabled(id_of(teacher, "Bo"), true))
+    _ = teacher.send(Server.people.set_role(id_of(teacher, "cy"), :teacher))
+    expect named(teacher, id) == entries(["ann", "Bo", "Di"])
+  })
+}
