@@ -1,9 +1,7 @@
 # Notes
 
 ## Open questions about the spec
-Each has the answer that the app gives today.
-
-- **Should "Check them again" get past a pause?** It doesn't. The ticket has one press check the whole list, but doesn't mention pauses, and rule 13 lets no answer be checked during one. So a press is refused during a pause, and stops at the wrong try that starts one, which is the fifth since the correction or any later one. The rest stay listed. A student whose sixth try was right presses twice, 30 seconds apart, and one whose tenth was right presses six times over 12½ minutes. Near the due time, that can leave a right try unchecked.
+There are none.
 
 ## Rules that must always hold
 Who may see and do what:
@@ -36,6 +34,7 @@ The rules:
 19. A problem is in one set at most, a set is due after it opens, and only an empty set can be deleted.
 20. A press of "Check them again" costs no points, and banks only the amount that the student was looking at.
 21. Pressing it twice counts no try twice. Only another correction lists a checked try again.
+22. Nothing that a student is shown tells them whether an unchecked try is right.
 
 ## Other rules that a user would notice
 - A server has one class, whose problems and sets all of its teachers share.
@@ -45,7 +44,9 @@ The rules:
 - A started problem keeps its value, but a hint's price may change, for later buyers only.
 - A hint "seems to help nobody" when it was never the last before a solve, or before a right answer that was marked wrong by the teacher's mistake, and it has let at least one buyer down: they bought the next hint, answered wrongly after it, or were still stuck a day later. That day runs while the problem is closed or past due, or its answer is mistaken. Rewording a hint or a question keeps the counts.
 - A teacher can correct an answer, which marks nobody again. Banked points stay, nothing is refunded, and a solve with the mistaken answer still counts for its hint. Students are told that their earlier tries may be worth sending again, or that the answer which was accepted may not be right.
+- A problem's report names each student on the scores who hasn't solved it, and who sent its present answer before a correction, whether it's open, closed or past due. Each is listed once, with their address, in the reader's alphabetical order. If there are none, there's no list.
 - "Check them again" is beside that notice while the student can work on the problem and has an earlier try left, even during a pause. A press checks the listed tries, oldest first, and stops at the first that's right, which banks what the problem is worth to them now. If none was right, the page says how many were checked.
+- A press doesn't get past a pause. It's refused during one, and stops at the wrong try that starts one. The rest stay listed, so near the due time a right try can go unchecked.
 - An earlier try is listed once, in the place where it was first sent, until it's checked against the present answer or is no longer among the newest 50.
 - A try that's still wrong is a new wrong answer, made at the press with the hints that the student has then. It joins "Not right", and counts in the scores, in the reports and toward a pause.
 - A wrong answer costs no points. A pause of 30 seconds follows the fifth, 1 minute the sixth, 2 the seventh, 4 the eighth, and 5 minutes each later one.

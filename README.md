@@ -2,7 +2,7 @@
 
 A problem set where a stuck student can trade some of a problem's points for the next hint.
 
-A teacher writes problems with whole-number answers, each with a ladder of priced hints. Students try answers or buy the next hint, always seeing what the problem is still worth, and a right answer banks that. If the teacher corrects an answer, a student can have their earlier tries checked again with one press. The teacher sees which hint came last before each solve, which hints seem to help nobody, the common wrong answers, and everyone's scores. Problems can be put in homework sets, which open and fall due by the clock, and one student can be given longer. NOTES.md has the rules, and the choices that the spec left open.
+A teacher writes problems with whole-number answers, each with a ladder of priced hints. Students try answers or buy the next hint, always seeing what the problem is still worth, and a right answer banks that. If the teacher corrects an answer, a student can have their earlier tries checked again with one press, and the problem's report names those who were right and still have nothing for it. The teacher sees which hint came last before each solve, which hints seem to help nobody, the common wrong answers, and everyone's scores. Problems can be put in homework sets, which open and fall due by the clock, and one student can be given longer. NOTES.md has the rules, and the choices that the spec left open.
 
 ## Starting it
 
@@ -60,9 +60,10 @@ The proofs are about the server. They take Stet's libraries on trust, including 
 - Their list has one card for each visible problem, with that same worth or banked amount, and how many hints they've bought.
 - Each card and page has their own due time. An unsolved problem is marked closed if that has come or it's closed by hand, and not otherwise. The page gets a reason whenever the problem isn't open to them, and only then.
 
-**For the figures that a teacher is sent** (src/reports.stet, src/scores.stet):
+**For the figures that a teacher is sent** (src/reports.stet, src/marked_wrong.stet, src/scores.stet):
 - A report counts exactly how many students solved the problem after each hint or none, how many bought the next, and how many are stuck or still thinking. Its totals of who started, who solved and what they banked are exact too, and its value and prices are the listed ones.
 - A hint is said to help nobody if it has let someone down and has never worked, and not otherwise. It has let someone down if they bought the next hint, or are stuck. It has worked if it was the last one bought before a solve, or before a try that a correction has since made right. Such a try only counts while it's on record.
+- A report names each student who hasn't solved the problem and has its present answer on record as wrong, once, and nobody else. Fetching the accounts, their names and addresses, and the list's order are only tested.
 - The scores have one column for each visible problem, or each in the chosen set, and one row for each student. Each mark is that student's saved work, and each total is what they've banked in those columns. Fetching the accounts and the saved work, and putting the right name and email on each row, are only tested.
 
 **For secrets,** in both replies and refusals (src/privacy.stet, src/write_privacy.stet):
@@ -85,7 +86,7 @@ The proofs are about the server. They take Stet's libraries on trust, including 
 These aren't proved, but a change that breaks one isn't saved: a problem has its answer and each rung's words, no hint is on a ladder twice, a set is due after it opens, a problem's set exists, only an empty set is deleted, and only a teacher sets someone else's name. Whoever gives an invited person a role is saved as the invitation's sender, and no change by a teacher or an admin leaves an invitation that its saved sender could no longer send.
 
 ## Reading the code
-src/ is the server. Start with problem.stet, homework.stet and work.stet for the data, state.stet for the rules, and access.stet for who may see what. Students call study, buying, answering and rechecking, and teachers call authoring, ordering, sets, extensions, reports, scores and people. on_record.stet has the terms that the claims are written in. site/src/ is the page, which starts in app.stet.
+src/ is the server. Start with problem.stet, homework.stet and work.stet for the data, state.stet for the rules, and access.stet for who may see what. Students call study, buying, answering and rechecking, and teachers call authoring, ordering, sets, extensions, reports, marked_wrong, scores and people. on_record.stet has the terms that the claims are written in. site/src/ is the page, which starts in app.stet.
 
 The page uses Stet's look, data table, sortable list, dialog, menus, toasts, avatar and icons. It has no tabs, since each section has an address of its own, and no tooltips, since explanations are written out where a phone can show them. A student or a set is chosen with a plain select and not a combobox, since a class has few enough to scroll through. Problems move between sets by a menu and not on a sortable board, where a slip while reordering could show one early. Stet has no part for charts, so the bars are plain CSS.
 

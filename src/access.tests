@@ -82,8 +82,9 @@ fn set_up_users(name: Str) -> Customer {
     people: [user],
     staff: [copy admin, copy clerk],  // They may see every user's data.
     staff_only: [
-      "/_calls/authoring/*", "/_calls/extensions/*", "/_calls/ordering/*", "/_calls/people/*",
-      "/_calls/reports/*", "/_calls/samples/*", "/_calls/scores/*", "/_calls/sets/*", "/scores.csv",
+      "/_calls/authoring/*", "/_calls/extensions/*", "/_calls/marked_wrong/*", "/_calls/ordering/*",
+      "/_calls/people/*", "/_calls/reports/*", "/_calls/samples/*", "/_calls/scores/*",
+      "/_calls/sets/*", "/scores.csv",
     ],
     refused: [(signed_out, "/_calls/account/profile"), (clerk, only_for_admins)],
     leavers: [(leaver, admin.new_call(Server.people.set_disabled(leaver_id, true)))],

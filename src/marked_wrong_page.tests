@@ -7,6 +7,7 @@ import ./authoring { change_status }
 import ./buying { buy_hints }
 import ./extensions { extend }
 import ./main { play }
+import ./marked_wrong
 import ./pause { count_up }
 import ./people { id_of }
 import ./rechecking { correct, mark_of, miss, mistaken, rechecked }
@@ -67,6 +68,9 @@ test "the list follows each correction, and names a student once" {
     expect named(teacher, id) == entries(["ann"])
     correct(teacher, id, answer: 7)
     expect named(teacher, id) == entries(["bo"])
+    for student in [ann, bo] {
+      expect student.send(Server.marked_wrong.students(id)) fails e and e.kind is :forbidden
+    }
 
     // Bo's try is now right and Ann's isn't, but nothing else tells their pages apart.
     (anns, bos) = (ann.open_tab("/problems/{id}").screen(), bo.open_tab("/problems/{id}").screen())

@@ -8,6 +8,7 @@ import ./answering
 import ./authoring
 import ./buying
 import ./extensions
+import ./marked_wrong
 import ./ordering
 import ./people
 import ./rechecking
@@ -36,6 +37,7 @@ pub fn add(edit router: backend.Router) {
   authoring.add_routes(edit router)
   buying.add_routes(edit router)
   extensions.add_routes(edit router)
+  marked_wrong.add_routes(edit router)
   ordering.add_routes(edit router)
   people.add_routes(edit router)
   rechecking.add_routes(edit router)

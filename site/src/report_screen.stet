@@ -1,5 +1,7 @@
 // A teacher's screen for one problem, with how the class has fared on it.
+import locale
 import ../../src/authoring { Sheet }
+import ../../src/marked_wrong { Student }
 import ../../src/reports { CommonMiss, Report }
 import ../../src/sets
 import ./hint_reports { HintReports }
@@ -13,6 +15,7 @@ import ./wording
 view ReportScreen(id: Text) at "/teach/{id}" in Shell {
   live written = await Server.authoring.written(id)
   live report = await Server.reports.one(id)
+  live wronged = await Server.marked_wrong.students(id)
   live all_sets = await Server.sets.all()
 
   <title>{@report.title}</title>
@@ -32,6 +35,7 @@ view ReportScreen(id: Text) at "/teach/{id}" in Shell {
     </div>
   </header>
   <QuestionCard sheet={@written.sheet}/>
+  if not @wronged.is_empty() { <MarkedWrong students={@wronged}/> }
   if @report.status is :draft {
     <p class="alert">"Students can't see this problem until you publish it."</p>
   } else if @report.schedule?.phase == :waiting {
@@ -56,6 +60,25 @@ view QuestionCard(sheet: Sheet) {
     <p class="question">{sheet.question}</p>
     <p><span class="muted">"Answer: "</span><strong>"{sheet.answer}"</strong></p>
   </div>
+}
+
+view MarkedWrong(students: List<Student>) {
+  <div class="card stack">
+    <h2>"Right answers that were marked wrong"</h2>
+    <p class="muted">
+      "These students sent this answer before you corrected it, and haven't solved the problem. A correction marks nobody, so they can only bank its points while it's open to them."
+    </p>
+    <ul class="list marked-wrong">
+      for student in by_name(students) {
+        <li><div class="lines">{student.name}<small>{student.email}</small></div></li>
+      }
+    </ul>
+  </div>
+}
+
+fn by_name(take students: List<Student>) -> List<Student> {
+  locale.sort_by(edit students, student => student.name)
+  students
 }
 
 view Totals(report: Report) {
