@@ -4,7 +4,11 @@ import server/scenarios
 import ./account { joined, signed_in }
 import ./answering { answered }
 import ./authoring { pens, published }
+import ./extensions
 import ./main { play }
+import ./people
+import ./rechecking { correct, miss }
+import ./term { Term, january, planned_term, set_clock }
 
 with scenarios, test_tabs
 
@@ -44,5 +48,58 @@ test "one long name or address hides nobody's marks, address or role" {
     }
 
     expect teacher.get("/scores.csv").body.contains("W".repeat(100))
+  })
+}
+
+// The longest names that the forms allow: one word, many, and those of wide or unbreakable signs.
+fn long_names() -> List<Text> {
+  ["W", "Mary-Jo Wu", "漢", "\u{fdfd}", "W\u{a0}", "W\u{2003}\u{2003}\u{2003}"].map(
+    part => part.repeat(100 / part.char_count())
+  )
+}
+
+fn longest_address() -> Text {
+  "{"w".repeat(64)}@{"w".repeat(63)}.{"w".repeat(63)}.{"w".repeat(57)}.com"
+}
+
+test "whatever people are called, each screen fits its window, and each row can be read" {
+  set_time_limit(5m)
+  play(() => {
+    Term { teacher, week_1, a, .. } = planned_term()
+    set_clock(january(12, "10:00"))
+    miss(joined("ann"), a, [7])
+    miss(joined("w".repeat(64)), a, [7])
+    for i, name in long_names() { miss(joined("long{i}", full_name: name), a, [7]) }
+    teacher.send(Server.people.invite(long_names()[0], longest_address(), :student))
+    correct(teacher, a, answer: 7)
+    for person in teacher.send(Server.people.list()).filter(it => it.role is :student) {
+      teacher.send(Server.extensions.give(week_1, person.id, january(18, "17:00")))
+    }
+
+    tess = joined("tess", full_name: long_names()[0])
+    _ = teacher.send(Server.people.set_role(people.id_of(teacher, "tess"), :teacher))
+    tab = tess.open_tab("/teach/{a}")
+    for width in [390, 660, 800, 1_024, 1_280, 1_920] {
+      tab.resize(width, 800)
+      tab.visit("/teach/{a}")
+      expect tab.count(css(".marked-wrong li")) == 8
+      expect not tab.overflows_horizontally(css("html, nav, .marked-wrong, .marked-wrong small"))
+
+      for address in ["/scores", "/people", Text("/teach/sets/{week_1}")] {
+        tab.visit(address)
+        expect tab.has_text(css("tbody"), long_names()[0])
+          and tab.has_text(css("tbody"), longest_address())
+        expect not tab.overflows_horizontally(css("html, nav"))
+        expect width < 1_280 or not tab.overflows_horizontally(css("div:has(> table)"))
+        read_row(tab, "ann@example.com")
+      }
+
+      for choice in ["Change", "Remove"] {
+        tab.click("Extension for long0@example.com")
+        tab.click(choice)
+        expect not tab.overflows_horizontally(css("dialog[open], dialog[open] h2"))
+        tab.click("Cancel")
+      }
+    }
   })
 }
