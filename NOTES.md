@@ -35,6 +35,7 @@ The rules:
 20. A press of "Check them again" costs no points, and banks only the amount that the student was looking at.
 21. Pressing it twice counts no try twice. Only another correction lists a checked try again.
 22. Nothing that a student is shown tells them whether an unchecked try is right.
+23. No student's name or address keeps a teacher from reading another's marks.
 
 ## Other rules that a user would notice
 - A server has one class, whose problems and sets all of its teachers share.
@@ -62,6 +63,7 @@ The rules:
 - A teacher can reword a hint that has been bought, and its buyers see the new wording.
 - A student has started a problem once they've tried an answer or bought a hint.
 - Wrong answers from before a correction aren't held against a hint, or listed as common.
+- A long name or address wraps wherever it's listed, on screens from 390 pixels wide. It's only shortened in the top bar, and in the choice of who gets an extension.
 - The scores list every student's account, including those that are invited or disabled. A student who's made a teacher leaves the scores, but their work stays in the reports.
 - If a student buys a hint that a teacher has moved or removed in an unsaved edit, the editor offers to put it back.
 - An invitation can be withdrawn until it's accepted, which ends its link and frees the address. Only an admin can withdraw a teacher's or an admin's.

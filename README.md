@@ -73,6 +73,7 @@ The proofs are about the server. They take Stet's libraries on trust, including 
 
 ## What's only tested
 - Everything on the page, including that it sends the price and the worth that it showed, the totals that it adds up from a student's cards, how it groups and orders sets, time zones, following the clock within five seconds, its countdown of a pause, when it shows "Check them again", what it says of a closed problem, and that signing out erases an unsaved problem from the device.
+- That the longest names and addresses hide nobody's marks, address or role, which is laid out in Chromium at six widths from 390 pixels (src/long_names.tests).
 - That no other route gives away a hint, an answer, a draft, an unopened set, or another's work or extension, and that students are refused the teachers' queries.
 - That a problem is saved as the teacher wrote it, and that a correction does set earlier wrong answers aside, and is pointed out to those who had tried or solved the problem.
 - That a press does just what retyping the listed tries would, which generated runs check against a plain model (src/recheck_model.tests), and that it pushes no unchecked try out of the newest 50.

@@ -16,7 +16,7 @@
 }
 
 h1 { font-size: 2rem; overflow-wrap: anywhere }
-h2 { font: 600 1.35rem var(--font-heading) }
+h2 { font: 600 1.35rem var(--font-heading); overflow-wrap: anywhere }
 main :where(p, h1, h2, dl) { margin: 0 }
 .shell > main { display: grid; grid-template-columns: minmax(0, 1fr); align-content: start; gap: 1.75rem }
 .shell > main > * { margin-block: 0 }

@@ -15,7 +15,8 @@ pub fn joined(name: Str, full_name: Str? = none) -> TestClient {
 }
 
 fn post_join(name: Str, code: Text?, full_name: Str? = none) -> Reply {
-  anonymous().post_call(Server.account.join(full_name else name, "{name}@example.com", "a-password", code))
+  anonymous()
+    .post_call(Server.account.join(full_name else name, "{name}@example.com", "a-password", code))
 }
 
 // Returns the code in the newest mail to them, which starts with that or with a link that ends in

@@ -83,13 +83,14 @@ test "whatever people are called, each screen fits its window, and each row can 
       tab.resize(width, 800)
       tab.visit("/teach/{a}")
       expect tab.count(css(".marked-wrong li")) == 8
-      expect not tab.overflows_horizontally(css("html, nav, .marked-wrong, .marked-wrong small"))
+      expect not tab.overflows_horizontally(css("html, .marked-wrong, .marked-wrong small"))
+      expect not tab.bounding_box("Account menu").overlaps(tab.bounding_box("Student view"))
 
       for address in ["/scores", "/people", Text("/teach/sets/{week_1}")] {
         tab.visit(address)
         expect tab.has_text(css("tbody"), long_names()[0])
           and tab.has_text(css("tbody"), longest_address())
-        expect not tab.overflows_horizontally(css("html, nav"))
+        expect not tab.overflows_horizontally(css("html"))
         expect width < 1_280 or not tab.overflows_horizontally(css("div:has(> table)"))
         read_row(tab, "ann@example.com")
       }

@@ -12,6 +12,7 @@ import ../../src/homework { Minute }
 import ../../src/people { Person }
 import ../../src/sets { Planned }
 import ./layout { Field }
+import ./names { NameAndEmail }
 import ./schedules { ZoneNote }
 
 data Row { name: Text, email: Text, until: Minute, student_id: Text }
@@ -37,7 +38,7 @@ pub view ExtensionList(set: Planned, given: List<Extension>, everyone: List<Pers
   <data_table.Table table={@table} label="Extensions" empty="Nobody has an extension.">
     view cell(row, field) {
       match field {
-        "name" => <div class="lines">{row.name}<small>{row.email}</small></div>
+        "name" => <NameAndEmail name={row.name} email={row.email}/>
         "until" => <div class="lines">
           {schedules.when(row.until)}
           if row.until <= set.plan.due {

@@ -40,7 +40,7 @@ pub view Shell(children: view()) in Layout {
     <header>
       <a class="brand" href="/"><Icon name={icons.lightbulb}/>"Hints at a Price"</a>
       if @me.role != :student { <TeacherNav/> }
-      <div class="row end"><AccountMenu me={@me}/></div>
+      <div class="row end account"><AccountMenu me={@me}/></div>
     </header>
     <main class="flow">
       children()
@@ -68,7 +68,7 @@ view AccountMenu(me: Profile) {
   <menus.Menu class="ghost" aria-label="Account menu">
     view label() {
       <Avatar name={me.name}/>
-      <span class="wide-only">{me.name}</span>
+      <span class="wide-only own-name">{me.name}</span>
     }
     <menus.MenuLink href="/account">"Change password"</menus.MenuLink>
     <menus.MenuItem on.click={await sign_out()}>"Sign out"</menus.MenuItem>

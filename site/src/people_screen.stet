@@ -7,6 +7,7 @@ import ../../src/account
 import ../../src/people { Person }
 import ../../src/roles { Role }
 import ./layout { Field, Shell }
+import ./names { Wrapped }
 
 view PeopleScreen() at "/people" in Shell {
   live everyone = await Server.people.list()
@@ -38,6 +39,7 @@ view PeopleTable(everyone: List<Person>, is_admin: Bool) {
       view cell(person, field) {
         match field {
           "name" => <NameCell person={person}/>
+          "email" => <Wrapped text={person.email}/>
           "actions" => if person.may_change { <PersonMenu person={person} is_admin={is_admin}/> }
           else => "{@table.cell_text(person, field)}"
         }
@@ -48,11 +50,11 @@ view PeopleTable(everyone: List<Person>, is_admin: Bool) {
 }
 
 view NameCell(person: Person) {
-  <span class="row">
-    {person.name}
+  <div class="row">
+    <Wrapped text={person.name}/>
     if person.is_invited { <span class="badge">"Invited"</span> }
     if person.is_disabled { <span class="badge danger">"Disabled"</span> }
-  </span>
+  </div>
 }
 
 view PersonMenu(person: Person, is_admin: Bool) {

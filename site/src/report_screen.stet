@@ -6,6 +6,7 @@ import ../../src/reports { CommonMiss, Report }
 import ../../src/sets
 import ./hint_reports { HintReports }
 import ./layout { BackLink, Shell }
+import ./names { NameAndEmail }
 import ./problem_actions { ProblemActions, StatusBadge }
 import ./schedules { ZoneNote }
 import ./set_actions { MoveMenu }
@@ -70,7 +71,7 @@ view MarkedWrong(students: List<Student>) {
     </p>
     <ul class="list marked-wrong">
       for student in by_name(students) {
-        <li><div class="lines">{student.name}<small>{student.email}</small></div></li>
+        <li><NameAndEmail name={student.name} email={student.email}/></li>
       }
     </ul>
   </div>

@@ -5,6 +5,7 @@ import extra/data_table
 import ../../src/scores { Heading, Mark, Score }
 import ../../src/sets { Planned }
 import ./layout { Shell }
+import ./names { NameAndEmail }
 import ./wording
 
 view ScoresScreen(set: Text?) at "/scores" in Shell {
@@ -71,7 +72,7 @@ fn columns_for(headings: [Heading]) -> List<data_table.Column> {
 
 view Cell(score: Score, field: Text, headings: List<Heading>) {
   match field {
-    "name" => <div class="lines">{score.name}<small>{score.email}</small></div>
+    "name" => <NameAndEmail name={score.name} email={score.email}/>
     "banked" => <strong>{score.banked.with_commas()}</strong>
     else => {
       column = headings.find_where(heading => heading.id == field) else return
