@@ -1,5 +1,5 @@
 import test_tabs { BrowserTab, css }
-import server/scenarios { TestClient, anonymous }
+import server/scenarios { TestClient, anonymous, wait }
 import ./account { joined, signed_in }
 import ./answering { answered }
 import ./authoring { Sheet, pens, published }
@@ -7,7 +7,7 @@ import ./buying { buy_hints }
 import ./extensions { extend }
 import ./main { play }
 import ./reports { worked_on }
-import ./term { Term, january, planned_term, set_clock }
+import ./term { Term, january, planned_term, set_clock, titled }
 
 with scenarios
 
@@ -95,5 +95,47 @@ test "the scores and their download are for one set or for all, but never an uno
     set_clock(january(25, "09:00"))
     expect scenarios.becomes_true(5s, () => tab.texts(css("thead tr")) == ["Student Total A B D L"])
     expect teacher.get("/scores.csv?set=gone").status() == 404
+  })
+}
+
+fn more_columns() -> Text {
+  css(`nav[aria-label="Problems to show"] [aria-label="Next page"]`)
+}
+
+// Drawing takes time for each cell, and thirty problems' columns are known to be quick.
+test "however many problems there are, few are drawn at once, and every mark can be reached"
+    with test_tabs {
+  set_time_limit(5m)
+  play(() => {
+    (teacher, ann, count) = (signed_in("admin"), joined("ann"), each(2, 20, 21, 40, 41, 300))
+    var titles = List<Text>(), ids = List<Text>()
+    for number in 1..=count {
+      titles.push("P{number}")
+      ids.push(published(teacher, titled("P{number}")))
+      wait(200ms)  // to keep within the limit on calls
+    }
+
+    buy_hints(ann, ids[count - 1], 1)
+    expect answered(ann, ids[0], 42) == :right(100)
+      and answered(ann, ids[count - 1], 42) == :right(90)
+
+    tab = teacher.open_tab("/scores")
+    var headings = List<Text>(), marks = List<Text>()
+    loop {
+      cells = tab.texts(css("tbody tr > *"))
+      expect cells.size <= 2 + 30 and cells[..2] == ["ann ann@example.com", "190"]
+      expect tab.has_text(css("hgroup"), "worth {(count * 100).with_commas()} points in all")
+      headings.extend(tab.texts(css("thead th"))[2..])
+      marks.extend(cells[2..])
+      if not tab.is_visible(more_columns()) or tab.is_disabled(more_columns()) { break }
+      tab.click(more_columns())
+    }
+
+    expect headings == titles
+    expect marks == ["100"] + List.filled(count - 2, Text("–")) + ["90 1 hint"]
+    expect downloaded(teacher, tab) == [
+      "Student,Email,Total,{titles.join(",")}",
+      "ann,ann@example.com,190,100{",".repeat(count - 1)}90",
+    ]
   })
 }
