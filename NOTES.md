@@ -79,4 +79,5 @@ The rules:
 - Lists have the sets that aren't yet due, soonest first, then the problems in no set, then past sets, latest first. Ties go by name, in the reader's alphabetical order. A student's list goes by their own due times, and numbers each group's problems from 1.
 - The teacher's list has every set, and says whether it's waiting, running or past by its own times, whatever its extensions. An open problem there is called "Scheduled" while its set is waiting, and "Past due" once that's past.
 - There's one order for all the problems, which the scores' columns follow. Dragging a problem only reorders it within its group.
+- The scores show the columns of 20 problems at a time, with buttons above the table for the rest. The totals, sorting by them and the download cover all that's chosen. With 35 students and 300 problems, a sort or a search takes under a second, also while the class works.
 - The scores, and their download, are for everything or for one set. An unopened set's problems have no column and count in no total, even if that set is chosen.

@@ -79,6 +79,7 @@ The proofs are about the server. They take Stet's libraries on trust, including 
 - That a press does just what retyping the listed tries would, which generated runs check against a plain model (src/recheck_model.tests), and that it pushes no unchecked try out of the newest 50.
 - That sets, moves and extensions are saved and listed as the teacher asked, and refused only when they should be. Generated terms check the changes against a plain model (src/term_model.tests). Publishing a set's drafts, and whether a set is called waiting, running or past on a teacher's screens, are only tested too.
 - The common wrong answers, the scores' CSV, and the order of problems.
+- That every mark can be reached on Scores, which shows 20 problems at a time. Its speed is timed in Chromium by `stet build && slow/scores_speed.mjs tmp/main`, which takes about a minute and isn't among the tests. With 35 students and 300 problems, a sort or a search took under 0.2 s.
 - Accounts, roles, and sending and withdrawing invitations, including that a withdrawn link is refused, and that no more are withdrawn than should be.
 - The limit on calls, and that one account's flood leaves the others served.
 - Double clicks, two devices, presses at the same moment, lost replies, crashes and restarts.
@@ -89,7 +90,7 @@ These aren't proved, but a change that breaks one isn't saved: a problem has its
 ## Reading the code
 src/ is the server. Start with problem.stet, homework.stet and work.stet for the data, state.stet for the rules, and access.stet for who may see what. Students call study, buying, answering and rechecking, and teachers call authoring, ordering, sets, extensions, reports, marked_wrong, scores and people. on_record.stet has the terms that the claims are written in. site/src/ is the page, which starts in app.stet.
 
-The page uses Stet's look, data table, sortable list, dialog, menus, toasts, avatar and icons. It has no tabs, since each section has an address of its own, and no tooltips, since explanations are written out where a phone can show them. A student or a set is chosen with a plain select and not a combobox, since a class has few enough to scroll through. Problems move between sets by a menu and not on a sortable board, where a slip while reordering could show one early. Stet has no part for charts, so the bars are plain CSS.
+The page uses Stet's look, data table and its pagination, sortable list, dialog, menus, toasts, avatar and icons. It has no tabs, since each section has an address of its own, and no tooltips, since explanations are written out where a phone can show them. A student or a set is chosen with a plain select and not a combobox, since a class has few enough to scroll through. Problems move between sets by a menu and not on a sortable board, where a slip while reordering could show one early. Stet has no part for charts, so the bars are plain CSS.
 
 ## Putting it online
 Stet's pages are experimental, and `stet doc KNOWN.pages` lists their known bugs.

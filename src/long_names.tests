@@ -51,6 +51,20 @@ test "one long name or address hides nobody's marks, address or role" {
   })
 }
 
+test "beside a long name, a year's columns can each be scrolled into view" {
+  set_time_limit(2m)
+  play(() => {
+    (teacher, _, _) = (signed_in("admin"), joined("ann"), joined("bo", full_name: "W".repeat(100)))
+    for _ in 0..21 { _ = published(teacher, pens()) }
+    tab = teacher.open_tab("/scores")
+    for width in [1_280, 800, 390] {
+      tab.resize(width, 800)
+      expect not tab.overflows_horizontally(css("html"))
+      read_row(tab, "ann@example.com")
+    }
+  })
+}
+
 // The longest names that the forms allow: one word, many, and those of wide or unbreakable signs.
 fn long_names() -> List<Text> {
   ["W", "Mary-Jo Wu", "漢", "\u{fdfd}", "W\u{a0}", "W\u{2003}\u{2003}\u{2003}"].map(

@@ -2,7 +2,7 @@ import test_tabs { BrowserTab, css }
 import server/scenarios { TestClient, anonymous, wait }
 import ./account { joined, signed_in }
 import ./answering { answered }
-import ./authoring { Sheet, pens, published }
+import ./authoring { Sheet, change_status, pens, published }
 import ./buying { buy_hints }
 import ./extensions { extend }
 import ./main { play }
@@ -137,5 +137,28 @@ test "however many problems there are, few are drawn at once, and every mark can
       "Student,Email,Total,{titles.join(",")}",
       "ann,ann@example.com,190,100{",".repeat(count - 1)}90",
     ]
+  })
+}
+
+test "later columns keep the rows' order, show new marks, and give way if their problems go"
+    with test_tabs {
+  play(() => {
+    (teacher, ann, bo) = (signed_in("admin"), joined("ann"), joined("bo"))
+    ids = List.filled_by(22, i => published(teacher, titled("P{i + 1}")))
+    expect answered(ann, ids[0], 42) == :right(100)
+    tab = teacher.open_tab("/scores")
+    tab.click("Total")
+    tab.click(more_columns())
+    expect tab.is_visible("Problems 21–22 of 22. The totals cover them all.")
+    expect tab.texts(css("tbody tr")) == ["bo bo@example.com 0 – –", "ann ann@example.com 100 – –"]
+
+    expect answered(bo, ids[0], 7) == :wrong and answered(ann, ids[20], 42) == :right(100)
+    wait(5s)
+    expect tab.texts(css("tbody tr"))
+      == ["bo bo@example.com 0 – –", "ann ann@example.com 200 100 –"]
+
+    for id in ids[1..3] { change_status(teacher, id, :draft) }
+    wait(5s)
+    expect tab.count(css("thead th")) == 22 and not tab.is_visible(more_columns())
   })
 }

@@ -2,16 +2,25 @@
 import icons { Icon }
 import router
 import extra/data_table
+import extra/data_table/pagination { Pagination }
 import ../../src/scores { Heading, Mark, Score }
 import ../../src/sets { Planned }
 import ./layout { Shell }
 import ./names { NameAndEmail }
 import ./wording
 
-view ScoresScreen(set: Text?) at "/scores" in Shell {
+// A sort or a search takes time for each cell that's drawn.
+const problems_at_once = 20
+
+// `part` says which problems have their columns showing, and counts from 1.
+view ScoresScreen(set: Text?, edit part: Int = 1) at "/scores" in Shell {
   live book = await Server.scores.mark_book(set)
   live sets = await Server.sets.all()
-  live columns = columns_for(@book.headings)
+  live part_count = max(1, @book.headings.size.ceil_div(problems_at_once))
+  live shown_part = @part.clamp(1, @part_count)
+  live from = (@shown_part - 1) * problems_at_once
+  live to = min(@from + problems_at_once, @book.headings.size)
+  live columns = columns_for(@book.headings[@from..@to])
   live table = data_table.table(@book.scores, score => score.id, @columns, default_sort: "name")
 
   <title>"Scores"</title>
@@ -32,6 +41,20 @@ view ScoresScreen(set: Text?) at "/scores" in Shell {
   </header>
   <div class="stack">
     <data_table.Search table={@table}/>
+    if @part_count > 1 {
+      <div class="row">
+        <p class="muted" role="status">
+          "Problems {@from + 1}–{@to} of {@book.headings.size}. The totals cover them all."
+        </p>
+        <Pagination
+          class="end"
+          label="Problems to show"
+          page={@shown_part}
+          page_count={@part_count}
+          on.change={@part = value}
+        />
+      </div>
+    }
     <data_table.Table
       table={@table}
       label="Scores"
