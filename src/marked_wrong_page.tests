@@ -1,16 +1,18 @@
 // The report's list of the students whose right answer was marked wrong.
 import test_tabs { BrowserTab, css }
-import server/scenarios { TestClient, becomes_true, wait }
+import server/scenarios { TestClient, becomes_true, kill, move_clock, start, wait }
 import ./account { joined, signed_in }
 import ./answering { answered }
 import ./authoring { change_status }
-import ./buying { buy_hints }
+import ./buying { buy_hints, desk_of }
 import ./extensions { extend }
 import ./main { play }
 import ./marked_wrong
 import ./pause { count_up }
 import ./people { id_of }
+import ./problem { Answer }
 import ./rechecking { correct, mark_of, miss, mistaken, rechecked }
+import ./reports
 import ./term { Term, january, move_to, planned_term, set_clock }
 
 with scenarios, test_tabs
@@ -117,5 +119,63 @@ test "the list has just those who are on the scores, in alphabetical order" {
     _ = teacher.send(Server.people.set_disabled(id_of(teacher, "Bo"), true))
     _ = teacher.send(Server.people.set_role(id_of(teacher, "cy"), :teacher))
     expect named(teacher, id) == entries(["ann", "Bo", "Di"])
+  })
+}
+
+// Sends each of these numbers, after the longest pause.
+pub fn miss_each(student: TestClient, id: Str, from: Answer, to: Answer) {
+  for guess in from..=to {
+    move_clock(5m)
+    wait(100ms)  // to keep within the limit on calls
+    miss(student, id, [guess])
+  }
+}
+
+fn first_outcome(teacher: TestClient, id: Str) -> Text {
+  tab = teacher.open_tab("/teach/{id}")
+  outcome = tab.texts(css(".outcome"))[0]
+  tab.close()
+  outcome
+}
+
+test "a right try that was among the newest fifty at the correction counts, whatever follows" {
+  set_time_limit(2m)
+  play(() => {
+    (teacher, ann) = (signed_in("admin"), joined("ann"))
+    id = mistaken(teacher)
+    buy_hints(ann, id, 1)
+    miss(ann, id, [42])
+    miss_each(ann, id, 100, 148)
+    correct(teacher, id)
+    expect desk_of(ann, id).outdated_misses.first() == 42
+
+    miss(ann, id, [7])
+    expect desk_of(ann, id).outdated_misses == List.filled_by(49, i => 100 + i)
+    for guess in 200..=259 {
+      expect teacher.send(Server.reports.one(id)).hints[0].verdict is :helps
+      expect teacher.send(Server.marked_wrong.students(id)).map(it => it.name) == ["ann"]
+      miss_each(ann, id, guess, guess)
+    }
+
+    kill()
+    start([])
+    expect first_outcome(teacher, id)
+      == "Has helped 1 still stuck Before the correction, 1 right answer was marked wrong here."
+    expect named(teacher, id) == entries(["ann"])
+  })
+}
+
+test "a right try that had gone from the newest fifty before the correction doesn't count" {
+  set_time_limit(2m)
+  play(() => {
+    (teacher, ann) = (signed_in("admin"), joined("ann"))
+    id = mistaken(teacher)
+    buy_hints(ann, id, 1)
+    miss(ann, id, [42])
+    if each(false, true) { correct(teacher, id, answer: 25) }
+    miss_each(ann, id, 100, 149)
+    correct(teacher, id)
+    expect first_outcome(teacher, id) == "Too early to tell 1 still thinking"
+    expect named(teacher, id).is_empty()
   })
 }
