@@ -62,6 +62,11 @@ pub fn records_only_new_misses(problem: Problem, before: Work, after: Work, now:
     and (added.size <= 1 or were_tried)
 }
 
+// The wrong answers that were on record at the last correction, which may have made one right.
+pub fn tries_at_correction(problem: Problem, work: Work) -> List<Miss> {
+  work.misses.filter(miss => miss.answer_version != problem.answer_version)
+}
+
 // No answer is checked in the pause that follows the fifth wrong one since the last correction, or
 // any later one. So if a change checks several, only the last of them may start a pause.
 pub fn respects_the_pause(problem: Problem, before: Work, after: Work, now: Moment) -> Bool {

@@ -150,6 +150,17 @@ pub State is saved_state.Stored {
     )
     proved require kept_misses
 
+    // This doesn't ask which try is right, so what's saved for a student is no clue to that.
+    same_tries = work.all_changes(before.work, (key, old_work, new_work) => {
+      problem = before.problems.get(key.0) else return false
+      rules.tries_at_correction(problem, new_work else Work {})
+        == rules.tries_at_correction(problem, old_work else Work {})
+    })
+
+    kept_tries =
+      tx.keeps_rule("the tries that a correction found are kept until the next one", same_tries)
+    proved require kept_tries
+
     // A new version sets aside the whole class's wrong answers.
     only_corrections = problems.all_changes(before.problems, (id, old_problem, new_problem) => {
       previous = old_problem else return true
