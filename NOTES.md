@@ -24,7 +24,7 @@ The rules:
 9. Only a student can change their own work, and only while the problem is open.
 10. Only a teacher can change a problem.
 11. Once anyone has started a problem, it keeps its value, and can't be deleted or hidden.
-12. A wrong answer is never rewritten. A student's newest 50 on a problem are kept, and all of them are counted.
+12. A wrong answer is never rewritten. A student's newest 50 on a problem are kept, as are those that were the newest 50 at its last correction, and all of them are counted.
 13. No answer is checked during a pause, and no pause is longer than 5 minutes.
 14. No invitation lets anyone in with a role that its sender can no longer give. README.md has the one exception, for those from before senders were saved.
 15. One account's flood of calls never uses up another account's allowance.
@@ -36,6 +36,7 @@ The rules:
 21. Pressing it twice counts no try twice. Only another correction lists a checked try again.
 22. Nothing that a student is shown tells them whether an unchecked try is right.
 23. No student's name or address keeps a teacher from reading another's marks.
+24. More tries never take away the credit that a correction gave a hint.
 
 ## Other rules that a user would notice
 - A server has one class, whose problems and sets all of its teachers share.
@@ -46,6 +47,7 @@ The rules:
 - A hint "seems to help nobody" when it was never the last before a solve, or before a right answer that was marked wrong by the teacher's mistake, and it has let at least one buyer down: they bought the next hint, answered wrongly after it, or were still stuck a day later. That day runs while the problem is closed or past due, or its answer is mistaken. Rewording a hint or a question keeps the counts.
 - A teacher can correct an answer, which marks nobody again. Banked points stay, nothing is refunded, and a solve with the mistaken answer still counts for its hint. Students are told that their earlier tries may be worth sending again, or that the answer which was accepted may not be right.
 - A problem's report names each student on the scores who hasn't solved it, and who sent its present answer before a correction, whether it's open, closed or past due. Each is listed once, with their address, in the reader's alphabetical order. If there are none, there's no list.
+- A right try that was among a student's newest 50 at the correction counts, for its hint and for that list, while that answer stands, even once it has left their own earlier tries. One that had already gone doesn't, and each correction starts from the newest 50 again.
 - "Check them again" is beside that notice while the student can work on the problem and has an earlier try left, even during a pause. A press checks the listed tries, oldest first, and stops at the first that's right, which banks what the problem is worth to them now. If none was right, the page says how many were checked.
 - A press doesn't get past a pause. It's refused during one, and stops at the wrong try that starts one. The rest stay listed, so near the due time a right try can go unchecked.
 - An earlier try is listed once, in the place where it was first sent, until it's checked against the present answer or is no longer among the newest 50.

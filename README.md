@@ -13,9 +13,11 @@ A teacher writes problems with whole-number answers, each with a ladder of price
 3. In another browser, create a student's account. The code that it would mail is printed in the terminal.
 4. Once the class is in, turn off joining under People. An admin adds teachers there too, and can demote or disable any other admin.
 
+After a correction, a right try that was marked wrong counts for its hint, and names its student on the report, for as long as that answer stands. **A try that had already gone from the student's newest 50 by the correction can't count.** Nor can one that an earlier release had already dropped.
+
 Demoting or disabling someone withdraws the unaccepted invitations that they could no longer send. **Invitations from before the app saved their senders aren't covered.** They stay until they expire, after a week, or are withdrawn by hand under People. Sending one again, or changing its role, gives it a sender.
 
-Data from before there were sets opens as it is, with every problem in no set. **Once a set has been made, an earlier release won't start on that data.**
+Data from before there were sets opens as it is, with every problem in no set. **Once a set has been made, or a try has been remembered beyond a student's newest 50, a release from before that feature won't start on the data.**
 
 That command and the tests need Node 22.15 or later. To check a change, run `stet prove --thorough` and `stet test --thorough --scripts`, and `stet accept` if a saved type has changed.
 
@@ -31,13 +33,14 @@ The proofs are about the server. They take Stet's libraries on trust, including 
 - A problem is **open** to a student if it's visible, isn't closed by hand, and their due time hasn't come.
 - Its **worth** to them is its value minus the prices that they've paid, and never less than zero.
 - What was **shown** is the offer or the worth that the request carries. That the page sends what it showed is only tested.
-- A wrong answer is **on record** while it's among that student's newest 50 on the problem. Older ones are still counted in the scores, but no other rule below looks at them.
+- A wrong answer is **on record** while it's among that student's newest 50 on the problem. It's **remembered** while it's on record, or if it was at the last correction. Older ones are still counted in the scores, but no other rule below looks at them.
 - **Earlier tries** are the wrong answers on record from before a correction that haven't been checked since.
 
 **For every change that's saved,** including by a route that's added later (`State.rules` in src/state.stet):
 - A change buys at most one hint for a problem, which is the next on its ladder, at its listed price. No purchase is ever altered or undone, though a teacher can reword the hint.
 - Only the right answer solves a problem. It earns the problem's worth, and solved work never changes again.
 - An answer is only saved as wrong if it is wrong, and isn't already on record since the last correction. It's counted, has its true time and number of hints, and is never rewritten. Only a correction sets it aside.
+- However many tries follow a correction, the wrong answers that were on record then stay remembered until the next one, and no other from before it is added to them.
 - No answer is saved, right or wrong, during a pause. That's 30 seconds after a student's fifth wrong answer since the problem's last correction, then 1, 2 and 4 minutes, and 5 after each later one.
 - A change only saves several wrong answers if they all differ, and each was tried before. Only the last answer that it checks can start a pause.
 - Nobody can change someone else's work, or their own unless the problem is open to them. A teacher can't answer or buy.
@@ -62,8 +65,8 @@ The proofs are about the server. They take Stet's libraries on trust, including 
 
 **For the figures that a teacher is sent** (src/reports.stet, src/marked_wrong.stet, src/scores.stet):
 - A report counts exactly how many students solved the problem after each hint or none, how many bought the next, and how many are stuck or still thinking. Its totals of who started, who solved and what they banked are exact too, and its value and prices are the listed ones.
-- A hint is said to help nobody if it has let someone down and has never worked, and not otherwise. It has let someone down if they bought the next hint, or are stuck. It has worked if it was the last one bought before a solve, or before a try that a correction has since made right. Such a try only counts while it's on record.
-- A report names each student who hasn't solved the problem and has its present answer on record as wrong, once, and nobody else. Fetching the accounts, their names and addresses, and the list's order are only tested.
+- A hint is said to help nobody if it has let someone down and has never worked, and not otherwise. It has let someone down if they bought the next hint, or are stuck. It has worked if it was the last one bought before a solve, or before a try that a correction has since made right. Such a try only counts while it's remembered.
+- A report names each student who hasn't solved the problem and whose remembered wrong answers include its present answer. It names each once, and nobody else. Fetching the accounts, their names and addresses, and the list's order are only tested.
 - The scores have one column for each visible problem, or each in the chosen set, and one row for each student. Each mark is that student's saved work, and each total is what they've banked in those columns. Fetching the accounts and the saved work, and putting the right name and email on each row, are only tested.
 
 **For secrets,** in both replies and refusals (src/privacy.stet, src/write_privacy.stet):

@@ -22,13 +22,13 @@ fn students_among(db: State, staff: Staff, everyone: [Member], id: Str) -> List<
       == everyone.filter(member => is_wronged(db, id, member)).map(member => member.id)
   }
 
-  _ = access.any_problem(db, staff, id)
+  problem = access.any_problem(db, staff, id)
   answer = access.answer(db, staff, id)
   wronged = everyone.filter(member => {
     work = access.student_work(db, staff, id, member.id)
     roles.with_rank(member.role) is :student
       and work.solve is none
-      and work.misses.any(miss => miss.answer == answer)
+      and work.remembered_misses(problem).any(miss => miss.answer == answer)
   })
 
   listed = wronged.map(member => Student {
@@ -44,8 +44,9 @@ fn students_among(db: State, staff: Staff, everyone: [Member], id: Str) -> List<
 }
 
 spec fn is_wronged(db: State, id: Str, member: Member) -> Bool {
+  problem = db.problems.row(id) else return false
   work = on_record.work_of(db, id, member.id)
   member.role < Role.teacher.rank()
     and work.solve is none
-    and any miss in work.misses { on_record.is_right(db, id, miss.answer) }
+    and any miss in on_record.remembered(problem, work) { on_record.is_right(db, id, miss.answer) }
 }

@@ -123,7 +123,7 @@ test "the list has just those who are on the scores, in alphabetical order" {
 }
 
 // Sends each of these numbers, after the longest pause.
-pub fn miss_each(student: TestClient, id: Str, from: Answer, to: Answer) {
+fn miss_each(student: TestClient, id: Str, from: Answer, to: Answer) {
   for guess in from..=to {
     move_clock(5m)
     wait(100ms)  // to keep within the limit on calls

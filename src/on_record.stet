@@ -131,9 +131,18 @@ pub spec fn solved_after(work: Work, hints: Int) -> Bool {
   work.solve is not none and work.purchases.size == hints
 }
 
+// The wrong answers that are on record, or were at the last correction.
+pub spec fn remembered(problem: Problem, work: Work) -> [Miss] {
+  if work.pushed_out is some(older) and older.answer_version == problem.answer_version {
+    return older.misses + work.misses
+  }
+
+  work.misses
+}
+
 // While they had this many hints, they sent this answer, and were told that it was wrong.
-pub spec fn was_marked_wrong_after(work: Work, hints: Int, answer: Answer) -> Bool {
-  any miss in work.misses { miss.hints == hints and miss.answer == answer }
+pub spec fn was_marked_wrong_after(problem: Problem, work: Work, hints: Int, answer: Answer) -> Bool {
+  any miss in remembered(problem, work) { miss.hints == hints and miss.answer == answer }
 }
 
 // They've gone no further, and have answered wrongly since their last hint, or had it for a day.

@@ -4,6 +4,7 @@ import server/backend { Tx }
 import ./access
 import ./on_record { counted_between, earlier_tries, work_of }
 import ./problem { Answer, Problem }
+import ./rules { tries_at_correction }
 import ./state { State }
 import ./work { Miss, Solve, Work }
 
@@ -55,6 +56,8 @@ export mutation check_again(
     outcome = :right(answer, earned)
   }
 
+  prove db.problems.row(id) is some(saved)
+    and rules.records_only_new_misses(saved, before, work, tx.now)
   db.save_work(id, tx.user_id, work)
   outcome
 }
@@ -143,9 +146,11 @@ fn tries_to_check(problem: Problem, work: Work, shown_worth: Int, now: Moment) -
 fn add_misses(edit work: Work, problem: Problem, answers: [Answer], now: Moment) {
   proved require answers.size <= 50
   claim has_added(old work, work, problem, answers, now)
+  claim tries_at_correction(problem, work) == tries_at_correction(problem, old work)
 
   for i, answer in answers {
     invariant has_added(old work, work, problem, answers[..i], now)
+    invariant tries_at_correction(problem, work) == tries_at_correction(problem, old work)
 
     work.add_miss(problem, answer, now)
   }

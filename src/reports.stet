@@ -88,7 +88,7 @@ spec fn HintReport.is_true_to(
   @number == number
     and problem.ladder.get(number - 1)?.price == @price
     and is_tally_of(@tally, problem, class, number, now)
-    and @marked_wrong == class.count(work => was_marked_wrong_after(work, number, answer))
+    and @marked_wrong == class.count(work => was_marked_wrong_after(problem, work, number, answer))
     and (@verdict is :helps) == has_helped
     and (@verdict is :helps_nobody) == (has_let_down and not has_helped)
 }
@@ -115,9 +115,10 @@ fn report(db: State, staff: Staff, id: Str, problem: Problem, now: Moment) -> Re
   claim succeeds and every hint in result.hints {
     if hint.verdict is :helps_nobody {
       every work in on_record.class(db, id) {
-        not solved_after(work, hint.number) and not any miss in work.misses {
-          miss.hints == hint.number and on_record.is_right(db, id, miss.answer)
-        }
+        not solved_after(work, hint.number)
+          and not any miss in on_record.remembered(problem, work) {
+            miss.hints == hint.number and on_record.is_right(db, id, miss.answer)
+          }
       }
     }
   }
@@ -144,7 +145,9 @@ fn report(db: State, staff: Staff, id: Str, problem: Problem, now: Moment) -> Re
 
   prove every hint in hints {
     if hint.verdict is :helps_nobody {
-      every work in class { not was_marked_wrong_after(work, hint.number, answer) }
+      every work in class {
+        not was_marked_wrong_after(problem, work, hint.number, answer)
+      }
     }
   }
 
@@ -175,8 +178,10 @@ fn hint_report(
 
   tally = tally_at(problem, class, number, now)
   price = problem.ladder[number - 1].price
-  marked_wrong =
-    class.count(work => work.misses.any(miss => miss.hints == number and miss.answer == answer))
+  marked_wrong = class.count(work => {
+    work.remembered_misses(problem).any(miss => miss.hints == number and miss.answer == answer)
+  })
+
   verdict = insight.verdict(tally, marked_wrong)
   HintReport { number, text, price, tally, marked_wrong, verdict }
 }

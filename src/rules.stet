@@ -64,7 +64,12 @@ pub fn records_only_new_misses(problem: Problem, before: Work, after: Work, now:
 
 // The wrong answers that were on record at the last correction, which may have made one right.
 pub fn tries_at_correction(problem: Problem, work: Work) -> List<Miss> {
-  work.misses.filter(miss => miss.answer_version != problem.answer_version)
+  newest = work.misses.filter(miss => miss.answer_version != problem.answer_version)
+  if work.pushed_out is some(older) and older.answer_version == problem.answer_version {
+    return older.misses + newest
+  }
+
+  newest
 }
 
 // No answer is checked in the pause that follows the fifth wrong one since the last correction, or

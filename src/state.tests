@@ -3,7 +3,7 @@
 import system { FakeDisk }
 import server/password_reset
 import ./problem { Price, Rung }
-import ./work { Miss, Solve, paid }
+import ./work { Miss, PushedOut, Solve, paid }
 
 // It's worth 100, and its hints cost 10, 25 and 80.
 pub fn pens() -> Problem {
@@ -339,6 +339,24 @@ test "of several answers that are checked at once, only the last may start a pau
   var after = with_misses(before, tries[standing..standing + wrong])
   if is_solved { after.solve = solved([10], 90).solve }
   expect may_go(before, after) == may
+}
+
+test "the tries that a correction found are kept until the next one" {
+  before = with_misses(tried_earlier(List.filled_by(50, i => 100 + i)), [7])
+  after = with_misses(before, [8])
+  expect may_go(before, after)
+  expect not may_go(
+    before,
+    each(
+      Work { ..after, pushed_out: before.pushed_out },
+      Work { ..before, pushed_out: none },
+      Work { ..before, pushed_out: after.pushed_out },
+      Work {
+        ..after,
+        pushed_out: after.pushed_out.map(it => PushedOut { ..it, answer_version: "other" }),
+      },
+    ),
+  )
 }
 
 test "only a correction sets wrong answers aside" {

@@ -14,11 +14,16 @@ pub data Miss { answer: Answer, answer_version: Text, hints: Int, at: Moment }
 // A solve that was saved before they had an `answer_version` has none.
 pub data Solve { answer: Answer, earned: Int, at: Moment, answer_version: Text? = none }
 
+// Wrong answers that were among the newest at the correction which made `answer_version`, and have
+// been pushed out since. The one that it made right, if any, still counts in the reports.
+pub data PushedOut { answer_version: Text, misses: List<Miss> }
+
 pub data Work {
   purchases: List<Purchase> = [],  // in the ladder's order
   misses: List<Miss> = [],         // oldest first
   miss_count: Int = 0,             // including those that weren't kept
   solve: Solve? = none,
+  pushed_out: PushedOut? = none,
 }
 
 pub fn Work.spent(self) -> Int { @purchases.sum(purchase => Int(purchase.price)) }
@@ -60,8 +65,25 @@ pub fn Work.earlier_tries(self, problem: Problem) -> List<Answer> {
   tries
 }
 
+// The wrong answers that are among the newest, or were at the last correction.
+pub fn Work.remembered_misses(self, problem: Problem) -> List<Miss> {
+  @pushed_out_since_correction(problem) + @misses
+}
+
+fn Work.pushed_out_since_correction(self, problem: Problem) -> List<Miss> {
+  pushed_out = @pushed_out else return []
+  if pushed_out.answer_version == problem.answer_version { pushed_out.misses } else { [] }
+}
+
 pub fn Work.add_miss(edit self, problem: Problem, answer: Answer, at: Moment) {
-  if @misses.size >= misses_kept { _ = @misses.remove(0) }
+  if @misses.size >= misses_kept {
+    oldest = @misses.remove(0)
+    if oldest.answer_version != problem.answer_version {
+      misses = @pushed_out_since_correction(problem) + [oldest]
+      @pushed_out = PushedOut { answer_version: problem.answer_version, misses }
+    }
+  }
+
   @misses.push(Miss { answer, answer_version: problem.answer_version, hints: @purchases.size, at })
   @miss_count += 1
 }

@@ -1,4 +1,4 @@
-// People choose their own names and addresses, so these wrap, and can't crowd out what's beside them.
+// Names and addresses. These wrap, so that a long one can't crowd out what's beside it.
 
 pub view Wrapped(text: Str) { <div class="wrapped">{text}</div> }
 
