@@ -127,6 +127,14 @@ pub spec fn counted_between(before: Work, after: Work) -> [Answer] {
   after.misses[after.misses.size - count..].map(miss => miss.answer)
 }
 
+// Either the answer has never been corrected, or the solve or a wrong answer was checked against
+// the present one. No wrong answer follows a solve.
+pub spec fn is_solve_current(problem: Problem, work: Work) -> Bool {
+  problem.answer_version == ""
+    or work.solve?.answer_version == problem.answer_version
+    or any miss in work.misses { miss.answer_version == problem.answer_version }
+}
+
 pub spec fn solved_after(work: Work, hints: Int) -> Bool {
   work.solve is not none and work.purchases.size == hints
 }
@@ -141,7 +149,12 @@ pub spec fn remembered(problem: Problem, work: Work) -> [Miss] {
 }
 
 // While they had this many hints, they sent this answer, and were told that it was wrong.
-pub spec fn was_marked_wrong_after(problem: Problem, work: Work, hints: Int, answer: Answer) -> Bool {
+pub spec fn was_marked_wrong_after(
+  problem: Problem,
+  work: Work,
+  hints: Int,
+  answer: Answer,
+) -> Bool {
   any miss in remembered(problem, work) { miss.hints == hints and miss.answer == answer }
 }
 

@@ -132,6 +132,11 @@ export query desk(user: User, db: State, now: Now, id: Text) -> Desk {
     }
   }
 
+  // A solve is called right just if it's known that no correction has followed it.
+  claim if succeeds and visible is some(saved) and saved_work.solve is not none {
+    result.is_solve_outdated != on_record.is_solve_current(saved, saved_work)
+  }
+
   claim if succeeds { is_own_schedule(result.schedule, db, id, user.id, now) }
 
   // They're given a reason just when they can't work on it.
