@@ -17,6 +17,8 @@ After a correction, a right try that was marked wrong counts for its hint, and n
 
 Demoting or disabling someone withdraws the unaccepted invitations that they could no longer send. **Invitations from before the app saved their senders aren't covered.** They stay until they expire, after a week, or are withdrawn by hand under People. Sending one again, or changing its role, gives it a sender.
 
+The first release didn't save which answer a solve was checked against. **Where it isn't known whether a solve came before or after a correction, it's treated as before,** so its student is told that their answer was accepted and may not be right. They keep their points. It's known to have come after if they gave a wrong answer since the correction. A solve of a problem that has never been corrected is called right.
+
 Data from before there were sets opens as it is, with every problem in no set. **Once a set has been made, or a try has been remembered beyond a student's newest 50, a release from before that feature won't start on the data.**
 
 That command and the tests need Node 22.15 or later. To check a change, run `stet prove --thorough` and `stet test --thorough --scripts`, and `stet accept` if a saved type has changed.
@@ -58,6 +60,7 @@ The proofs are about the server. They take Stet's libraries on trust, including 
 
 **For the figures that a student is sent** (src/study.stet):
 - A problem's page gets its worth to them, and what they've banked. Each hint that they've bought comes with its saved words and the price that they paid. Each other hint has its listed price and no words. The hint on offer is one that the server would sell them.
+- A solve is marked as possibly out of date if the problem has been corrected, unless the solve or one of their wrong answers was checked since the last correction, and not otherwise.
 - Their earlier tries are listed once each, oldest first, which is the order that a press checks them in.
 - The time that's left of their pause is what the server holds them to, and the pause that they're warned of is the one that follows one more wrong answer.
 - Their list has one card for each visible problem, with that same worth or banked amount, and how many hints they've bought.
@@ -78,7 +81,7 @@ The proofs are about the server. They take Stet's libraries on trust, including 
 - Everything on the page, including that it sends the price and the worth that it showed, the totals that it adds up from a student's cards, how it groups and orders sets, time zones, following the clock within five seconds, its countdown of a pause, when it shows "Check them again", what it says of a closed problem, and that signing out erases an unsaved problem from the device.
 - That the longest names and addresses hide nobody's marks, address or role, which is laid out in Chromium at six widths from 390 pixels (src/long_names.tests).
 - That no other route gives away a hint, an answer, a draft, an unopened set, or another's work or extension, and that students are refused the teachers' queries.
-- That a problem is saved as the teacher wrote it, and that a correction does set earlier wrong answers aside, and is pointed out to those who had tried or solved the problem.
+- That a problem is saved as the teacher wrote it, and that a correction does set earlier wrong answers aside, and how the page points it out to those who had tried or solved the problem.
 - That a press does just what retyping the listed tries would, which generated runs check against a plain model (src/recheck_model.tests), and that it pushes no unchecked try out of the newest 50.
 - That sets, moves and extensions are saved and listed as the teacher asked, and refused only when they should be. Generated terms check the changes against a plain model (src/term_model.tests). Publishing a set's drafts, and whether a set is called waiting, running or past on a teacher's screens, are only tested too.
 - The common wrong answers, the scores' CSV, and the order of problems.

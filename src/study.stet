@@ -38,7 +38,7 @@ pub data Desk {
   steps: List<Step>,
   offer: Offer?,
   solve: Solve?,
-  is_solve_outdated: Bool,  // whether the answer has been corrected since
+  is_solve_outdated: Bool,  // whether the answer may have been corrected since
   misses: List<Int>,
   outdated_misses: List<Int>,  // those from before the answer was corrected
   refusal: Text?,              // why they can't answer or buy, if they can't
@@ -182,8 +182,7 @@ export query desk(user: User, db: State, now: Now, id: Text) -> Desk {
     steps: steps(db, user, id, problem, work),
     offer: if refusal is none { buying.offer_for(problem, work) } else { none },
     solve: work.solve,
-    is_solve_outdated: work.solve?.answer_version is some(version)
-      and version != problem.answer_version,
+    is_solve_outdated: work.is_solve_outdated(problem),
     misses: work.standing_misses(problem).map(miss => Int(miss.answer)),
     outdated_misses: work.earlier_tries(problem).map(answer => Int(answer)),
     refusal,

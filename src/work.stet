@@ -48,6 +48,15 @@ pub fn Work.standing_misses(self, problem: Problem) -> List<Miss> {
   @misses.filter(miss => miss.answer_version == problem.answer_version)
 }
 
+// A solve with no version counts as before the last correction, unless a wrong answer came between.
+pub fn Work.is_solve_outdated(self, problem: Problem) -> Bool {
+  solve = @solve else return false
+  is_corrected = problem.answer_version != ""
+  is_corrected
+    and solve.answer_version != problem.answer_version
+    and @standing_misses(problem).is_empty()
+}
+
 // The wrong answers that have yet to be checked against the present answer, oldest first. One that
 // was tried again between two corrections is on record twice, and is listed once.
 pub fn Work.earlier_tries(self, problem: Problem) -> List<Answer> {
