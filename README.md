@@ -68,7 +68,7 @@ The proofs are about the server. They take Stet's libraries on trust, including 
 
 **For the figures that a teacher is sent** (src/reports.stet, src/marked_wrong.stet, src/scores.stet):
 - A report counts exactly how many students solved the problem after each hint or none, how many bought the next, and how many are stuck or still thinking. Its totals of who started, who solved and what they banked are exact too, and its value and prices are the listed ones.
-- A hint is said to help nobody if it has let someone down and has never worked, and not otherwise. It has let someone down if they bought the next hint, or are stuck. It has worked if it was the last one bought before a solve, or before a try that a correction has since made right. Such a try only counts while it's remembered.
+- A hint is said to help nobody if it has let someone down and has never worked, and not otherwise. It has let someone down if they bought the next hint, or are stuck, which means that they've answered wrongly since, or have had it for a day. It has worked if it was the last one bought before a solve, or before a try that a correction has since made right. Such a try only counts while it's remembered.
 - A report names each student who hasn't solved the problem and whose remembered wrong answers include its present answer. It names each once, and nobody else. Fetching the accounts, their names and addresses, and the list's order are only tested.
 - The scores have one column for each visible problem, or each in the chosen set, and one row for each student. Each mark is that student's saved work, and each total is what they've banked in those columns. Fetching the accounts and the saved work, and putting the right name and email on each row, are only tested.
 
