@@ -3,7 +3,7 @@ import test_tabs { BrowserTab, css }
 import server/scenarios { becomes_true, wait }
 import ./account { joined, signed_in }
 import ./answering { answered }
-import ./authoring { change_status, pens, published, revise }
+import ./authoring { Hint, Sheet, change_status, pens, published, revise }
 import ./buying { buy_hints, desk_of }
 import ./main { play }
 
@@ -56,6 +56,24 @@ test "a hint that costs more than is left takes the problem to zero" with test_t
     tab.click("Buy it")
     expect worth(tab) == "Worth to you 0 of 100"
     expect tab.is_visible("A problem is never worth less than zero.")
+  })
+}
+
+test "a free hint stays free for its buyer, once it's reworded and priced" with test_tabs {
+  play(() => {
+    teacher = signed_in("admin")
+    id = published(teacher, Sheet { ..pens(), hints: [Hint { id: 1, text: "Draw.", price: 0 }] })
+    tab = joined("ann").open_tab("/problems/{id}")
+    tab.click("Buy hint 1 for free")
+    tab.click("Buy it")
+    revise(teacher, id, sheet => { sheet.hints[0] = Hint { id: 1, text: "Sketch.", price: 30 } })
+    wait(5s)
+    expect tab.texts(css(".bought")) == ["Sketch. Hint 1, bought for free"]
+    expect tab.texts(css("aside dd")) == ["100", "free", "100"]
+    expect joined("bo").open_tab("/problems/{id}").is_visible("Buy hint 1 for 30 points")
+
+    try_answer(tab, "42")
+    expect tab.is_visible("42 is right. You banked 100 points.")
   })
 }
 

@@ -3,7 +3,7 @@ import test_tabs { BrowserTab, css }
 import server/scenarios { TestClient, becomes_true, kill, move_clock, start, wait }
 import ./account { joined, signed_in }
 import ./answering { answered }
-import ./authoring { change_status }
+import ./authoring { change_status, revise }
 import ./buying { buy_hints, desk_of }
 import ./extensions { extend }
 import ./main { play }
@@ -177,5 +177,27 @@ test "a right try that had gone from the newest fifty before the correction does
     correct(teacher, id)
     expect first_outcome(teacher, id) == "Too early to tell 1 still thinking"
     expect named(teacher, id).is_empty()
+  })
+}
+
+test "a right try that has been pushed out outlasts a rewording, but not another correction" {
+  set_time_limit(2m)
+  play(() => {
+    (teacher, ann) = (signed_in("admin"), joined("ann"))
+    id = mistaken(teacher)
+    buy_hints(ann, id, 1)
+    miss(ann, id, [42])
+    miss_each(ann, id, 100, 148)
+    correct(teacher, id)
+    miss(ann, id, [7])
+    expect desk_of(ann, id).outdated_misses == List.filled_by(49, i => 100 + i)
+
+    revise(teacher, id, sheet => { sheet.question = "How many pens?" })
+    expect named(teacher, id) == entries(["ann"])
+    expect first_outcome(teacher, id).starts_with("Has helped")
+
+    for answer in [43, 42] { correct(teacher, id, answer: answer) }
+    expect named(teacher, id).is_empty()
+    expect first_outcome(teacher, id) == "Too early to tell 1 still thinking"
   })
 }

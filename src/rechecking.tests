@@ -131,6 +131,40 @@ test "a press with nothing to check doesn't start the problem, or change a solve
   })
 }
 
+test "of several reasons to refuse, having no try comes first, then an old worth, then a pause" {
+  play(() => {
+    (teacher, ann, bo) = (signed_in("admin"), joined("ann"), joined("bo"))
+    id = mistaken(teacher)
+    miss(ann, id, [42])
+    correct(teacher, id)
+    for student in [copy ann, copy bo] {
+      miss(student, id, [1, 2, 3, 4, 5])
+      buy_hints(student, id, 1)
+    }
+
+    stale_press = Server.rechecking.check_again(id, Seen.of(100))
+    expect ann.send(Server.answering.try_answer(id, Seen.of(100), 42)) fails e
+      and e.message
+        == "This problem is now worth 90 to you. Send your answer again to have it checked."
+    expect ann.send(stale_press) fails e
+      and e.message
+        == "This problem is now worth 90 to you. Press again to have your earlier tries checked."
+    expect answered(ann, id, 42) fails e
+      and e.message.starts_with("That wasn't checked. Take a moment to think")
+      and e.code == "paused"
+    expect rechecked(ann, id) fails e
+      and e.message == "Nothing was checked, since you pressed during a pause."
+      and e.code == "paused"
+    expect bo.send(stale_press) fails e and e.message == "You have no earlier tries left to check."
+
+    // A solve comes before them all.
+    wait(30s)
+    expect answered(bo, id, 42) == :right(90)
+    expect bo.send(stale_press) fails e and e.message == "You've already solved this problem."
+    expect bo.send(Server.answering.try_answer(id, Seen.of(100), 42)) == :right(90)
+  })
+}
+
 test "a press stops at the wrong try that starts a pause, and checks nothing during one" {
   play(() => {
     (teacher, ann) = (signed_in("admin"), joined("ann"))

@@ -5,6 +5,7 @@ import ./account { joined, signed_in }
 import ./answering { answered }
 import ./authoring { Sheet, as_written, pens, published, revise }
 import ./buying { buy_hints }
+import ./desk_page { try_answer }
 import ./main { play }
 import ./reports { worked_on }
 
@@ -79,5 +80,22 @@ test "a hint that led to the right answer isn't blamed for the teacher's mistake
     outcomes = teacher.open_tab("/teach/{id}").texts(css(".outcome"))
     expect outcomes.map(outcome => outcome.starts_with("Has helped")) == [true, false, false]
     expect outcomes[0].ends_with("Before the correction, 1 right answer was marked wrong here.")
+  })
+}
+
+test "a problem with no hints and the lowest answer is solved, and has one column" with test_tabs {
+  play(() => {
+    teacher = signed_in("admin")
+    id = published(teacher, Sheet { ..pens(), answer: -999_999_999_999_999, hints: [] })
+    expect teacher.open_tab("/scores").is_visible("No students have joined yet.")
+
+    desk = joined("ann").open_tab("/problems/{id}")
+    expect desk.is_visible("This problem has no hints.")
+    try_answer(desk, "-999999999999999")
+    expect desk.is_visible("-999999999999999 is right. You banked 100 points.")
+
+    report = teacher.open_tab("/teach/{id}")
+    expect report.is_visible("This problem has no hints.")
+    expect report.texts(css(".solves li")) == ["No hint 1"]
   })
 }

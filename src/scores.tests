@@ -51,6 +51,14 @@ test "only a teacher can download the scores" {
   })
 }
 
+test "a title can't pass for a formula in the download" {
+  play(() => {
+    teacher = signed_in("admin")
+    _ = published(teacher, titled(`=1+1,"x"`))
+    expect teacher.get("/scores.csv").body.lines()[0].ends_with(`,"'=1+1,""x"""`)
+  })
+}
+
 fn downloaded(teacher: TestClient, tab: BrowserTab) -> List<Text> {
   address = tab.attribute("Download CSV", "href") else panic("there's no link")
   teacher.get(address).body
@@ -160,5 +168,20 @@ test "later columns keep the rows' order, show new marks, and give way if their 
     for id in ids[1..3] { change_status(teacher, id, :draft) }
     wait(5s)
     expect tab.count(css("thead th")) == 22 and not tab.is_visible(more_columns())
+  })
+}
+
+test "an address beyond either end of the columns shows the nearest ones" with test_tabs {
+  play(() => {
+    teacher = signed_in("admin")
+    for number in 1..=41 {
+      _ = published(teacher, titled("P{number}"))
+      wait(200ms)  // to keep within the limit on calls
+    }
+
+    tab = teacher.open_tab("/scores?part=99")
+    expect tab.is_visible("Problems 41–41 of 41. The totals cover them all.")
+    tab.visit("/scores?part=0")
+    expect tab.is_visible("Problems 1–20 of 41. The totals cover them all.")
   })
 }
