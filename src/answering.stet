@@ -2,8 +2,10 @@
 import calls { Seen }
 import server/backend { Tx }
 import ./access
+import ./checking
 import ./on_record { work_of }
 import ./problem { Answer, Problem }
+import ./rules { tries_at_correction }
 import ./state { State }
 import ./work { Solve, Work }
 
@@ -105,33 +107,15 @@ fn mark(edit work: Work, problem: Problem, attempt: Attempt) -> Outcome {
         and (old work).pause_left(problem, attempt.at) is none)
   }
 
-  if work.solve is some(solve) {
-    if solve.answer == attempt.answer { return :right(solve.earned) }
-    fail calls.invalid("You've already solved this problem.")
-  }
+  // This is a step in the proof of rules.tries_at_correction_stay.
+  claim tries_at_correction(problem, work) == tries_at_correction(problem, old work)
 
-  worth = work.worth(problem.points)
-  if attempt.shown_worth != worth {
-    fail calls.invalid(
-      "This problem is now worth {worth} to you. Send your answer again to have it checked."
-    )
-  }
+  // The reply to a solve may have been lost, so sending its answer again isn't refused.
+  if work.solve is some(solve) and solve.answer == attempt.answer { return :right(solve.earned) }
 
-  if work.pause_left(problem, attempt.at) is some(left) {
-    seconds = left.ms().ceil_div(1_000).with_noun("second", "seconds")
-    fail calls.invalid("That wasn't checked. Take a moment to think, and try again in {seconds}.")
-      .with_code("paused")
-  }
-
+  checking.refuse_unless_ready(:typed, problem, work, attempt.shown_worth, attempt.at)
   if attempt.is_right {
-    work.solve = Solve {
-      answer: attempt.answer,
-      answer_version: problem.answer_version,
-      earned: worth,
-      at: attempt.at,
-    }
-
-    return :right(worth)
+    return :right(work.bank(problem, attempt.answer, attempt.at))
   }
 
   if work.standing_misses(problem).any(miss => miss.answer == attempt.answer) {

@@ -2,6 +2,7 @@
 import calls { Seen }
 import server/backend { Tx }
 import ./access
+import ./checking
 import ./on_record { counted_between, earlier_tries, work_of }
 import ./problem { Answer, Problem }
 import ./rules { tries_at_correction }
@@ -43,21 +44,24 @@ export mutation check_again(
       and shown_worth.value == on_record.worth(saved.points, before)
       and on_record.pause_left(saved, before, tx.now) is none)
 
+  // This is a step in the proof of rules.misses_are_true.
+  claim if succeeds {
+    db.problems.row(id) is some(saved)
+      and rules.records_only_new_misses(saved, before, work_of(db, id, student_id), tx.now)
+  }
+
   problem = access.problem_to_work_on(db, tx, id)
   var work = access.work_to_change(db, tx, id)
   tries = tries_to_check(problem, work, shown_worth.value, tx.now)
   wrong_count = tries.find_where(answer => access.is_answer(db, id, answer)) else tries.size
   add_misses(edit work, problem, tries[..wrong_count], tx.now)
+  prove rules.records_only_new_misses(problem, before, work, tx.now)
 
   var outcome = Recheck.all_wrong(tries)
   if tries.get(wrong_count) is some(answer) {
-    earned = work.worth(problem.points)
-    work.solve = Solve { answer, answer_version: problem.answer_version, earned, at: tx.now }
-    outcome = :right(answer, earned)
+    outcome = :right(answer, work.bank(problem, answer, tx.now))
   }
 
-  prove db.problems.row(id) is some(saved)
-    and rules.records_only_new_misses(saved, before, work, tx.now)
   db.save_work(id, tx.user_id, work)
   outcome
 }
@@ -121,24 +125,13 @@ fn tries_to_check(problem: Problem, work: Work, shown_worth: Int, now: Moment) -
     every i in 0..result.size { not result[..i].has(result[i]) }
   }
 
-  if work.solve is not none { fail calls.invalid("You've already solved this problem.") }
-
+  // This comes first, since the other refusals would invite a press that has nothing to check.
   var tries = work.earlier_tries(problem)
-  if tries.is_empty() {
+  if work.solve is none and tries.is_empty() {
     fail calls.invalid("You have no earlier tries left to check.")
   }
 
-  worth = work.worth(problem.points)
-  if shown_worth != worth {
-    fail calls.invalid(
-      "This problem is now worth {worth} to you. Press again to have your earlier tries checked."
-    )
-  }
-
-  if work.pause_left(problem, now) is not none {
-    fail calls.invalid("Nothing was checked, since you pressed during a pause.").with_code("paused")
-  }
-
+  checking.refuse_unless_ready(:pressed, problem, work, shown_worth, now)
   tries.truncate(work.checks_in_a_row(problem))
   tries
 }

@@ -39,6 +39,13 @@ pub fn Work.worth(self, points: Points) -> Int {
   max(0, points - @spent())
 }
 
+// Saves a right answer, and returns what it earned.
+pub fn Work.bank(edit self, problem: Problem, answer: Answer, at: Moment) -> Int {
+  earned = @worth(problem.points)
+  @solve = Solve { answer, answer_version: problem.answer_version, earned, at }
+  earned
+}
+
 pub fn Work.has_bought(self, hint_id: Int) -> Bool {
   @purchases.any(purchase => purchase.hint_id == hint_id)
 }
@@ -98,19 +105,25 @@ pub fn Work.add_miss(edit self, problem: Problem, answer: Answer, at: Moment) {
 }
 
 // Wrong answers are free, so without a pause that grows, a student could simply count upward.
-table pause_after(standing_misses: Int) -> Duration {
-  0..=4 => 0s
-  5     => 30s
-  6     => 1m
-  7     => 2m
-  8     => 4m
-  else  => 5m
+const misses_before_pause = 5
+
+table pause_length(earlier_pauses: Int) -> Duration {
+  0    => 30s
+  1    => 1m
+  2    => 2m
+  3    => 4m
+  else => 5m
+}
+
+fn pause_after(standing_misses: Int) -> Duration {
+  if standing_misses < misses_before_pause { return 0s }
+  pause_length(standing_misses - misses_before_pause)
 }
 
 // How many answers can be checked one straight after another, if there's no pause now. The last of
 // them starts one if it's wrong.
 pub fn Work.checks_in_a_row(self, problem: Problem) -> Int {
-  max(1, 5 - @standing_misses(problem).size)
+  max(1, misses_before_pause - @standing_misses(problem).size)
 }
 
 // How long until another answer will be checked, or none if one would be now.
