@@ -3,16 +3,17 @@ import server/access_test { Customer }
 import server/request_search
 import server/scenarios { TestClient, anonymous }
 import server/two_worlds
-import ./account { joined, signed_in }
-import ./answering { answered }
-import ./authoring { as_written, pens, published, revise }
-import ./buying { buy_hints }
-import ./extensions { as_given, change_extension, extend, remove_extension }
+import ./authoring
+import ./helpers/accounts { invited, joined, send_invitation, signed_in }
+import ./helpers/problems { answered, as_written, buy_hints, pens, published, revise }
+import ./helpers/term {
+  as_given, as_planned, change_extension, change_set, drafted_in, extend, remove_extension, week_1,
+  week_2,
+}
 import ./main { play }
-import ./people { invited, send_invitation }
-import ./study
-import ./term { as_planned, change_set, drafted_in, week_1, week_2 }
+import ./people
 import ./sets
+import ./study
 
 // This fails if a user can see or change what's another's, or use what's only for staff. It finds
 // each export by itself. What the app is meant to share is listed here.

@@ -1,16 +1,14 @@
 import tasks
-import server/scenarios { TestClient, kill, start, wait }
-import ./account { joined, signed_in }
-import ./authoring { Sheet, change_status, pens, published, revise }
-import ./buying { buy_hints, desk_of, offered }
+import server/scenarios { kill, start, wait }
+import ./authoring { Sheet }
+import ./buying
+import ./helpers/accounts { joined, signed_in }
+import ./helpers/problems {
+  answered, buy_hints, change_status, desk_of, offered, pens, published, revise,
+}
 import ./main { play }
 
 with scenarios
-
-// Answers from a screen that's up to date.
-pub fn answered(student: TestClient, id: Str, answer: Answer) -> Outcome {
-  student.send(Server.answering.try_answer(id, Seen.of(desk_of(student, id).worth), answer))
-}
 
 test "a wrong answer costs nothing, and the right one banks the worth for good" {
   play(() => {

@@ -1,44 +1,7 @@
-// Scenes get their problems from `published`.
-import server/scenarios { TestClient }
-import ./account { joined, signed_in }
+import server/scenarios
+import ./helpers/accounts { joined, signed_in }
+import ./helpers/problems { as_written, pens, published, revise }
 import ./main { play }
-
-// It's worth 100 and its answer is 42. Its hints cost 10, 25 and 80, which is more than that.
-pub fn pens() -> Sheet {
-  Sheet {
-    title: "Pens",
-    question: "Six boxes hold seven pens each. How many pens are there?",
-    answer: 42,
-    points: 100,
-    hints: [
-      Hint { id: 31, text: "Draw the boxes.", price: 10 },
-      Hint { id: 12, text: "Count in sevens.", price: 25 },
-      Hint { id: 23, text: "Multiply six by seven.", price: 80 },
-    ],
-  }
-}
-
-// Adds a problem and opens it, and returns its id.
-pub fn published(teacher: TestClient, sheet: Sheet) -> Text {
-  id = teacher.send(Server.authoring.add(sheet))
-  change_status(teacher, id, :open)
-  id
-}
-
-pub fn as_written(teacher: TestClient, id: Str) -> Written {
-  teacher.send(Server.authoring.written(id))
-}
-
-pub fn change_status(teacher: TestClient, id: Str, status: Status) {
-  teacher.send(Server.authoring.set_status(Seen.of(as_written(teacher, id)), status))
-}
-
-pub fn revise(teacher: TestClient, id: Str, change: fn(edit Sheet)) {
-  saved = as_written(teacher, id).sheet
-  var sheet = copy saved
-  change(edit sheet)
-  _ = teacher.send(Server.authoring.update(id, Edit.of(saved, sheet)))
-}
 
 test "a problem starts as a draft, and is read back as it was last saved" with scenarios {
   play(() => {

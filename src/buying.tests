@@ -1,23 +1,13 @@
 import tasks
 import server/scenarios { TestClient, anonymous, kill, start }
-import ./account { joined, signed_in }
-import ./authoring { as_written, change_status, pens, published, revise }
+import ./authoring
+import ./helpers/accounts { joined, signed_in }
+import ./helpers/problems {
+  as_written, buy_hints, change_status, desk_of, offered, pens, published, revise,
+}
 import ./main { play }
-import ./study { Desk }
 
 with scenarios
-
-pub fn desk_of(student: TestClient, id: Str) -> Desk { student.send(Server.study.desk(id)) }
-
-pub fn offered(student: TestClient, id: Str) -> Seen<Offer> {
-  Seen.of(desk_of(student, id).offer else panic("there's no hint to buy"))
-}
-
-pub fn buy_hints(student: TestClient, id: Str, count: Int) {
-  for _ in 0..count {
-    student.send(Server.buying.buy_hint(id, offered(student, id)))
-  }
-}
 
 fn hints_seen(student: TestClient, id: Str) -> List<Text> {
   desk_of(student, id).steps.filter_map(step => copy step.text)

@@ -1,17 +1,13 @@
 // A student's screen for a problem that's past due, or closed by hand.
-import test_tabs { BrowserTab, css }
+import test_tabs { css }
 import server/scenarios { wait }
-import ./account { joined, signed_in }
-import ./answering { answered }
-import ./authoring { change_status, pens, published, revise }
-import ./buying { buy_hints }
-import ./desk_page { worth }
+import ./helpers/accounts { joined, signed_in }
+import ./helpers/problems { answered, buy_hints, change_status, pens, published, revise }
+import ./helpers/screens { tries, worth }
+import ./helpers/term { Term, january, planned_term, set_clock }
 import ./main { play }
-import ./term { Term, january, planned_term, set_clock }
 
 with scenarios, test_tabs
-
-pub fn tries(tab: BrowserTab) -> List<Text> { tab.texts(css(".tries")) }
 
 test "a problem that's closed by hand says what it was worth and what was tried, until it reopens" {
   play(() => {

@@ -1,20 +1,13 @@
 // A student's screen for one problem.
-import test_tabs { BrowserTab, css }
+import test_tabs { css }
 import server/scenarios { becomes_true, wait }
-import ./account { joined, signed_in }
-import ./answering { answered }
-import ./authoring { Hint, Sheet, change_status, pens, published, revise }
-import ./buying { buy_hints, desk_of }
+import ./authoring { Hint, Sheet }
+import ./helpers/accounts { joined, signed_in }
+import ./helpers/problems { answered, buy_hints, change_status, desk_of, pens, published, revise }
+import ./helpers/screens { try_answer, worth }
 import ./main { play }
 
 with scenarios
-
-pub fn worth(tab: BrowserTab) -> Text { tab.texts(css(".worth")).join("") }
-
-pub fn try_answer(tab: BrowserTab, answer: Str) {
-  tab.type("Your answer", answer)
-  tab.click("Check answer")
-}
 
 test "a student tries an answer, buys two hints, and banks what's left" with test_tabs {
   play(() => {

@@ -1,17 +1,13 @@
 // What a set's due time closes.
 import server/scenarios { kill, start, wait }
-import ./account { joined }
-import ./answering { answered }
-import ./authoring { change_status }
-import ./buying { buy_hints, desk_of, offered }
+import ./buying
+import ./helpers/accounts { joined }
+import ./helpers/problems { answered, buy_hints, change_status, desk_of, offered }
+import ./helpers/term { Term, january, move_to, planned_term, set_clock, time_is_up }
 import ./main { play }
 import ./study
-import ./term { Term, january, move_to, planned_term, set_clock }
 
 with scenarios
-
-pub const time_is_up =
-  "The time is up, so this problem takes no more answers and sells no more hints."
 
 test "from the due time on, nothing is checked or sold, and what was bought can still be read" {
   play(() => {

@@ -1,9 +1,9 @@
 // The form in which a teacher writes a problem.
 import test_tabs { BrowserTab, css, open_tab }
 import server/scenarios { wait }
-import ./account { joined, sign_in_by_form, signed_in }
-import ./authoring { as_written, pens, published }
-import ./buying { buy_hints }
+import ./helpers/accounts { joined, signed_in }
+import ./helpers/problems { as_written, buy_hints, pens, published }
+import ./helpers/screens { sign_in_by_form }
 import ./main { play }
 import ./reports
 

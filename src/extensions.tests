@@ -1,40 +1,17 @@
 import tasks
-import server/scenarios { TestClient, kill, start }
-import ./account { joined }
-import ./answering { answered }
-import ./authoring { change_status }
-import ./buying { buy_hints, desk_of }
-import ./due { time_is_up }
+import server/scenarios { kill, start }
+import ./helpers/accounts { id_of, joined, send_invitation }
+import ./helpers/problems { answered, buy_hints, change_status, desk_of }
+import ./helpers/term {
+  Term, as_given, as_planned, change_extension, change_set, extend, extensions_on, january, move_to,
+  planned_term, remove_extension, set_clock, time_is_up, week_1,
+}
 import ./main { play }
-import ./people { id_of, send_invitation }
+import ./people
 import ./sets { Plan }
 import ./study
-import ./term { Term, as_planned, change_set, january, move_to, planned_term, set_clock, week_1 }
 
 with scenarios
-
-pub fn extend(teacher: TestClient, set_id: Str, name: Str, until: Minute) {
-  teacher.send(Server.extensions.give(set_id, id_of(teacher, name), until))
-}
-
-pub fn as_given(teacher: TestClient, set_id: Str, name: Str) -> Extension {
-  student_id = id_of(teacher, name)
-  listed(teacher, set_id).first_where(it => it.student_id == student_id)
-    else panic("they have none")
-}
-
-pub fn change_extension(teacher: TestClient, seen: Extension, until: Minute) {
-  change = Edit.of(seen.until, until)
-  _ = teacher.send(Server.extensions.update(seen.set_id, seen.student_id, change))
-}
-
-pub fn remove_extension(teacher: TestClient, seen: Extension) {
-  teacher.send(Server.extensions.remove(Seen.of(seen)))
-}
-
-fn listed(teacher: TestClient, set_id: Str) -> List<Extension> {
-  teacher.send(Server.extensions.of_set(set_id))
-}
 
 test "an extension reopens a set for its student alone, apart from what's closed by hand" {
   play(() => {
@@ -97,7 +74,7 @@ test "only a teacher reads or changes extensions, and only a student gets one" {
       and e.kind is :forbidden
     extend(teacher, id, "ann", until)
     given = as_given(teacher, id, "ann")
-    expect listed(ann, id) fails e and e.kind is :forbidden
+    expect extensions_on(ann, id) fails e and e.kind is :forbidden
     expect change_extension(ann, given, until + 1h) fails e and e.kind is :forbidden
     expect remove_extension(ann, given) fails e and e.kind is :forbidden
 
@@ -120,7 +97,7 @@ test "an extension can be changed, but not to the due time or from a screen that
     expect change_extension(teacher, stale, january(20, "17:00")) fails e
       and e.code == "changed_elsewhere"
     expect remove_extension(teacher, stale) fails e and e.code == "changed_elsewhere"
-    expect listed(teacher, id).map(it => it.until) == [january(15, "17:01")]
+    expect extensions_on(teacher, id).map(it => it.until) == [january(15, "17:01")]
   })
 }
 
@@ -136,7 +113,8 @@ test "of two extensions that are given at once, one stands and the other is refu
       )
     })
 
-    expect statuses == times.map(it => if it == listed(teacher, id)[0].until { 200 } else { 400 })
+    expect statuses
+      == times.map(it => if it == extensions_on(teacher, id)[0].until { 200 } else { 400 })
   })
 }
 
@@ -146,10 +124,10 @@ test "an extension goes with its set, or with its student's invitation" {
     ids = ["ann", "bo"].map(name => send_invitation(teacher, name).member_id)
     for name in ["ann", "bo"] { extend(teacher, id, name, january(30, "17:00")) }
     teacher.send(Server.people.withdraw(ids[0]))
-    expect listed(teacher, id).map(it => it.student_id) == [ids[1]]
+    expect extensions_on(teacher, id).map(it => it.student_id) == [ids[1]]
 
     move_to(teacher, d, none)
     teacher.send(Server.sets.delete(as_planned(teacher, id)))
-    expect listed(teacher, id).is_empty()
+    expect extensions_on(teacher, id).is_empty()
   })
 }

@@ -1,15 +1,11 @@
 // Solves from the first release, which didn't save the version of the answer that they matched.
-import system
 import test_tabs { css }
 import server/rules
 import server/saved_state
 import server/scenarios { TestClient, kill, start }
-import ./account { joined, signed_in }
-import ./answering { answered }
-import ./buying { buy_hints }
+import ./helpers/accounts { id_of, joined, signed_in }
+import ./helpers/problems { answered, buy_hints, correct, miss, mistaken }
 import ./main { scene_settings }
-import ./people { id_of }
-import ./rechecking { correct, miss, mistaken }
 import ./state { database }
 import ./work { Solve, Work }
 

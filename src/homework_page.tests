@@ -1,34 +1,16 @@
 // What a student's screens say about sets.
-import test_tabs { BrowserTab, css, open_blank_tab, role }
-import server/scenarios { TestClient, becomes_true, wait }
-import ./account { joined, sign_in_by_form }
-import ./answering { answered }
-import ./authoring { change_status }
-import ./buying { buy_hints }
-import ./due { time_is_up }
-import ./extensions { extend }
-import ./homework { SetName }
+import test_tabs { css, role }
+import server/scenarios { becomes_true, wait }
+import ./helpers/accounts { joined }
+import ./helpers/problems { answered, buy_hints, change_status, count_up }
+import ./helpers/screens { tab_in }
+import ./helpers/term {
+  Term, add_set_due, drafted_in, extend, january, move_to, planned_term, set_clock, time_is_up,
+}
 import ./main { play }
 import ./ordering
-import ./pause { count_up }
-import ./sets { Plan }
-import ./term { Term, drafted_in, january, move_to, planned_term, published_in, set_clock, week_1 }
 
 with scenarios, test_tabs
-
-pub fn tab_in(zone: Str, name: Str, address: Str) -> BrowserTab {
-  tab = open_blank_tab(browser: name)
-  tab.set_time_zone(zone)
-  tab.visit(address)
-  sign_in_by_form(tab, name, "a-password")
-  tab
-}
-
-// Adds a set that opens with Week 1 and has one published problem, and returns the problem's id.
-pub fn add_set_due(teacher: TestClient, name: SetName, day: Int) -> Text {
-  id = teacher.send(Server.sets.add(Plan { ..week_1(), name, due: january(day, "17:00") }))
-  published_in(teacher, id, "X")
-}
 
 test "an open page shows a set within five seconds of its opening, and nothing of it before" {
   play(() => {

@@ -1,10 +1,12 @@
-import ./state { pens, solved }
-import ./work { paid }
+import ./helpers/rows { paid, saved_problem, solved }
 
 // The verdict on each of the three hints, this long after they were bought.
 fn verdicts(class: [Work], elapsed: Duration = 1h) -> List<Verdict> {
   [1, 2, 3].map(
-    rung => verdict(tally(class.map(work => fate(pens(), work, rung, Moment.epoch() + elapsed))), 0)
+    rung => verdict(
+      tally(class.map(work => fate(saved_problem(), work, rung, Moment.epoch() + elapsed))),
+      0,
+    )
   )
 }
 
@@ -22,7 +24,7 @@ test "a student has a day to think before their hint is blamed" {
 
 test "a wrong answer only counts against the hint that it followed" {
   var work = paid([10])
-  work.add_miss(pens(), 41, Moment.epoch())
+  work.add_miss(saved_problem(), 41, Moment.epoch())
   expect verdicts([work]) == [:helps_nobody, :not_bought, :not_bought]
   work.purchases = paid([10, 25]).purchases
   expect verdicts([work]) == [:helps_nobody, :too_early, :not_bought]
@@ -30,6 +32,6 @@ test "a wrong answer only counts against the hint that it followed" {
 
 test "a try from before the answer was corrected doesn't count against a hint" {
   var work = paid([10])
-  work.add_miss(Problem { ..pens(), answer_version: "mistaken" }, 42, Moment.epoch())
+  work.add_miss(Problem { ..saved_problem(), answer_version: "mistaken" }, 42, Moment.epoch())
   expect verdicts([work])[0] == :too_early
 }

@@ -1,9 +1,12 @@
 import tasks
 import test_tabs { css }
 import server/scenarios { anonymous, checkpoint, kill, start, wait }
-import ./account { joined, mailed_code, signed_in }
+import ./account
+import ./helpers/accounts {
+  Link, invited, joined, mailed_code, names_listed, send_invitation, signed_in,
+}
 import ./main { play }
-import ./people { Link, invited, names_listed, send_invitation }
+import ./people
 import ./reset
 import ./roles { Role }
 

@@ -1,14 +1,12 @@
 // Long names and addresses, laid out in Chromium.
 import test_tabs { BrowserTab, css }
 import server/scenarios
-import ./account { joined, signed_in }
-import ./answering { answered }
-import ./authoring { pens, published }
 import ./extensions
+import ./helpers/accounts { id_of, joined, signed_in }
+import ./helpers/problems { answered, correct, miss, pens, published }
+import ./helpers/term { Term, january, planned_term, set_clock }
 import ./main { play }
 import ./people
-import ./rechecking { correct, miss }
-import ./term { Term, january, planned_term, set_clock }
 
 with scenarios, test_tabs
 
@@ -91,7 +89,7 @@ test "whatever people are called, each screen fits its window, and each row can 
     }
 
     tess = joined("tess", full_name: long_names()[0])
-    _ = teacher.send(Server.people.set_role(people.id_of(teacher, "tess"), :teacher))
+    _ = teacher.send(Server.people.set_role(id_of(teacher, "tess"), :teacher))
     tab = tess.open_tab("/teach/{a}")
     for width in [390, 660, 800, 1_024, 1_280, 1_920] {
       tab.resize(width, 800)

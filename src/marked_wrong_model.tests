@@ -2,12 +2,10 @@
 // has been wronged by the teacher's mistake.
 import test_tabs
 import server/scenarios { wait }
-import ./account { joined, signed_in }
-import ./answering { answered }
-import ./authoring { change_status }
+import ./helpers/accounts { joined, signed_in }
+import ./helpers/problems { answered, change_status, correct, mistaken }
+import ./helpers/screens { entries, named_in }
 import ./main { play }
-import ./marked_wrong_page { entries, named_in }
-import ./rechecking { correct, mistaken }
 
 type Who = Int where 0 <= it <= 1
 type Guess = Int where 1 <= it <= 3

@@ -1,27 +1,20 @@
 // The report's list of the students whose right answer was marked wrong.
-import test_tabs { BrowserTab, css }
+import test_tabs { css }
 import server/scenarios { TestClient, becomes_true, kill, move_clock, start, wait }
-import ./account { joined, signed_in }
-import ./answering { answered }
-import ./authoring { change_status, revise }
-import ./buying { buy_hints, desk_of }
-import ./extensions { extend }
+import ./helpers/accounts { id_of, joined, signed_in }
+import ./helpers/problems {
+  answered, buy_hints, change_status, correct, count_up, desk_of, mark_of, miss, mistaken,
+  rechecked, revise,
+}
+import ./helpers/screens { entries, named_in }
+import ./helpers/term { Term, extend, january, move_to, planned_term, set_clock }
 import ./main { play }
 import ./marked_wrong
-import ./pause { count_up }
-import ./people { id_of }
+import ./people
 import ./problem { Answer }
-import ./rechecking { correct, mark_of, miss, mistaken, rechecked }
 import ./reports
-import ./term { Term, january, move_to, planned_term, set_clock }
 
 with scenarios, test_tabs
-
-pub fn named_in(tab: BrowserTab) -> List<Text> {
-  named = tab.texts(css(".marked-wrong li"))
-  expect tab.is_visible("Right answers that were marked wrong") == not named.is_empty()
-  named
-}
 
 fn named(teacher: TestClient, id: Str) -> List<Text> {
   tab = teacher.open_tab("/teach/{id}")
@@ -29,8 +22,6 @@ fn named(teacher: TestClient, id: Str) -> List<Text> {
   tab.close()
   found
 }
-
-pub fn entries(names: [Str]) -> List<Text> { names.map(name => "{name} {name}@example.com") }
 
 test "a report names those who were marked wrong by mistake, until they solve the problem" {
   play(() => {

@@ -2,18 +2,17 @@
 import calls { Seen }
 import tasks
 import server/scenarios { TestClient }
-import ./account { joined }
-import ./answering { answered }
-import ./authoring { change_status }
-import ./buying { Offer, buy_hints }
+import ./answering
+import ./buying { Offer }
+import ./helpers/accounts { joined }
+import ./helpers/problems { answered, buy_hints, change_status, titles_shown_to }
+import ./helpers/term {
+  Term, as_planned, change_set, drafted_in, january, move_to, planned_term, set_clock, week_1,
+}
 import ./main { play }
-import ./ordering { titles_shown_to }
 import ./scores
 import ./sets { Placement, Plan }
 import ./study
-import ./term {
-  Term, as_planned, change_set, drafted_in, january, move_to, planned_term, set_clock, week_1,
-}
 
 with scenarios
 

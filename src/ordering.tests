@@ -1,13 +1,10 @@
 import calls { Seen }
-import server/scenarios { TestClient }
-import ./account { joined, signed_in }
-import ./authoring { Sheet, as_written, pens, published }
+import server/scenarios
+import ./authoring { Sheet }
+import ./helpers/accounts { joined, signed_in }
+import ./helpers/problems { as_written, pens, published, titles_shown_to }
 import ./main { play }
 import ./study
-
-pub fn titles_shown_to(student: TestClient) -> List<Text> {
-  student.send(Server.study.problem_set()).map(card => card.title)
-}
 
 test "students see the problems in the teacher's order, and a new one comes last" with scenarios {
   play(() => {

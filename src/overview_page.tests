@@ -1,14 +1,11 @@
 // A teacher's first screen.
 import test_tabs { css, role }
 import server/scenarios { wait }
-import ./account { joined, signed_in }
-import ./authoring { Sheet, change_status, pens, published }
-import ./buying { buy_hints }
-import ./homework_page { add_set_due }
+import ./authoring { Sheet }
+import ./helpers/accounts { joined, signed_in }
+import ./helpers/problems { buy_hints, change_status, pens, published, titles_shown_to, worked_on }
+import ./helpers/term { Term, add_set_due, january, planned_term, set_clock }
 import ./main { play }
-import ./ordering { titles_shown_to }
-import ./reports { worked_on }
-import ./term { Term, january, planned_term, set_clock }
 
 with scenarios
 

@@ -1,33 +1,16 @@
 import calls { Seen }
 import tasks
-import server/scenarios { TestClient, kill, now, start, wait }
-import ./account { joined, signed_in }
-import ./answering { answered }
-import ./authoring { Sheet, pens, published, revise }
-import ./buying { buy_hints, desk_of }
+import server/scenarios { kill, now, start, wait }
+import ./answering
+import ./authoring { Sheet }
+import ./helpers/accounts { joined, signed_in }
+import ./helpers/problems {
+  answered, buy_hints, count_up, desk_of, pens, published, revise, sit_out,
+}
 import ./main { play }
-import ./problem { Answer }
 import ./scores
 
 with scenarios
-
-// Waits out a pause, and expects the guess to be refused a second before its end.
-fn sit_out(student: TestClient, id: Str, guess: Answer, pause: Duration) {
-  wait(pause - 1s)
-  expect answered(student, id, guess) fails e and e.message.ends_with("try again in 1 second.")
-  wait(1s)
-}
-
-// The ticket's pauses, by how many wrong answers there have been.
-fn pause_for(count: Int) -> Duration { [0s, 0s, 0s, 0s, 0s, 30s, 1m, 2m, 4m].get(count) else 5m }
-
-// Sends 1, 2 and so on up to `last`, each as soon as it may be sent. All of them are wrong.
-pub fn count_up(student: TestClient, id: Str, last: Answer) {
-  for guess in 1..=last {
-    if guess > 5 { sit_out(student, id, guess, pause_for(guess - 1)) }
-    expect answered(student, id, guess) == :wrong
-  }
-}
 
 test "counting upward reaches 12 after 1,350 seconds, and 42 after 10,350" {
   set_time_limit(2m)

@@ -2,12 +2,11 @@
 import calls { Seen }
 import test_tabs { BrowserTab, css, role }
 import server/scenarios { TestClient, wait }
-import ./account { joined, signed_in }
-import ./answering { answered }
-import ./authoring { pens, published, revise }
-import ./desk_page { try_answer }
+import ./answering
+import ./helpers/accounts { joined, signed_in }
+import ./helpers/problems { answered, count_up, pens, published, revise }
+import ./helpers/screens { try_answer }
 import ./main { play }
-import ./pause { count_up }
 
 with scenarios, test_tabs
 

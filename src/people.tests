@@ -1,37 +1,14 @@
 import tasks
 import test_tabs { css, open_tab }
-import server/scenarios { TestClient, anonymous, checkpoint, kill, start }
-import ./account { joined, mailed_code, signed_in }
+import server/scenarios { anonymous, checkpoint, kill, start }
+import ./account
+import ./helpers/accounts {
+  id_of, invited, joined, mailed_code, names_listed, send_invitation, signed_in,
+}
 import ./main { play }
-import ./people
 import ./reset
 import ./roles { Role }
 import ./scores
-
-// Returns someone whom the admin has invited, and their account's id.
-pub fn invited(name: Str, role: Role = :student) -> (TestClient, Text) {
-  link = send_invitation(signed_in("admin"), name, role)
-  anonymous().send(Server.reset.set_password(link.code, "a-password"))
-  (signed_in(name), link.member_id)
-}
-
-pub data Link { member_id: Text, code: Text }
-
-// Invites someone, who doesn't yet accept.
-pub fn send_invitation(staff: TestClient, name: Str, role: Role = :student) -> Link {
-  since = checkpoint()
-  staff.send(Server.people.invite(name, "{name}@example.com", role))
-  Link { member_id: id_of(staff, name), code: mailed_code(name, since) }
-}
-
-pub fn names_listed(staff: TestClient) -> List<Text> {
-  staff.send(Server.people.list()).map(person => person.name)
-}
-
-pub fn id_of(staff: TestClient, name: Str) -> Text {
-  everyone = staff.send(Server.people.list())
-  copy (everyone.first_where(it => it.email == "{name}@example.com") else panic("not listed")).id
-}
 
 test "an admin invites someone as a teacher, demotes them, and disables them"
     with scenarios, test_tabs {

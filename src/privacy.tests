@@ -3,16 +3,17 @@
 import calls { Edit, Seen }
 import server/scenarios { TestClient, anonymous, wait }
 import server/two_worlds
-import ./account { joined, signed_in }
-import ./answering { answered }
-import ./authoring { Sheet, as_written, change_status, pens, published }
-import ./buying { buy_hints }
+import ./answering
+import ./authoring { Sheet }
 import ./extensions
+import ./helpers/accounts { id_of, joined, signed_in }
+import ./helpers/problems {
+  answered, as_written, buy_hints, change_status, miss, pens, published, rechecked,
+}
+import ./helpers/term { january, planned_term, published_in, set_clock, week_2 }
 import ./main { play }
-import ./people { id_of }
-import ./rechecking { miss, rechecked }
 import ./sets
-import ./term { january, planned_term, published_in, set_clock, week_2 }
+import ./study
 
 with scenarios
 

@@ -1,12 +1,11 @@
 // Plays one student's generated tries, corrections and presses against a plain model, in which a
 // press is just the student retyping each listed try until one is right or refused.
 import server/scenarios { wait }
-import ./account { joined, signed_in }
-import ./answering { answered }
-import ./buying { buy_hints, desk_of }
+import ./helpers/accounts { joined, signed_in }
+import ./helpers/problems {
+  answered, buy_hints, correct, count_up, desk_of, mark_of, mistaken, rechecked,
+}
 import ./main { play }
-import ./pause { count_up }
-import ./rechecking { correct, mark_of, mistaken, rechecked }
 import ./scores { Mark }
 
 type Guess = Int where 1 <= it <= 9

@@ -1,18 +1,14 @@
 // The button that checks a student's earlier tries again.
 import test_tabs { BrowserTab, css, role }
 import server/scenarios { wait }
-import ./account { joined, signed_in }
-import ./answering { answered }
-import ./buying { buy_hints }
-import ./closed_page { tries }
-import ./desk_page { try_answer, worth }
-import ./due { time_is_up }
-import ./extensions { extend }
+import ./helpers/accounts { joined, signed_in }
+import ./helpers/problems {
+  answered, buy_hints, correct, count_up, mark_of, miss, mistaken, rechecked,
+}
+import ./helpers/screens { tries, try_answer, worth }
+import ./helpers/term { Term, extend, january, move_to, planned_term, set_clock, time_is_up }
 import ./main { play }
-import ./pause { count_up }
-import ./rechecking { correct, mark_of, miss, mistaken, rechecked }
 import ./scores { Mark }
-import ./term { Term, january, move_to, planned_term, set_clock }
 
 with scenarios, test_tabs
 

@@ -1,40 +1,17 @@
 import tasks
-import server/scenarios { TestClient, kill, start, wait }
-import ./account { joined, signed_in }
-import ./answering { answered }
-import ./authoring { Sheet, change_status, published, revise }
-import ./buying { buy_hints, desk_of, offered }
+import server/scenarios { kill, start, wait }
+import ./answering
+import ./buying
+import ./helpers/accounts { joined, signed_in }
+import ./helpers/problems {
+  answered, buy_hints, change_status, correct, count_up, desk_of, mark_of, miss, mistaken, offered,
+  rechecked,
+}
 import ./main { play }
-import ./pause { count_up }
 import ./reports { CommonMiss }
 import ./scores { Mark }
-import ./term { titled }
 
 with scenarios
-
-// It's worth 100, and its hints cost 10 and 25. Its answer is saved as 24, and should be 42.
-pub fn mistaken(teacher: TestClient) -> Text {
-  published(teacher, Sheet { ..titled("Pens"), answer: 24 })
-}
-
-pub fn correct(teacher: TestClient, id: Str, answer: Answer = 42) {
-  revise(teacher, id, sheet => { sheet.answer = answer })
-}
-
-pub fn miss(student: TestClient, id: Str, answers: [Answer]) {
-  for answer in answers { expect answered(student, id, answer) == :wrong }
-}
-
-// Presses on a screen that's up to date.
-pub fn rechecked(student: TestClient, id: Str) -> Recheck {
-  student.send(Server.rechecking.check_again(id, Seen.of(desk_of(student, id).worth)))
-}
-
-// What the scores give this student on the first problem.
-pub fn mark_of(teacher: TestClient, name: Str) -> Mark {
-  book = teacher.send(Server.scores.mark_book(none))
-  (book.scores.first_where(score => score.name == name) else panic("they have no row")).marks[0]
-}
 
 test "a press stops at the first try that's right, and banks what the problem is worth now" {
   play(() => {

@@ -1,13 +1,11 @@
 // A teacher's screen for one problem.
 import test_tabs { css }
 import server/scenarios { becomes_true, wait }
-import ./account { joined, signed_in }
-import ./answering { answered }
-import ./authoring { Sheet, as_written, pens, published, revise }
-import ./buying { buy_hints }
-import ./desk_page { try_answer }
+import ./authoring { Sheet }
+import ./helpers/accounts { joined, signed_in }
+import ./helpers/problems { answered, as_written, buy_hints, pens, published, revise, worked_on }
+import ./helpers/screens { try_answer }
 import ./main { play }
-import ./reports { worked_on }
 
 with scenarios
 

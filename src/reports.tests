@@ -1,27 +1,7 @@
-import server/scenarios { TestClient }
-import ./account { joined, signed_in }
-import ./answering { answered }
-import ./authoring { pens, published, revise }
-import ./buying { buy_hints }
+import server/scenarios
+import ./helpers/accounts { signed_in }
+import ./helpers/problems { pens, published, revise, work_on, worked_on }
 import ./main { play }
-
-// Publishes Pens, has six students work on it, and returns its id.
-pub fn worked_on(teacher: TestClient) -> Text {
-  id = published(teacher, pens())
-  work_on(id, "ann", hints: 0, answers: [42])
-  work_on(id, "bo", hints: 2, answers: [49, 42])
-  work_on(id, "cy", hints: 2, answers: [42])
-  work_on(id, "di", hints: 1, answers: [13, 49])
-  work_on(id, "ed", hints: 3, answers: [])
-  work_on(id, "flo", hints: 0, answers: [49])
-  id
-}
-
-fn work_on(id: Str, name: Str, hints: Int, answers: [Int]) {
-  student = joined(name)
-  buy_hints(student, id, hints)
-  for answer in answers { _ = answered(student, id, answer) }
-}
 
 test "a report follows each student up the ladder" with scenarios {
   play(() => {

@@ -2,11 +2,12 @@ import calls { Seen }
 import tasks
 import test_tabs
 import server/scenarios { TestClient, becomes_true, now, served_routes, wait }
-import ./account { joined, signed_in }
-import ./answering { answered }
-import ./authoring { pens, published }
-import ./buying { buy_hints, desk_of, offered }
-import ./desk_page { try_answer }
+import ./account
+import ./answering
+import ./buying
+import ./helpers/accounts { joined, signed_in }
+import ./helpers/problems { answered, buy_hints, desk_of, offered, pens, published }
+import ./helpers/screens { try_answer }
 import ./main { play }
 
 with scenarios

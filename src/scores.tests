@@ -1,13 +1,11 @@
 import test_tabs { BrowserTab, css }
 import server/scenarios { TestClient, anonymous, wait }
-import ./account { joined, signed_in }
-import ./answering { answered }
-import ./authoring { Sheet, change_status, pens, published }
-import ./buying { buy_hints }
-import ./extensions { extend }
+import ./authoring { Sheet }
+import ./helpers/accounts { joined, signed_in }
+import ./helpers/problems { answered, buy_hints, change_status, pens, published, titled, worked_on }
+import ./helpers/term { Term, extend, january, planned_term, set_clock }
 import ./main { play }
-import ./reports { worked_on }
-import ./term { Term, january, planned_term, set_clock, titled }
+import ./reports
 
 with scenarios
 

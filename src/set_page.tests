@@ -2,14 +2,15 @@
 import test_tabs { css }
 import time
 import server/scenarios { becomes_true, wait }
-import ./account { joined, signed_in }
-import ./buying { buy_hints }
-import ./due { time_is_up }
-import ./extensions { as_given, extend, remove_extension }
-import ./homework_page { tab_in }
+import ./helpers/accounts { joined, signed_in }
+import ./helpers/problems { buy_hints }
+import ./helpers/screens { tab_in }
+import ./helpers/term {
+  Term, as_given, as_planned, change_set, extend, january, move_to, planned_term, remove_extension,
+  set_clock, time_is_up, week_1,
+}
 import ./main { play }
 import ./sets { Plan }
-import ./term { Term, as_planned, change_set, january, move_to, planned_term, set_clock, week_1 }
 
 with scenarios, test_tabs
 

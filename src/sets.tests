@@ -1,10 +1,11 @@
 import server/scenarios { TestClient, kill, start }
-import ./account { joined, signed_in }
-import ./authoring { as_written, change_status }
-import ./main { play }
-import ./term {
+import ./authoring
+import ./helpers/accounts { joined, signed_in }
+import ./helpers/problems { as_written, change_status }
+import ./helpers/term {
   Term, as_planned, change_set, drafted_in, january, move_to, planned_term, week_1, week_2,
 }
+import ./main { play }
 
 with scenarios
 

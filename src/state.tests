@@ -2,27 +2,14 @@
 // would notice if a rule were weakened or removed.
 import system { FakeDisk }
 import server/password_reset
-import ./problem { Price, Rung }
-import ./work { Miss, PushedOut, Solve, paid }
-
-// It's worth 100, and its hints cost 10, 25 and 80.
-pub fn pens() -> Problem {
-  ladder: List<Rung> = [
-    Rung { hint_id: 1, price: 10 },
-    Rung { hint_id: 2, price: 25 },
-    Rung { hint_id: 3, price: 80 },
-  ]
-  Problem { title: "Pens", question: "How many?", points: 100, ladder, status: :open }
-}
-
-pub fn solved(prices: [Price], earned: Int, answer: Answer = 42) -> Work {
-  Work { ..paid(prices), solve: Solve { answer, earned, at: Moment.epoch() } }
-}
+import ./helpers/rows { paid, saved_problem, solved }
+import ./problem { Rung }
+import ./work { Miss, PushedOut }
 
 // Work with one hint, and then the wrong answers 101, 102 and so on.
 fn missed(count: Int) -> Work {
   var work = paid([10])
-  for i in 1..=count { work.add_miss(pens(), 100 + i, Moment.epoch()) }
+  for i in 1..=count { work.add_miss(saved_problem(), 100 + i, Moment.epoch()) }
   work
 }
 
@@ -30,14 +17,14 @@ fn missed(count: Int) -> Work {
 fn tried_earlier(answers: [Answer]) -> Work {
   var work = paid([10])
   for answer in answers {
-    work.add_miss(Problem { ..pens(), answer_version: "mistaken" }, answer, Moment.epoch())
+    work.add_miss(Problem { ..saved_problem(), answer_version: "mistaken" }, answer, Moment.epoch())
   }
 
   work
 }
 
 fn with_misses(take work: Work, answers: [Answer]) -> Work {
-  for answer in answers { work.add_miss(pens(), answer, Moment.epoch()) }
+  for answer in answers { work.add_miss(saved_problem(), answer, Moment.epoch()) }
   work
 }
 
@@ -59,11 +46,11 @@ fn add_problem(edit current: State, id: Str, problem: Problem) {
 // On Week 1, Cy has an extension, and Di has one that the due time has been moved beyond.
 fn sample_state() -> State {
   var sample = State {}
-  add_problem(edit sample, "pens", pens())
-  add_problem(edit sample, "closed", Problem { ..pens(), status: :closed })
+  add_problem(edit sample, "pens", saved_problem())
+  add_problem(edit sample, "closed", Problem { ..saved_problem(), status: :closed })
   sample.sets.insert("week 1", week(-1h, 1h))
   sample.sets.insert("week 2", week(5h, 6h))
-  add_problem(edit sample, "homework", Problem { ..pens(), set_id: "week 1" })
+  add_problem(edit sample, "homework", Problem { ..saved_problem(), set_id: "week 1" })
   sample.extensions.insert(("week 1", "cy"), Moment.epoch() + 2h)
   sample.extensions.insert(("week 1", "di"), Moment.epoch())
   sample.work.insert(("pens", "ann"), paid([10]))
@@ -158,7 +145,7 @@ test "only a teacher can change a problem" {
   who = each("tess", "ann")
   may = who == "tess"
   expect is_allowed(who, current => current.problems.remove("closed")) == may
-  expect is_allowed(who, current => add_problem(edit current, "more", pens())) == may
+  expect is_allowed(who, current => add_problem(edit current, "more", saved_problem())) == may
   expect is_allowed(who, current => current.answers.put("pens", Private("pens", 7))) == may
   expect is_allowed(who, current => current.hints.put(("pens", 1), Private("pens", "Add."))) == may
 }
@@ -168,7 +155,7 @@ test "only a teacher can change a set" {
   may = who == "tess"
   expect is_allowed(who, current => current.sets.put(each("week 1", "new"), week(5h, 6h))) == may
   expect is_allowed(who, current => current.sets.remove("week 2")) == may
-  expect is_allowed(who, current => current.problems.put("homework", pens())) == may
+  expect is_allowed(who, current => current.problems.put("homework", saved_problem())) == may
 }
 
 test "only a teacher can change an extension" {
@@ -219,7 +206,7 @@ test "no move or new opening time hides a started problem" {
   (set_id, opens_in, hides) =
     each(("week 1", 0s, false), ("week 1", 1m, true), ("week 2", -1h, true))
   after.sets.put("week 1", week(opens_in, 1h))
-  after.problems.put("homework", Problem { ..pens(), set_id })
+  after.problems.put("homework", Problem { ..saved_problem(), set_id })
   saved_state.run_rules(before, after, edit tx)
   expect (tx.broken_rule is not none) == (is_started and hides)
 }
@@ -245,8 +232,8 @@ test "only the right answer earns, and it earns the value minus the prices" {
   expect may_save("ann", solved([10], 90))
   expect not may_save("ann", solved([10], each(100, 89, 0)))
   expect not may_save("ann", solved([10], 90, answer: 41))
-  expect rules.earns_value_minus_prices(pens(), solved([10, 25, 80], 0))
-  expect not rules.earns_value_minus_prices(pens(), solved([10, 25, 80], -15))
+  expect rules.earns_value_minus_prices(saved_problem(), solved([10, 25, 80], 0))
+  expect not rules.earns_value_minus_prices(saved_problem(), solved([10, 25, 80], -15))
 }
 
 test "wrong answers and their count can't be dropped or rewritten" {
@@ -363,7 +350,7 @@ test "only a correction sets wrong answers aside" {
   answer = each(42, 43)
   may = is_allowed("tess", current => {
     current.answers.put("pens", Private("pens", answer))
-    current.problems.put("pens", Problem { ..pens(), answer_version: "second" })
+    current.problems.put("pens", Problem { ..saved_problem(), answer_version: "second" })
   })
 
   expect may == (answer != 42)
@@ -384,7 +371,8 @@ test "no answer is checked during a pause, though a hint can be bought" {
     (60, 299s, false),
     (60, 5m, true),
   )
-  wrong = altered(missed(count), work => work.add_miss(pens(), 7, Moment.epoch() + elapsed))
+  wrong =
+    altered(missed(count), work => work.add_miss(saved_problem(), 7, Moment.epoch() + elapsed))
   right = Work { ..missed(count), solve: solved([10], 90).solve }
   hinted = Work { ..missed(count), purchases: paid([10, 25]).purchases }
   expect may_go(missed(count), each(wrong, right), elapsed: elapsed) == may

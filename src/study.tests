@@ -1,9 +1,9 @@
 import test_tabs { css, open_tab }
 import server/scenarios { anonymous }
-import ./account { join_by_form, joined, signed_in }
-import ./answering { answered }
-import ./authoring { Sheet, change_status, pens, published }
-import ./buying { buy_hints }
+import ./authoring { Sheet }
+import ./helpers/accounts { joined, signed_in }
+import ./helpers/problems { answered, buy_hints, change_status, pens, published }
+import ./helpers/screens { join_by_form }
 import ./main { play }
 
 test "a new student finds an empty problem set, and a visitor finds nothing"

@@ -2,16 +2,18 @@
 // from a short range, so that they often tie.
 import calls { Seen }
 import server/scenarios { TestClient }
-import ./account { joined, signed_in }
 import ./answering
-import ./authoring { change_status }
-import ./extensions { as_given, change_extension, extend, remove_extension }
+import ./helpers/accounts { joined, signed_in }
+import ./helpers/problems { change_status }
+import ./helpers/term {
+  as_given, change_extension, change_set, extend, january, move_to, published_in, remove_extension,
+  set_clock,
+}
 import ./homework { Minute }
 import ./main { play }
 import ./problem { Status }
 import ./sets { Plan }
 import ./study { Stage }
-import ./term { change_set, january, move_to, published_in, set_clock }
 
 // There are two sets, two problems and two students.
 type Which = Int where 0 <= it <= 1

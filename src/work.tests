@@ -1,14 +1,4 @@
-import ./state { pens }
-
-// Work in which hints 1, 2 and so on were bought at these prices.
-pub fn paid(prices: [Price]) -> Work {
-  var work = Work {}
-  for i, price in prices {
-    work.purchases.push(Purchase { hint_id: i + 1, price, at: Moment.epoch() })
-  }
-
-  work
-}
+import ./helpers/rows { paid, saved_problem }
 
 test "a problem is worth its value minus what was paid, and never less than zero" {
   expect paid([]).worth(100) == 100
@@ -19,7 +9,7 @@ test "a problem is worth its value minus what was paid, and never less than zero
 
 test "every wrong answer is counted, and the newest fifty are kept" {
   var work = Work {}
-  for guess in 1..=60 { work.add_miss(pens(), guess, Moment.epoch()) }
+  for guess in 1..=60 { work.add_miss(saved_problem(), guess, Moment.epoch()) }
   expect work.miss_count == 60 and work.misses.size == 50
   expect work.misses[0].answer == 11 and work.misses[49].answer == 60
 }
@@ -32,7 +22,7 @@ test "just the newest fifty tries, now and at the last correction, are remembere
   rounds: Rounds,
   since: Count,
 ) {
-  var work = Work {}, problem = pens(), at_correction = 0
+  var work = Work {}, problem = saved_problem(), at_correction = 0
   for round, count in rounds + [since] {
     problem.answer_version = "{round}"
     at_correction = work.miss_count

@@ -2,11 +2,13 @@
 import calls { Edit, Seen }
 import time
 import server/scenarios { TestClient, checkpoint, move_clock }
-import ./account { signed_in }
-import ./authoring { Sheet, as_written, pens, published }
-import ./homework { Minute }
-import ./problem { Title }
-import ./sets { Placement, Plan, Planned }
+import ../authoring
+import ../extensions { Extension }
+import ../homework { Minute, SetName }
+import ../problem { Title }
+import ../sets { Placement, Plan, Planned }
+import ./accounts { id_of, signed_in }
+import ./problems { as_written, published, titled }
 
 // A time in UTC, which in January is London's too. The 11th is a Monday.
 pub fn january(day: Int, of_day: Str) -> Minute {
@@ -23,9 +25,6 @@ pub fn week_1() -> Plan {
 pub fn week_2() -> Plan {
   Plan { name: "Week 2", opens: january(25, "09:00"), due: january(29, "17:00") }
 }
-
-// It's worth 100, its answer is 42, and its hints cost 10 and 25.
-pub fn titled(title: Title) -> Sheet { Sheet { ..pens(), title, hints: pens().hints[..2] } }
 
 // Week 1 holds A and B, Week 2 holds D, and L is in no set. All four are published.
 pub data Term {
@@ -73,4 +72,36 @@ pub fn as_planned(teacher: TestClient, id: Str) -> Seen<Planned> {
 pub fn change_set(teacher: TestClient, id: Str, edited: Plan) {
   saved = as_planned(teacher, id).value.plan
   _ = teacher.send(Server.sets.update(id, Edit.of(saved, edited)))
+}
+
+// Adds a set that opens with Week 1 and has one published problem, and returns the problem's id.
+pub fn add_set_due(teacher: TestClient, name: SetName, day: Int) -> Text {
+  id = teacher.send(Server.sets.add(Plan { ..week_1(), name, due: january(day, "17:00") }))
+  published_in(teacher, id, "X")
+}
+
+pub const time_is_up =
+  "The time is up, so this problem takes no more answers and sells no more hints."
+
+pub fn extend(teacher: TestClient, set_id: Str, name: Str, until: Minute) {
+  teacher.send(Server.extensions.give(set_id, id_of(teacher, name), until))
+}
+
+pub fn as_given(teacher: TestClient, set_id: Str, name: Str) -> Extension {
+  student_id = id_of(teacher, name)
+  extensions_on(teacher, set_id).first_where(it => it.student_id == student_id)
+    else panic("they have none")
+}
+
+pub fn change_extension(teacher: TestClient, seen: Extension, until: Minute) {
+  change = Edit.of(seen.until, until)
+  _ = teacher.send(Server.extensions.update(seen.set_id, seen.student_id, change))
+}
+
+pub fn remove_extension(teacher: TestClient, seen: Extension) {
+  teacher.send(Server.extensions.remove(Seen.of(seen)))
+}
+
+pub fn extensions_on(teacher: TestClient, set_id: Str) -> List<Extension> {
+  teacher.send(Server.extensions.of_set(set_id))
 }
