@@ -5,7 +5,7 @@ import server/scenarios { TestClient, anonymous }
 import server/two_worlds
 import ./authoring
 import ./helpers/accounts { invited, joined, send_invitation, signed_in }
-import ./helpers/problems { answered, as_written, buy_hints, pens, published, revise }
+import ./helpers/problems { answered, as_written, buy_hints, correct, pens, published, revise }
 import ./helpers/term {
   as_given, as_planned, change_extension, change_set, drafted_in, extend, remove_extension, week_1,
   week_2,
@@ -76,7 +76,9 @@ fn set_up_users(name: Str) -> Customer {
   problem_id = user.send(Server.study.problem_set())[0].id
   buy_hints(user, problem_id, 1)
   expect answered(user, problem_id, 41) == :wrong
-  revise(admin, problem_id, sheet => { sheet.answer += 1 })  // so that there's a try to check again
+
+  // This gives them a try to check again.
+  correct(admin, problem_id, answer: as_written(admin, problem_id).sheet.answer + 1)
   try_out_a_set(admin, name)
   try_out_a_draft(admin)
   Customer {

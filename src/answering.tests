@@ -1,10 +1,10 @@
 import tasks
-import server/scenarios { kill, start, wait }
+import server/scenarios { kill, start }
 import ./authoring { Sheet }
 import ./buying
 import ./helpers/accounts { joined, signed_in }
 import ./helpers/problems {
-  answered, buy_hints, change_status, desk_of, offered, pens, published, revise,
+  answered, buy_hints, change_status, correct, desk_of, offered, pens, published, revise,
 }
 import ./main { play }
 
@@ -76,21 +76,6 @@ test "an answer isn't checked if the screen showed another worth, or the problem
   })
 }
 
-test "from the fifth wrong answer, each is followed by a pause, even for the right one" {
-  play(() => {
-    (id, ann, bo) = (published(signed_in("admin"), pens()), joined("ann"), joined("bo"))
-    for guess in 1..=5 { expect answered(ann, id, guess) == :wrong }
-    expect answered(ann, id, 6) fails e and e.message.ends_with("try again in 30 seconds.")
-    expect answered(bo, id, 6) == :wrong
-    wait(30s)
-    expect answered(ann, id, 6) == :wrong
-    wait(59s)
-    expect answered(ann, id, 42) fails e and e.message.ends_with("try again in 1 second.")
-    wait(1s)
-    expect answered(ann, id, 42) == :right(100)
-  })
-}
-
 test "correcting an answer keeps what was banked, and lets an earlier try be sent again" {
   play(() => {
     (teacher, ann, bo) = (signed_in("admin"), joined("ann"), joined("bo"))
@@ -99,7 +84,7 @@ test "correcting an answer keeps what was banked, and lets an earlier try be sen
     revise(teacher, id, sheet => { sheet.title = "Boxes" })
     expect desk_of(bo, id).misses == [42] and desk_of(bo, id).outdated_misses.is_empty()
 
-    revise(teacher, id, sheet => { sheet.answer = 42 })
+    correct(teacher, id)
     expect desk_of(bo, id).misses.is_empty() and desk_of(bo, id).outdated_misses == [42]
     expect answered(bo, id, 42) == :right(100) and answered(ann, id, 48) == :right(100)
   })

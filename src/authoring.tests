@@ -1,6 +1,6 @@
 import server/scenarios
 import ./helpers/accounts { joined, signed_in }
-import ./helpers/problems { as_written, pens, published, revise }
+import ./helpers/problems { as_written, correct, pens, published, revise }
 import ./main { play }
 
 test "a problem starts as a draft, and is read back as it was last saved" with scenarios {
@@ -38,7 +38,7 @@ test "a screen that's out of date can't overwrite, publish or delete a problem" 
     teacher = signed_in("admin")
     id = teacher.send(Server.authoring.add(pens()))
     stale = Seen.of(as_written(teacher, id))
-    revise(teacher, id, sheet => { sheet.answer = 43 })
+    correct(teacher, id, answer: 43)
 
     renaming = Edit.of(pens(), Sheet { ..pens(), title: "Pencils" })
     expect teacher.send(Server.authoring.update(id, renaming)) fails e

@@ -2,7 +2,7 @@
 import test_tabs { css }
 import server/scenarios { wait }
 import ./helpers/accounts { joined, signed_in }
-import ./helpers/problems { answered, buy_hints, change_status, pens, published, revise }
+import ./helpers/problems { answered, buy_hints, change_status, correct, miss, pens, published }
 import ./helpers/screens { tries, worth }
 import ./helpers/term { Term, january, planned_term, set_clock }
 import ./main { play }
@@ -33,8 +33,8 @@ test "a problem that's past due lists the tries from before a correction apart, 
     ann = joined("ann")
     set_clock(january(15, "16:59"))
     buy_hints(ann, a, 1)
-    for guess in [48, 9, 7] { expect answered(ann, a, guess) == :wrong }
-    revise(teacher, a, sheet => { sheet.answer = 48 })
+    miss(ann, a, [48, 9, 7])
+    correct(teacher, a, answer: 48)
     expect answered(ann, a, 7) == :wrong
     tab = ann.open_tab("/problems/{a}")
 

@@ -3,7 +3,9 @@ import test_tabs { css }
 import server/scenarios { becomes_true, wait }
 import ./authoring { Hint, Sheet }
 import ./helpers/accounts { joined, signed_in }
-import ./helpers/problems { answered, buy_hints, change_status, desk_of, pens, published, revise }
+import ./helpers/problems {
+  answered, buy_hints, change_status, correct, desk_of, pens, published, revise,
+}
 import ./helpers/screens { try_answer, worth }
 import ./main { play }
 
@@ -130,7 +132,7 @@ test "a student is told when the answer is corrected, and when the problem close
     id = published(teacher, pens())
     tab = joined("ann").open_tab("/problems/{id}")
     try_answer(tab, "48")
-    revise(teacher, id, sheet => { sheet.answer = 48 })
+    correct(teacher, id, answer: 48)
     expect becomes_true(15s, () => tab.has_text(css(".alert"), "worth sending again: 48."))
     expect not tab.has_text(css("form"), "isn't it")
     change_status(teacher, id, :closed)
@@ -161,7 +163,7 @@ test "after a correction, the new answer isn't called wrong" with test_tabs {
     id = published(teacher, pens())
     tab = ann.open_tab("/problems/{id}")
     try_answer(tab, "48")
-    revise(teacher, id, sheet => { sheet.answer = 48 })
+    correct(teacher, id, answer: 48)
     expect answered(ann, id, 7) == :wrong  // on another device
     wait(5s)
     expect tab.texts(css(".tries .badge")) == ["7"] and not tab.has_text(css("form"), "48")
@@ -173,23 +175,10 @@ test "after a correction, the old answer isn't called right, and keeps its point
     (teacher, ann) = (signed_in("admin"), joined("ann"))
     id = published(teacher, pens())
     expect answered(ann, id, 42) == :right(100)
-    revise(teacher, id, sheet => { sheet.answer = 48 })
+    correct(teacher, id, answer: 48)
     tab = ann.open_tab("/problems/{id}")
     expect tab.texts(css(".solved p")) == ["42 was accepted. You banked 100 points."]
     expect tab.has_text(css(".alert"), "so 42 may not be right. You keep your points.")
-  })
-}
-
-test "after two corrections, an earlier try is listed once" {
-  play(() => {
-    (teacher, ann) = (signed_in("admin"), joined("ann"))
-    id = published(teacher, pens())
-    for corrected in [48, 49] {
-      expect answered(ann, id, 7) == :wrong
-      revise(teacher, id, sheet => { sheet.answer = corrected })
-    }
-
-    expect desk_of(ann, id).outdated_misses == [7]
   })
 }
 
@@ -209,7 +198,7 @@ test "whatever is tried and corrected, each verdict on the desk is true" (events
     for event in events {
       match event {
         :correct_to(other) => {
-          revise(teacher, id, sheet => { sheet.answer = other })
+          correct(teacher, id, answer: other)
           if other != answer { tried_since_correction.clear() }
           answer = other
         }

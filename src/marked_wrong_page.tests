@@ -1,6 +1,6 @@
 // The report's list of the students whose right answer was marked wrong.
 import test_tabs { css }
-import server/scenarios { TestClient, becomes_true, kill, move_clock, start, wait }
+import server/scenarios { TestClient, becomes_true, kill, start, wait }
 import ./helpers/accounts { id_of, joined, signed_in }
 import ./helpers/problems {
   answered, buy_hints, change_status, correct, count_up, desk_of, mark_of, miss, mistaken,
@@ -11,7 +11,6 @@ import ./helpers/term { Term, extend, january, move_to, planned_term, set_clock 
 import ./main { play }
 import ./marked_wrong
 import ./people
-import ./problem { Answer }
 import ./reports
 
 with scenarios, test_tabs
@@ -113,15 +112,6 @@ test "the list has just those who are on the scores, in alphabetical order" {
   })
 }
 
-// Sends each of these numbers, after the longest pause.
-fn miss_each(student: TestClient, id: Str, from: Answer, to: Answer) {
-  for guess in from..=to {
-    move_clock(5m)
-    wait(100ms)  // to keep within the limit on calls
-    miss(student, id, [guess])
-  }
-}
-
 fn first_outcome(teacher: TestClient, id: Str) -> Text {
   tab = teacher.open_tab("/teach/{id}")
   outcome = tab.texts(css(".outcome"))[0]
@@ -136,7 +126,7 @@ test "a right try that was among the newest fifty at the correction counts, what
     id = mistaken(teacher)
     buy_hints(ann, id, 1)
     miss(ann, id, [42])
-    miss_each(ann, id, 100, 148)
+    count_up(ann, id, 148, first: 100, standing: 1)
     correct(teacher, id)
     expect desk_of(ann, id).outdated_misses.first() == 42
 
@@ -145,7 +135,7 @@ test "a right try that was among the newest fifty at the correction counts, what
     for guess in 200..=259 {
       expect teacher.send(Server.reports.one(id)).hints[0].verdict is :helps
       expect teacher.send(Server.marked_wrong.students(id)).map(it => it.name) == ["ann"]
-      miss_each(ann, id, guess, guess)
+      count_up(ann, id, guess, first: guess, standing: guess - 199)
     }
 
     kill()
@@ -163,8 +153,9 @@ test "a right try that had gone from the newest fifty before the correction does
     id = mistaken(teacher)
     buy_hints(ann, id, 1)
     miss(ann, id, [42])
-    if each(false, true) { correct(teacher, id, answer: 25) }
-    miss_each(ann, id, 100, 149)
+    is_corrected_twice = each(false, true)
+    if is_corrected_twice { correct(teacher, id, answer: 25) }
+    count_up(ann, id, 149, first: 100, standing: if is_corrected_twice { 0 } else { 1 })
     correct(teacher, id)
     expect first_outcome(teacher, id) == "Too early to tell 1 still thinking"
     expect named(teacher, id).is_empty()
@@ -178,7 +169,7 @@ test "a right try that has been pushed out outlasts a rewording, but not another
     id = mistaken(teacher)
     buy_hints(ann, id, 1)
     miss(ann, id, [42])
-    miss_each(ann, id, 100, 148)
+    count_up(ann, id, 148, first: 100, standing: 1)
     correct(teacher, id)
     miss(ann, id, [7])
     expect desk_of(ann, id).outdated_misses == List.filled_by(49, i => 100 + i)

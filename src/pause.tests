@@ -5,12 +5,26 @@ import ./answering
 import ./authoring { Sheet }
 import ./helpers/accounts { joined, signed_in }
 import ./helpers/problems {
-  answered, buy_hints, count_up, desk_of, pens, published, revise, sit_out,
+  answered, buy_hints, correct, count_up, desk_of, mark_of, pens, published, revise, sit_out,
 }
 import ./main { play }
-import ./scores
 
 with scenarios
+
+test "from the fifth wrong answer, each is followed by a pause, even for the right one" {
+  play(() => {
+    (id, ann, bo) = (published(signed_in("admin"), pens()), joined("ann"), joined("bo"))
+    count_up(ann, id, 5)
+    expect answered(ann, id, 6) fails e and e.message.ends_with("try again in 30 seconds.")
+    expect answered(bo, id, 6) == :wrong
+    wait(30s)
+    expect answered(ann, id, 6) == :wrong
+    wait(59s)
+    expect answered(ann, id, 42) fails e and e.message.ends_with("try again in 1 second.")
+    wait(1s)
+    expect answered(ann, id, 42) == :right(100)
+  })
+}
 
 test "counting upward reaches 12 after 1,350 seconds, and 42 after 10,350" {
   set_time_limit(2m)
@@ -34,11 +48,11 @@ test "a hint doesn't shorten a pause, and a correction ends it and starts the co
     expect desk_of(ann, id).worth == 90
     expect answered(ann, id, 42) fails e and e.message.ends_with("try again in 240 seconds.")
 
-    revise(teacher, id, sheet => { sheet.answer = 48 })
+    correct(teacher, id, answer: 48)
     count_up(ann, id, 5)
     sit_out(ann, id, 48, 30s)
     expect answered(ann, id, 48) == :right(90)
-    expect teacher.send(Server.scores.mark_book(none)).scores[0].marks[0].misses == 14
+    expect mark_of(teacher, "ann").misses == 14
   })
 }
 

@@ -4,7 +4,7 @@ import test_tabs { BrowserTab, css, role }
 import server/scenarios { TestClient, wait }
 import ./answering
 import ./helpers/accounts { joined, signed_in }
-import ./helpers/problems { answered, count_up, pens, published, revise }
+import ./helpers/problems { answered, as_written, correct, count_up, pens, published }
 import ./helpers/screens { try_answer }
 import ./main { play }
 
@@ -122,7 +122,7 @@ test "whatever is tried and corrected, the page shows just the pause that the se
         :wait(seconds) => wait(1s * seconds)
         :reload => tab.reload()
         :correct => {
-          revise(teacher, id, sheet => { sheet.answer += 1 })
+          correct(teacher, id, answer: as_written(teacher, id).sheet.answer + 1)
           expect answered(ann, id, 1) == :wrong
         }
       }

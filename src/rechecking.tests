@@ -5,7 +5,7 @@ import ./buying
 import ./helpers/accounts { joined, signed_in }
 import ./helpers/problems {
   answered, buy_hints, change_status, correct, count_up, desk_of, mark_of, miss, mistaken, offered,
-  rechecked,
+  pens, published, rechecked,
 }
 import ./main { play }
 import ./reports { CommonMiss }
@@ -62,6 +62,19 @@ test "a try that has been typed again since the correction isn't checked again" 
     miss(cy, id, [7])
     expect rechecked(cy, id) == :right(42, 100)
     expect mark_of(teacher, "cy") == Mark { earned: 100, hints: 0, misses: 3 }
+  })
+}
+
+test "after two corrections, an earlier try is listed once" {
+  play(() => {
+    (teacher, ann) = (signed_in("admin"), joined("ann"))
+    id = published(teacher, pens())
+    for corrected in [48, 49] {
+      expect answered(ann, id, 7) == :wrong
+      correct(teacher, id, answer: corrected)
+    }
+
+    expect desk_of(ann, id).outdated_misses == [7]
   })
 }
 

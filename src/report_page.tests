@@ -3,7 +3,7 @@ import test_tabs { css }
 import server/scenarios { becomes_true, wait }
 import ./authoring { Sheet }
 import ./helpers/accounts { joined, signed_in }
-import ./helpers/problems { answered, as_written, buy_hints, pens, published, revise, worked_on }
+import ./helpers/problems { answered, as_written, buy_hints, correct, pens, published, worked_on }
 import ./helpers/screens { try_answer }
 import ./main { play }
 
@@ -73,7 +73,7 @@ test "a hint that led to the right answer isn't blamed for the teacher's mistake
     buy_hints(ann, id, 1)
     expect answered(ann, id, 42) == :wrong
     if each(true, false) { buy_hints(ann, id, 1) } else { wait(25h) }
-    revise(teacher, id, sheet => { sheet.answer = 42 })
+    correct(teacher, id)
 
     outcomes = teacher.open_tab("/teach/{id}").texts(css(".outcome"))
     expect outcomes.map(outcome => outcome.starts_with("Has helped")) == [true, false, false]

@@ -1,6 +1,6 @@
 import server/scenarios
 import ./helpers/accounts { signed_in }
-import ./helpers/problems { pens, published, revise, work_on, worked_on }
+import ./helpers/problems { correct, pens, published, work_on, worked_on }
 import ./main { play }
 
 test "a report follows each student up the ladder" with scenarios {
@@ -16,7 +16,7 @@ test "a report follows each student up the ladder" with scenarios {
       Tally { solved: 0, moved_on: 0, stuck: 0, thinking: 1 },
     ]
     expect found.common_misses.map(miss => (miss.answer, miss.students)) == [(49, 3), (13, 1)]
-    revise(teacher, id, sheet => { sheet.answer = 49 })
+    correct(teacher, id, answer: 49)
     expect teacher.send(Server.reports.one(id)).common_misses.is_empty()
 
     expect signed_in("ann").send(Server.reports.one(id)) fails e and e.kind is :forbidden

@@ -99,11 +99,13 @@ pub fn rechecked(student: TestClient, id: Str) -> Recheck {
   student.send(Server.rechecking.check_again(id, Seen.of(desk_of(student, id).worth)))
 }
 
-// Sends 1, 2 and so on up to `last`, each as soon as it may be sent. All of them are wrong.
-pub fn count_up(student: TestClient, id: Str, last: Answer) {
-  for guess in 1..=last {
-    if guess > 5 { sit_out(student, id, guess, pause_for(guess - 1)) }
-    expect answered(student, id, guess) == :wrong
+// Sends each number from `first` to `last` as soon as it may be sent. All of them are wrong.
+// `standing` is how many wrong answers already count toward a pause, the latest of them just now.
+pub fn count_up(student: TestClient, id: Str, last: Answer, first: Answer = 1, standing: Int = 0) {
+  for guess in first..=last {
+    pause = pause_for(standing + guess - first)
+    if pause > 0s { sit_out(student, id, guess, pause) }
+    miss(student, id, [guess])
   }
 }
 
@@ -114,7 +116,7 @@ pub fn sit_out(student: TestClient, id: Str, guess: Answer, pause: Duration) {
   wait(1s)
 }
 
-// The ticket's pauses, by how many wrong answers there have been.
+// The pauses that README.md gives, by how many wrong answers there have been.
 fn pause_for(count: Int) -> Duration { [0s, 0s, 0s, 0s, 0s, 30s, 1m, 2m, 4m].get(count) else 5m }
 
 // ## A class
