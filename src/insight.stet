@@ -46,7 +46,7 @@ pub fn tally(fates: [Fate]) -> Tally {
 pub type Verdict = not_bought | too_early | helps | helps_nobody
 
 // `marked_wrong` is how many students sent the right answer from this rung while the teacher's own
-// was mistaken.
+// was mistaken, whether or not they've solved the problem.
 pub fn verdict(counts: Tally, marked_wrong: Size) -> Verdict {
   // A teacher is told to rewrite a hint just when it has let someone down, and has never worked.
   spec has_worked = counts.solved + marked_wrong > 0

@@ -94,8 +94,8 @@ test "whatever people are called, each screen fits its window, and each row can 
     for width in [390, 660, 800, 1_024, 1_280, 1_920] {
       tab.resize(width, 800)
       tab.visit("/teach/{a}")
-      expect tab.count(css(".marked-wrong li")) == 8
-      expect not tab.overflows_horizontally(css("html, .marked-wrong, .marked-wrong small"))
+      expect tab.count(css(".wronged li")) == 8
+      expect not tab.overflows_horizontally(css("html, .wronged, .wronged small"))
       expect not tab.bounding_box("Account menu").overlaps(tab.bounding_box("Student view"))
 
       for address in ["/scores", "/people", Text("/teach/sets/{week_1}")] {

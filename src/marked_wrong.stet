@@ -1,5 +1,6 @@
-// The students who sent a problem's right answer while the teacher's own was mistaken, and who have
-// yet to bank anything for it.
+// A student was *marked wrong* if they sent a problem's right answer while the teacher's own was
+// mistaken, and is *wronged* for as long as they haven't solved it. This lists only the wronged,
+// and keeps its name because that's part of its route. HintReport.marked_wrong counts the rest too.
 import server/backend { Staff }
 import server/members { Member }
 import ./access
@@ -48,5 +49,5 @@ spec fn is_wronged(db: State, id: Str, member: Member) -> Bool {
   work = on_record.work_of(db, id, member.id)
   member.role < Role.teacher.rank()
     and work.solve is none
-    and any miss in on_record.remembered(problem, work) { on_record.is_right(db, id, miss.answer) }
+    and any miss in on_record.remembered_misses(problem, work) { on_record.is_right(db, id, miss.answer) }
 }

@@ -1,4 +1,5 @@
-// The report's list of the students whose right answer was marked wrong.
+// What a report says of right answers that were marked wrong: who is still wronged, and which hints
+// get the credit.
 import test_tabs { css }
 import server/scenarios { TestClient, becomes_true, kill, start, wait }
 import ./helpers/accounts { id_of, joined, signed_in }

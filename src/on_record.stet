@@ -1,5 +1,6 @@
 // What the saved rows say, in the spec's own terms. Only claims call these functions. They share no
-// code with the exports that they judge, so that one slip can't change both.
+// code with the exports that they judge, so that one slip can't change both. The top of work.stet
+// explains the kinds of wrong answer.
 import server/private_rows { Private }
 import ./problem { Answer, Problem }
 import ./roles { Role }
@@ -65,7 +66,7 @@ pub spec fn worth(points: Int, work: Work) -> Int {
 }
 
 // The wrong answers that count toward a pause, which are those since the last correction.
-pub spec fn counted_misses(problem: Problem, work: Work) -> [Miss] {
+pub spec fn standing_misses(problem: Problem, work: Work) -> [Miss] {
   work.misses.filter(miss => miss.answer_version == problem.answer_version)
 }
 
@@ -75,7 +76,7 @@ pub spec fn pause_after(count: Int) -> Duration {
 }
 
 pub spec fn pause_left(problem: Problem, work: Work, now: Moment) -> Duration? {
-  misses = counted_misses(problem, work)
+  misses = standing_misses(problem, work)
   (waited, pause) = (now - (try misses.last()).at, pause_after(misses.size))
   if 0s <= waited < pause { pause - waited } else { none }
 }
@@ -120,8 +121,8 @@ pub spec fn first_sent(misses: [Miss]) -> [Answer] {
   if earlier.has(latest.answer) { earlier } else { earlier + [latest.answer] }
 }
 
-// The wrong answers that have been counted between these two states of a student's work.
-pub spec fn counted_between(before: Work, after: Work) -> [Answer] {
+// The wrong answers that have been added between these two states of a student's work.
+pub spec fn added_between(before: Work, after: Work) -> [Answer] {
   count = after.miss_count - before.miss_count
   if not (0 <= count <= after.misses.size) { return [] }
   after.misses[after.misses.size - count..].map(miss => miss.answer)
@@ -140,7 +141,7 @@ pub spec fn solved_after(work: Work, hints: Int) -> Bool {
 }
 
 // The wrong answers that are on record, or were at the last correction.
-pub spec fn remembered(problem: Problem, work: Work) -> [Miss] {
+pub spec fn remembered_misses(problem: Problem, work: Work) -> [Miss] {
   if work.pushed_out is some(older) and older.answer_version == problem.answer_version {
     return older.misses + work.misses
   }
@@ -155,7 +156,7 @@ pub spec fn was_marked_wrong_after(
   hints: Int,
   answer: Answer,
 ) -> Bool {
-  any miss in remembered(problem, work) { miss.hints == hints and miss.answer == answer }
+  any miss in remembered_misses(problem, work) { miss.hints == hints and miss.answer == answer }
 }
 
 // They've gone no further, and have answered wrongly since their last hint, or had it for a day.

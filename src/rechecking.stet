@@ -3,7 +3,7 @@ import calls { Seen }
 import server/backend { Tx }
 import ./access
 import ./checking
-import ./on_record { counted_between, earlier_tries, work_of }
+import ./on_record { added_between, earlier_tries, work_of }
 import ./problem { Answer, Problem }
 import ./rules { tries_at_correction }
 import ./state { State }
@@ -77,9 +77,9 @@ spec fn Recheck.is_true_to(
   after: Work,
   now: Moment,
 ) -> Bool {
-  (listed, wrong) = (earlier_tries(problem, before), counted_between(before, after))
+  (listed, wrong) = (earlier_tries(problem, before), added_between(before, after))
   starts_pause =
-    on_record.pause_after(on_record.counted_misses(problem, before).size + wrong.size) > 0s
+    on_record.pause_after(on_record.standing_misses(problem, before).size + wrong.size) > 0s
   after.miss_count == before.miss_count + wrong.size
     and wrong.size <= listed.size
     and wrong == listed[..wrong.size]
@@ -97,7 +97,7 @@ spec fn Recheck.is_true_to(
     }
 }
 
-// The ticket's rule in its own words. Nothing calls this, and it's here to be proved.
+// Part of NOTES.md's rule 21, in its own words. Nothing calls this, and it's here to be proved.
 pub fn pressing_twice_counts_no_try_twice(
   edit db: State,
   edit first: Tx,
@@ -114,7 +114,7 @@ pub fn pressing_twice_counts_no_try_twice(
   spec between = work_of(db, id, student_id)
   _ = check_again(edit db, edit second, id, second_worth) catch _ {}
   spec counted =
-    counted_between(before, between) + counted_between(between, work_of(db, id, student_id))
+    added_between(before, between) + added_between(between, work_of(db, id, student_id))
   proof_only(every i in 0..counted.size { not counted[..i].has(counted[i]) })
 }
 

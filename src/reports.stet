@@ -13,7 +13,11 @@ pub data HintReport {
   text: Text,
   price: Int,
   tally: Tally,
-  marked_wrong: Size,  // how many sent the right answer after this hint, but before a correction
+
+  // How many sent the right answer after this hint, but before a correction. The hint helped them
+  // either way, so unlike the list in marked_wrong.stet, this includes any who have solved it.
+  marked_wrong: Size,
+
   verdict: Verdict,
 }
 
@@ -116,7 +120,7 @@ fn report(db: State, staff: Staff, id: Str, problem: Problem, now: Moment) -> Re
     if hint.verdict is :helps_nobody {
       every work in on_record.class(db, id) {
         not solved_after(work, hint.number)
-          and not any miss in on_record.remembered(problem, work) {
+          and not any miss in on_record.remembered_misses(problem, work) {
             miss.hints == hint.number and on_record.is_right(db, id, miss.answer)
           }
       }

@@ -290,11 +290,11 @@ pub fn pauses_are_kept(before: State, after: State, edit tx: Tx) {
     added = added_misses(previous, work) else return false
     checked = added.size + if work.solve == previous.solve { 0 } else { 1 }
     if checked == 0 { return true }
-    counted = previous.misses.filter(miss => miss.answer_version == problem.answer_version)
-    if checked > 1 { return counted.size + checked <= 5 }
-    latest = counted.last() else return true
-    counted.size < 5
-      or not (0s <= tx.now - latest.at < [30s, 1m, 2m, 4m, 5m][min(counted.size, 9) - 5])
+    standing = previous.misses.filter(miss => miss.answer_version == problem.answer_version)
+    if checked > 1 { return standing.size + checked <= 5 }
+    latest = standing.last() else return true
+    standing.size < 5
+      or not (0s <= tx.now - latest.at < [30s, 1m, 2m, 4m, 5m][min(standing.size, 9) - 5])
   })
 
   kept = tx.keeps_rule("no answer is checked during a pause", holds)

@@ -39,14 +39,14 @@ pub data Desk {
   offer: Offer?,
   solve: Solve?,
   is_solve_outdated: Bool,  // whether the answer may have been corrected since
-  misses: List<Int>,
-  outdated_misses: List<Int>,  // those from before the answer was corrected
-  refusal: Text?,              // why they can't answer or buy, if they can't
+  misses: List<Int>,  // the standing ones
+  outdated_misses: List<Int>,  // Work.earlier_tries, under the name that replies have always had
+  refusal: Text?,  // why they can't answer or buy, if they can't
   schedule: Schedule?,
 }
 
 export query problem_set(user: User, db: State, now: Now) -> List<Card> {
-  // Each published problem has one card, so the page's totals miss none and count none twice.
+  // Each visible problem has one card, so the page's totals miss none and count none twice.
   claim succeeds
     and is_permutation(
       result.map(shown => shown.id),
@@ -222,7 +222,7 @@ export query pauses(user: User, db: State, now: Now, id: Text) -> Pauses {
   claim if on_record.visible(db, id, now) is some(saved) {
     succeeds
       and result.left == (on_record.pause_left(saved, saved_work, now) else 0s)
-      and result.next == on_record.pause_after(on_record.counted_misses(saved, saved_work).size + 1)
+      and result.next == on_record.pause_after(on_record.standing_misses(saved, saved_work).size + 1)
   }
 
   problem = access.visible_problem(db, id, now)

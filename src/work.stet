@@ -1,9 +1,21 @@
 // One student's work on one problem, and what that leaves the problem worth.
+//
+// A wrong answer is a `Miss`. Every one is counted, in `miss_count`, but only some are saved:
+// - The *newest* 50 are in `misses`. Claims call these "on record". Each is standing or earlier.
+// - A *standing* one was checked against the problem's present answer. These are shown as "Not
+//   right", and count toward a pause and against a hint.
+// - An *earlier* one is from before the last correction. Its number is an *earlier try* until it's
+//   checked again, which either solves the problem or adds a new, standing miss.
+// - A *pushed-out* one is an earlier one that has left the newest 50 since that correction. It's
+//   kept in `pushed_out` until the next, and the student no longer sees it. A standing one that
+//   leaves the newest 50 is forgotten.
+// - The *remembered* ones are the pushed-out and the newest together. The reports look among them
+//   for a right answer that was marked wrong.
 import ./on_record
 import ./problem { Answer, Points, Price, Problem }
 
-// Only the newest wrong answers are saved, so that guessing can't fill the server.
-const misses_kept = 50
+// So that guessing can't fill the server. As many again may be kept as pushed out.
+const newest_kept = 50
 
 // `price` is what the student was shown, whatever the hint costs now.
 pub data Purchase { hint_id: Int, price: Price, at: Moment }
@@ -14,13 +26,14 @@ pub data Miss { answer: Answer, answer_version: Text, hints: Int, at: Moment }
 // A solve that was saved before they had an `answer_version` has none.
 pub data Solve { answer: Answer, earned: Int, at: Moment, answer_version: Text? = none }
 
-// Wrong answers that were among the newest at the correction which made `answer_version`, and have
-// been pushed out since. The one that it made right, if any, still counts in the reports.
+// What has been pushed out since the correction that made `answer_version`. Only a try that the
+// correction made right is needed, but the wrong ones are kept too. Picking it out would test the
+// student's tries against the answer outside any pause, and leave a clue to it in their work.
 pub data PushedOut { answer_version: Text, misses: List<Miss> }
 
 pub data Work {
   purchases: List<Purchase> = [],  // in the ladder's order
-  misses: List<Miss> = [],         // oldest first
+  misses: List<Miss> = [],         // the newest, oldest first
   miss_count: Int = 0,             // including those that weren't kept
   solve: Solve? = none,
   pushed_out: PushedOut? = none,
@@ -50,7 +63,6 @@ pub fn Work.has_bought(self, hint_id: Int) -> Bool {
   @purchases.any(purchase => purchase.hint_id == hint_id)
 }
 
-// The wrong answers that were checked against the problem's present answer.
 pub fn Work.standing_misses(self, problem: Problem) -> List<Miss> {
   @misses.filter(miss => miss.answer_version == problem.answer_version)
 }
@@ -64,8 +76,7 @@ pub fn Work.is_solve_outdated(self, problem: Problem) -> Bool {
     and @standing_misses(problem).is_empty()
 }
 
-// The wrong answers that have yet to be checked against the present answer, oldest first. One that
-// was tried again between two corrections is on record twice, and is listed once.
+// These are oldest first. One that was sent again between two corrections is listed once.
 pub fn Work.earlier_tries(self, problem: Problem) -> List<Answer> {
   claim result == on_record.earlier_tries(problem, self)
 
@@ -81,7 +92,6 @@ pub fn Work.earlier_tries(self, problem: Problem) -> List<Answer> {
   tries
 }
 
-// The wrong answers that are among the newest, or were at the last correction.
 pub fn Work.remembered_misses(self, problem: Problem) -> List<Miss> {
   @pushed_out_since_correction(problem) + @misses
 }
@@ -92,7 +102,7 @@ fn Work.pushed_out_since_correction(self, problem: Problem) -> List<Miss> {
 }
 
 pub fn Work.add_miss(edit self, problem: Problem, answer: Answer, at: Moment) {
-  if @misses.size >= misses_kept {
+  if @misses.size >= newest_kept {
     oldest = @misses.remove(0)
     if oldest.answer_version != problem.answer_version {
       misses = @pushed_out_since_correction(problem) + [oldest]

@@ -85,7 +85,7 @@ pub fn checking_again_only_tells_if_a_try_is_right(
   spec are_marked_alike = if visible(db, id, tx.now) is some(problem) {
     tries = earlier_tries(problem, before)
     every i in 0..tries.size {
-      if i == 0 or on_record.counted_misses(problem, before).size + i < 5 {
+      if i == 0 or on_record.standing_misses(problem, before).size + i < 5 {
         on_record.is_right(db, id, tries[i]) == on_record.is_right(other_db, id, tries[i])
       }
     }

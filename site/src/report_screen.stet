@@ -36,7 +36,7 @@ view ReportScreen(id: Text) at "/teach/{id}" in Shell {
     </div>
   </header>
   <QuestionCard sheet={@written.sheet}/>
-  if not @wronged.is_empty() { <MarkedWrong students={@wronged}/> }
+  if not @wronged.is_empty() { <WrongedStudents students={@wronged}/> }
   if @report.status is :draft {
     <p class="alert">"Students can't see this problem until you publish it."</p>
   } else if @report.schedule?.phase == :waiting {
@@ -63,13 +63,13 @@ view QuestionCard(sheet: Sheet) {
   </div>
 }
 
-view MarkedWrong(students: List<Student>) {
+view WrongedStudents(students: List<Student>) {
   <div class="card stack">
     <h2>"Right answers that were marked wrong"</h2>
     <p class="muted">
       "These students sent this answer before you corrected it, and haven't solved the problem. A correction marks nobody, so they can only bank its points while it's open to them."
     </p>
-    <ul class="list marked-wrong">
+    <ul class="list wronged">
       for student in by_name(students) {
         <li><NameAndEmail name={student.name} email={student.email}/></li>
       }

@@ -44,7 +44,7 @@ pub fn tries(tab: BrowserTab) -> List<Text> { tab.texts(css(".tries")) }
 // ## A teacher's report
 
 pub fn named_in(tab: BrowserTab) -> List<Text> {
-  named = tab.texts(css(".marked-wrong li"))
+  named = tab.texts(css(".wronged li"))
   expect tab.is_visible("Right answers that were marked wrong") == not named.is_empty()
   named
 }
