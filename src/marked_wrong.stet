@@ -49,5 +49,7 @@ spec fn is_wronged(db: State, id: Str, member: Member) -> Bool {
   work = on_record.work_of(db, id, member.id)
   member.role < Role.teacher.rank()
     and work.solve is none
-    and any miss in on_record.remembered_misses(problem, work) { on_record.is_right(db, id, miss.answer) }
+    and any miss in on_record.remembered_misses(problem, work) {
+      on_record.is_right(db, id, miss.answer)
+    }
 }

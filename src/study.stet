@@ -38,10 +38,10 @@ pub data Desk {
   steps: List<Step>,
   offer: Offer?,
   solve: Solve?,
-  is_solve_outdated: Bool,  // whether the answer may have been corrected since
-  misses: List<Int>,  // the standing ones
+  is_solve_outdated: Bool,     // whether the answer may have been corrected since
+  misses: List<Int>,           // the standing ones
   outdated_misses: List<Int>,  // Work.earlier_tries, under the name that replies have always had
-  refusal: Text?,  // why they can't answer or buy, if they can't
+  refusal: Text?,              // why they can't answer or buy, if they can't
   schedule: Schedule?,
 }
 
@@ -222,7 +222,8 @@ export query pauses(user: User, db: State, now: Now, id: Text) -> Pauses {
   claim if on_record.visible(db, id, now) is some(saved) {
     succeeds
       and result.left == (on_record.pause_left(saved, saved_work, now) else 0s)
-      and result.next == on_record.pause_after(on_record.standing_misses(saved, saved_work).size + 1)
+      and result.next
+        == on_record.pause_after(on_record.standing_misses(saved, saved_work).size + 1)
   }
 
   problem = access.visible_problem(db, id, now)
