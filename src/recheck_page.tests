@@ -14,7 +14,7 @@ with scenarios, test_tabs
 
 const button = "Check them again"
 
-fn verdict(tab: BrowserTab) -> Text { tab.texts(css(".verdict")).join("") }
+fn feedback(tab: BrowserTab) -> Text { tab.texts(css(".feedback")).join("") }
 
 test "one press finds the try that was right, and banks what the problem is worth now" {
   play(() => {
@@ -48,7 +48,7 @@ test "a double click counts each try once and says how many, whatever the networ
     tab.double_click(button)
     wait(45s)
     tab.set_network(:ok)
-    expect verdict(tab) == "2 earlier tries were checked, and none was right."
+    expect feedback(tab) == "2 earlier tries were checked, and none was right."
     expect tries(tab) == ["Not right: 7 8"] and mark_of(teacher, "bo").misses == 4
     expect not tab.is_visible(button) and not tab.has_text(css("main"), "sending again")
 
@@ -97,10 +97,10 @@ test "the button is only for a student who has an earlier try, and hasn't solved
 
     // What a press found no longer stands after another correction.
     tabs[0].click(button)
-    expect verdict(tabs[0]) == "1 earlier try was checked, and it wasn't right."
+    expect feedback(tabs[0]) == "1 earlier try was checked, and it wasn't right."
     correct(teacher, id, answer: 7)
     wait(5s)
-    expect verdict(tabs[0]) == "" and tabs[0].is_visible(button)
+    expect feedback(tabs[0]) == "" and tabs[0].is_visible(button)
   })
 }
 
@@ -139,7 +139,7 @@ test "when a pause stops a press, the page says so, and keeps the rest for the n
     tab = ann.open_tab("/problems/{id}")
     tab.click(button)
     checked = "5 earlier tries were checked, and none was right."
-    expect verdict(tab) == "{checked} The rest have to wait for the pause to end."
+    expect feedback(tab) == "{checked} The rest have to wait for the pause to end."
     expect tab.texts(role(:timer)) == ["You can answer again in 30 seconds."]
     expect tries(tab) == ["Not right: 1 2 3 4 5"] and tab.has_text(css(".earlier"), ": 6, 7.")
 
@@ -149,7 +149,7 @@ test "when a pause stops a press, the page says so, and keeps the rest for the n
     expect tab.is_visible("Nothing was checked, since you pressed during the pause.")
       == presses_early
     wait(20s)
-    expect verdict(tab) == if presses_early { "" } else { "{checked} Press again to check more." }
+    expect feedback(tab) == if presses_early { "" } else { "{checked} Press again to check more." }
     expect tab.count(css("form .alert")) == 0 and mark_of(teacher, "ann").misses == 12
     tab.click(button)
     expect tab.is_visible("6 is right. You banked 100 points.")
