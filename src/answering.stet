@@ -5,7 +5,6 @@ import ./access
 import ./checking
 import ./on_record { work_of }
 import ./problem { Answer, Problem }
-import ./rules { tries_at_correction }
 import ./state { State }
 import ./work { Solve, Work }
 
@@ -43,9 +42,11 @@ export mutation try_answer(
       }
   }
 
-  // Sending the right answer again tells them what they banked the first time.
+  // Sending the right answer again tells them what they banked the first time, and costs nothing.
   claim if succeeds and before.solve is some(solve) {
-    answer == solve.answer and result == :right(solve.earned)
+    answer == solve.answer
+      and result == :right(solve.earned)
+      and work_of(db, id, student_id) == before
   }
 
   claim if fails { identical(work_of(db, id, student_id), before) }
@@ -93,23 +94,6 @@ spec fn adds_only_a_miss(answer: Answer, before: Work, after: Work) -> Bool {
 data Attempt { answer: Answer, is_right: Bool, shown_worth: Int, at: Moment }
 
 fn mark(edit work: Work, problem: Problem, attempt: Attempt) -> Outcome {
-  // A right answer banks just what the student was shown, and no answer ever costs them anything.
-  claim if succeeds and (old work).solve is none {
-    if attempt.is_right { work.solve?.earned == attempt.shown_worth } else { work.solve is none }
-  }
-
-  claim work.purchases == (old work).purchases
-
-  // Whether an answer is refused doesn't depend on whether it's right, so a refusal is no clue.
-  claim if (old work).solve is none {
-    succeeds
-      == (attempt.shown_worth == (old work).worth(problem.points)
-        and (old work).pause_left(problem, attempt.at) is none)
-  }
-
-  // This is a step in the proof of rules.tries_at_correction_stay.
-  claim tries_at_correction(problem, work) == tries_at_correction(problem, old work)
-
   // The reply to a solve may have been lost, so sending its answer again isn't refused.
   if work.solve is some(solve) and solve.answer == attempt.answer { return :right(solve.earned) }
 

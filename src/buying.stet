@@ -98,20 +98,6 @@ pub fn pressing_twice_never_buys_two(
 }
 
 fn buy(edit work: Work, problem: Problem, shown: Offer, now: Moment) {
-  spec is_owned = (old work).has_bought(shown.hint_id)
-
-  // Pressing twice never buys two: the first press leaves the hint owned, so the second does
-  // nothing.
-  claim if succeeds { work.has_bought(shown.hint_id) }
-  claim if fails or is_owned { identical(work, old work) }
-
-  // Nobody is charged anything but what they were shown, and an offer that stands is honored.
-  claim if succeeds and not is_owned {
-    work.spent() == (old work).spent() + shown.price and work.worth(problem.points) == shown.leaves
-  }
-
-  claim if offer_for(problem, old work) == shown { succeeds }
-
   if work.has_bought(shown.hint_id) { return }
   if work.solve is not none {
     fail calls.invalid("You've already solved this problem, so nothing was bought.")

@@ -28,7 +28,6 @@ pub fn fate(problem: Problem, work: Work, rung: Int, now: Moment) -> Fate {
 pub data Tally { solved: Size, moved_on: Size, stuck: Size, thinking: Size }
 
 pub fn tally(fates: [Fate]) -> Tally {
-  claim (result.solved > 0) == fates.has(:solved)
   claim result.solved == fates.count(it => it is :solved)
 
   // Everyone who reached the rung is counted once.

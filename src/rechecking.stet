@@ -121,6 +121,7 @@ pub fn pressing_twice_counts_no_try_twice(
 // The earlier tries that can be checked before a pause. This isn't given the answer, so a refusal
 // is no clue to it.
 fn tries_to_check(problem: Problem, work: Work, shown_worth: Int, now: Moment) -> List<Answer> {
+  // This is a step toward no try being counted twice.
   claim if succeeds {
     every i in 0..result.size { not result[..i].has(result[i]) }
   }
@@ -138,6 +139,8 @@ fn tries_to_check(problem: Problem, work: Work, shown_worth: Int, now: Moment) -
 
 fn add_misses(edit work: Work, problem: Problem, answers: [Answer], now: Moment) {
   proved require answers.size <= 50
+
+  // These are steps, which carry check_again's proofs and the rules' past the loop.
   claim has_added(old work, work, problem, answers, now)
   claim tries_at_correction(problem, work) == tries_at_correction(problem, old work)
 

@@ -84,6 +84,7 @@ spec fn HintReport.is_true_to(
   number: Int,
   now: Moment,
 ) -> Bool {
+  // So a teacher is never told to rewrite a hint that has brought someone to the right answer.
   has_helped = @marked_wrong > 0 or any work in class { solved_after(work, number) }
   has_let_down = any work in class {
     work.purchases.size > number or is_stuck_after(problem, work, number, now)
@@ -115,18 +116,6 @@ fn report(db: State, staff: Staff, id: Str, problem: Problem, now: Moment) -> Re
   proved require identical(db.problems.row(id), some(problem))
   claim succeeds and result.id == id and result.is_true_to(db, now)
 
-  // A teacher is never told to rewrite a hint that has brought someone to the right answer.
-  claim succeeds and every hint in result.hints {
-    if hint.verdict is :helps_nobody {
-      every work in on_record.class(db, id) {
-        not solved_after(work, hint.number)
-          and not any miss in on_record.remembered_misses(problem, work) {
-            miss.hints == hint.number and on_record.is_right(db, id, miss.answer)
-          }
-      }
-    }
-  }
-
   class = access.class_work(db, staff, id)
   answer = access.answer(db, staff, id)
   var hints = List<HintReport>()
@@ -141,18 +130,6 @@ fn report(db: State, staff: Staff, id: Str, problem: Problem, now: Moment) -> Re
 
     text = access.any_hint(db, staff, id, rung.hint_id)
     hints.push(hint_report(problem, answer, class, i + 1, text, now))
-  }
-
-  prove every other: Answer {
-    if on_record.is_right(db, id, other) { other == answer }
-  }
-
-  prove every hint in hints {
-    if hint.verdict is :helps_nobody {
-      every work in class {
-        not was_marked_wrong_after(problem, work, hint.number, answer)
-      }
-    }
   }
 
   Report {

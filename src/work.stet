@@ -13,6 +13,7 @@
 //   for a right answer that was marked wrong.
 import ./on_record
 import ./problem { Answer, Points, Price, Problem }
+import ./rules { tries_at_correction }
 
 // So that guessing can't fill the server. As many again may be kept as pushed out.
 const newest_kept = 50
@@ -39,7 +40,7 @@ pub data Work {
   pushed_out: PushedOut? = none,
 }
 
-pub fn Work.spent(self) -> Int { @purchases.sum(purchase => Int(purchase.price)) }
+fn Work.spent(self) -> Int { @purchases.sum(purchase => Int(purchase.price)) }
 
 // What a right answer would bank, on a problem whose value is `points`.
 pub fn Work.worth(self, points: Points) -> Int {
@@ -102,6 +103,9 @@ fn Work.pushed_out_since_correction(self, problem: Problem) -> List<Miss> {
 }
 
 pub fn Work.add_miss(edit self, problem: Problem, answer: Answer, at: Moment) {
+  // This is a step in the proof of rules.tries_at_correction_stay.
+  claim tries_at_correction(problem, self) == tries_at_correction(problem, old self)
+
   if @misses.size >= newest_kept {
     oldest = @misses.remove(0)
     if oldest.answer_version != problem.answer_version {
