@@ -55,7 +55,6 @@ export mutation check_again(
   tries = tries_to_check(problem, work, shown_worth.value, tx.now)
   wrong_count = tries.find_where(answer => access.is_answer(db, id, answer)) else tries.size
   add_misses(edit work, problem, tries[..wrong_count], tx.now)
-  prove rules.records_only_new_misses(problem, before, work, tx.now)
 
   var outcome = Recheck.all_wrong(tries)
   if tries.get(wrong_count) is some(answer) {
@@ -139,10 +138,16 @@ fn tries_to_check(problem: Problem, work: Work, shown_worth: Int, now: Moment) -
 
 fn add_misses(edit work: Work, problem: Problem, answers: [Answer], now: Moment) {
   proved require answers.size <= 50
+  proved require every i in 0..answers.size { not answers[..i].has(answers[i]) }
+  proved require every answer in answers {
+    not on_record.has_tried(problem, work, answer)
+      and any miss in work.misses { miss.answer == answer }
+  }
 
   // These are steps, which carry check_again's proofs and the rules' past the loop.
   claim has_added(old work, work, problem, answers, now)
   claim tries_at_correction(problem, work) == tries_at_correction(problem, old work)
+  claim rules.records_only_new_misses(problem, old work, work, now)
 
   for i, answer in answers {
     invariant has_added(old work, work, problem, answers[..i], now)
